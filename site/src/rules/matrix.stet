@@ -1,0 +1,67 @@
+// Exact determinants, in whole numbers of any size.
+import big { Integer }
+import ./cofactors { Row, entry, expansion }
+
+pub spec fn has_width(rows: [Row], width: Int) -> Bool {
+  every row in rows { row.size == width }
+}
+
+pub fn determinant(square: [Row]) -> Integer {
+  proved require has_width(square, square.size)
+  claim result.value() == expansion(square, 0)
+
+  var rows: List<Row> = copy square, product = Integer.from_int(1)
+  for column in 0..square.size {
+    invariant rows.size == square.size - column and has_width(rows, square.size)
+    invariant product.value() * expansion(rows, column) == expansion(square, 0)
+
+    clear_column(edit rows, column, square.size)
+    proof cofactors.cleared_column(rows, column, rows.size)
+    top = rows.remove(0)
+    product = product.mul(top[column])
+  }
+
+  product
+}
+
+// This is Euclid's algorithm on whole rows. The lowest row that isn't zero in this column climbs to
+// the top, and leaves a remainder in each row that it passes, so no fraction ever arises.
+fn clear_column(edit rows: List<Row>, column: Size, width: Size) {
+  proved require column < width and has_width(rows, width)
+  claim rows.size == (old rows).size and has_width(rows, width)
+  claim expansion(rows, column) == expansion(old rows, column)
+  claim every i in 1..rows.size { entry(rows[i], column) == 0 }
+
+  loop {
+    invariant rows.size == (old rows).size and has_width(rows, width)
+    invariant expansion(rows, column) == expansion(old rows, column)
+
+    lowest = rows.find_last_where(row => not row[column].is_zero()) else return
+    if lowest == 0 { return }
+    for at in reverse 0..lowest {
+      invariant rows.size == (old rows).size and has_width(rows, width)
+      invariant expansion(rows, column) == expansion(old rows, column)
+
+      exchange(edit rows, at, column, width)
+    }
+  }
+}
+
+fn exchange(edit rows: List<Row>, at: Size, column: Size, width: Size) {
+  proved require at + 1 < rows.size and column < width and has_width(rows, width)
+  claim rows.size == (old rows).size and has_width(rows, width)
+  claim expansion(rows, column) == expansion(old rows, column)
+
+  division = rows[at][column].div_rem_truncated(rows[at + 1][column])
+    else panic("the climbing row isn't zero in this column")
+  rows[at] = mix(division.quotient, rows[at + 1], rows[at])
+  rows.swap(at, at + 1)
+  proof cofactors.exchange_keeps_determinant(old rows, rows, at, division.quotient.value(), column)
+}
+
+fn mix(times: Integer, lower: Row, upper: Row) -> Row {
+  proved require lower.size == upper.size
+  claim cofactors.is_mix(result, times.value(), lower, upper)
+
+  List.filled_by(lower.size, i => times.mul(lower[i]).sub(upper[i]))
+}
