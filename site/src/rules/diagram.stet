@@ -1,0 +1,66 @@
+// A knot's crossing list, and the determinant that comes from it.
+//
+// Going under a crossing cuts the cord into arcs, which are numbered from 0 along it. Each crossing
+// gives a row of a matrix, with 2 for the arc that goes over, and -1 for each of the two that end
+// under it. One row and one column are struck out, and the size of what's left is the answer.
+import big { Integer }
+import ./cofactors { Row }
+import ./matrix
+
+// One of the two times that the cord goes through a crossing. Crossings are numbered from 1.
+pub data Pass { crossing: Int, is_over: Bool }
+
+// Counts the arcs that have ended before a place in the list, which is the number of the arc there.
+spec fn arc_at(passes: [Pass], place: Int) -> Int {
+  require 0 <= place <= passes.size
+
+  passes[..place].count(pass => not pass.is_over)
+}
+
+// What the first `count` passes put in a crossing's row, in an arc's column.
+spec fn weight(passes: [Pass], count: Int, crossing: Int, arc: Int) -> Int {
+  require 0 <= count <= passes.size
+
+  if count == 0 { return 0 }
+  pass = passes[count - 1]
+  arrives = if arc_at(passes, count - 1) == arc { 1 } else { 0 }
+  leaves = if arc_at(passes, count) == arc { 1 } else { 0 }
+  share = if pass.is_over { arrives + leaves } else { -arrives - leaves }
+  weight(passes, count - 1, crossing, arc) + if pass.crossing == crossing { share } else { 0 }
+}
+
+fn cell(passes: [Pass], crossing: Int, arc: Int) -> Int {
+  claim result == weight(passes, passes.size, crossing, arc)
+
+  var total = 0, current = 0
+  for place, pass in passes {
+    invariant current == arc_at(passes, place) and total == weight(passes, place, crossing, arc)
+
+    if pass.crossing == crossing {
+      if pass.is_over and arc == current { total += 2 }
+      if not pass.is_over and (arc == current or arc == current + 1) { total -= 1 }
+    }
+
+    if not pass.is_over { current += 1 }
+  }
+
+  total
+}
+
+// Joining the cord's ends makes its first and last arcs one. That's the column that's struck out,
+// along with the last crossing's row.
+pub fn knot_matrix(passes: [Pass]) -> List<Row> {
+  claim result.size == max(passes.size / 2 - 1, 0) and matrix.has_width(result, result.size)
+  claim every i, row in result {
+    every j, number in row { number.value() == weight(passes, passes.size, i + 1, j + 1) }
+  }
+
+  size = max(passes.size / 2 - 1, 0)
+  List.filled_by(size, i => List.filled_by(size, j => Integer.from_int(cell(passes, i + 1, j + 1))))
+}
+
+pub fn determinant(passes: [Pass]) -> Integer {
+  claim result.value() == cofactors.expansion(knot_matrix(passes), 0).abs()
+
+  matrix.determinant(knot_matrix(passes)).abs()
+}
