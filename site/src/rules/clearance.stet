@@ -1,0 +1,203 @@
+// Finds the links of a cord that might touch during a move.
+//
+// A cord is a chain of beads with straight links between them, and in a move each bead goes along a
+// straight line. If one link is wholly below another in some direction, both before the move and
+// after it, then it's below at every instant between, so the two can't have touched.
+import ./space { Point }
+
+// A link's two beads, before a move and after it.
+pub data Sweep { from: Point, to: Point, next_from: Point, next_to: Point }
+
+fn sweep(before: [Point], after: [Point], link: Int) -> Sweep {
+  require 0 <= link < before.size - 1 and after.size == before.size
+
+  Sweep {
+    from: before[link],
+    to: before[link + 1],
+    next_from: after[link],
+    next_to: after[link + 1],
+  }
+}
+
+fn height(up: Point, point: Point) -> Int { up.x * point.x + up.y * point.y + up.z * point.z }
+
+fn is_below(up: Point, a: Point, b: Point, c: Point, d: Point) -> Bool {
+  max(height(up, a), height(up, b)) < min(height(up, c), height(up, d))
+}
+
+fn stays_below(up: Point, low: Sweep, high: Sweep) -> Bool {
+  is_below(up, low.from, low.to, high.from, high.to)
+    and is_below(up, low.next_from, low.next_to, high.next_from, high.next_to)
+}
+
+spec fn stay_apart(a: Sweep, b: Sweep) -> Bool {
+  any up: Point { stays_below(up, a, b) }
+}
+
+// No two links touch during this move, apart from neighbors, which share a bead.
+pub spec fn is_clear(before: [Point], after: [Point]) -> Bool {
+  after.size == before.size and every later in 0..before.size - 1 {
+    every earlier in 0..later - 1 {
+      stay_apart(sweep(before, after, earlier), sweep(before, after, later))
+    }
+  }
+}
+
+// A clear move leaves the cord clear of itself.
+pub proof fn ends_clear(before: [Point], after: [Point]) {
+  require is_clear(before, after)
+  claim is_clear(after, after)
+}
+
+// Returns each pair of links that it can't show to stay apart.
+pub fn clashes(before: [Point], after: [Point]) -> List<(Size, Size)> {
+  require after.size == before.size
+  claim if result.is_empty() { is_clear(before, after) }
+
+  sweeps = List.filled_by(max(before.size - 1, 0), link => sweep(before, after, link))
+  boxes = sweeps.map(box_around)
+  var found = List<(Size, Size)>()
+  for later in 0..sweeps.size {
+    invariant if found.is_empty() {
+      every j in 0..later {
+        every i in 0..j - 1 { stay_apart(sweeps[i], sweeps[j]) }
+      }
+    }
+
+    for earlier in 0..later - 1 {
+      invariant if found.is_empty() {
+        (every j in 0..later {
+          every i in 0..j - 1 { stay_apart(sweeps[i], sweeps[j]) }
+        }) and every i in 0..earlier { stay_apart(sweeps[i], sweeps[later]) }
+      }
+
+      proof boxes_keep_apart(sweeps[earlier], sweeps[later])
+      if boxes[earlier].meets(boxes[later]) and not have_gap(sweeps[earlier], sweeps[later]) {
+        found.push((earlier, later))
+      }
+    }
+  }
+
+  found
+}
+
+// Most pairs are so far apart that the boxes round them settle it.
+data Bounds { low: Point, high: Point }
+
+fn box_around(link: Sweep) -> Bounds {
+  (a, b, c, d) = (link.from, link.to, link.next_from, link.next_to)
+  Bounds { low: least(least(a, b), least(c, d)), high: most(most(a, b), most(c, d)) }
+}
+
+fn least(a: Point, b: Point) -> Point {
+  Point { x: min(a.x, b.x), y: min(a.y, b.y), z: min(a.z, b.z) }
+}
+
+fn most(a: Point, b: Point) -> Point {
+  Point { x: max(a.x, b.x), y: max(a.y, b.y), z: max(a.z, b.z) }
+}
+
+fn Bounds.meets(self, other: Bounds) -> Bool {
+  @low.x <= other.high.x
+    and other.low.x <= @high.x
+    and @low.y <= other.high.y
+    and other.low.y <= @high.y
+    and @low.z <= other.high.z
+    and other.low.z <= @high.z
+}
+
+proof fn boxes_keep_apart(a: Sweep, b: Sweep) {
+  claim box_around(a).meets(box_around(b)) or stay_apart(a, b)
+
+  shows_apart(Point { x: 1, y: 0, z: 0 }, a, b)
+  shows_apart(Point { x: -1, y: 0, z: 0 }, a, b)
+  shows_apart(Point { x: 0, y: 1, z: 0 }, a, b)
+  shows_apart(Point { x: 0, y: -1, z: 0 }, a, b)
+  shows_apart(Point { x: 0, y: 0, z: 1 }, a, b)
+  shows_apart(Point { x: 0, y: 0, z: -1 }, a, b)
+}
+
+proof fn shows_apart(up: Point, a: Sweep, b: Sweep) {
+  claim if stays_below(up, a, b) { stay_apart(a, b) }
+}
+
+// Links are kept this many units apart, so that the next move can still find the gap.
+const least_gap = 1.0
+
+// Floats only suggest the direction, and whole numbers decide.
+fn have_gap(a: Sweep, b: Sweep) -> Bool {
+  claim if result { stay_apart(a, b) }
+
+  gap = space.gap_between(
+    a.next_from.place(),
+    a.next_to.place(),
+    b.next_from.place(),
+    b.next_to.place(),
+  )
+  gap.length() >= least_gap and stays_below(Point.near(gap), a, b)
+}
+
+// Two weights that pick a place between two others. (1, 3) is three quarters of the way.
+pub data Blend { first: Size, second: Size } where first + second > 0
+
+spec fn blend(weights: Blend, first: Int, second: Int) -> Int {
+  weights.first * first + weights.second * second
+}
+
+// A spot on a link, at an instant of its move, multiplied by the totals of the two blends.
+spec fn spot(link: Sweep, along: Blend, time: Blend) -> (Int, Int, Int) {
+  (a, b, c, d) = (link.from, link.to, link.next_from, link.next_to)
+  (
+    blend(time, blend(along, a.x, b.x), blend(along, c.x, d.x)),
+    blend(time, blend(along, a.y, b.y), blend(along, c.y, d.y)),
+    blend(time, blend(along, a.z, b.z), blend(along, c.z, d.z)),
+  )
+}
+
+// This is the harm that `stays_below` is there to prevent: at no instant of the move is a spot on
+// one link in the same place as a spot on the other.
+pub proof fn never_meet(up: Point, a: Sweep, b: Sweep, on_a: Blend, on_b: Blend, time: Blend) {
+  require stays_below(up, a, b)
+  require on_a.first + on_a.second == on_b.first + on_b.second
+  claim spot(a, on_a, time) != spot(b, on_b, time)
+
+  blends_keep_order(
+    on_a,
+    height(up, a.from),
+    height(up, a.to),
+    on_b,
+    height(up, b.from),
+    height(up, b.to),
+  )
+  blends_keep_order(
+    on_a,
+    height(up, a.next_from),
+    height(up, a.next_to),
+    on_b,
+    height(up, b.next_from),
+    height(up, b.next_to),
+  )
+  prove spot_height(up, a, on_a, time) < spot_height(up, b, on_b, time)
+}
+
+spec fn spot_height(up: Point, link: Sweep, along: Blend, time: Blend) -> Int {
+  claim result
+    == up.x * spot(link, along, time).0
+      + up.y * spot(link, along, time).1
+      + up.z * spot(link, along, time).2
+
+  blend(
+    time,
+    blend(along, height(up, link.from), height(up, link.to)),
+    blend(along, height(up, link.next_from), height(up, link.next_to)),
+  )
+}
+
+proof fn blends_keep_order(low: Blend, a: Int, b: Int, high: Blend, c: Int, d: Int) {
+  require max(a, b) < min(c, d) and low.first + low.second == high.first + high.second
+  claim blend(low, a, b) < blend(high, c, d)
+
+  total = low.first + low.second
+  prove blend(low, a, b) <= total * max(a, b)
+  prove total * min(c, d) <= blend(high, c, d)
+}

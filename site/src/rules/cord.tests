@@ -1,0 +1,43 @@
+import vectors { vec3 }
+
+fn at(x: F64, y: F64, z: F64) -> Point { Point.near(vec3(x, y, z)) }
+
+// The last link lies across the first, at this height above it.
+fn crossed(height: F64) -> List<Point> {
+  [at(-10, 0, 0), at(10, 0, 0), at(20, 20, 0), at(0, 10, height), at(0, -10, height)]
+}
+
+fn cord_of(beads: [Point]) -> Cord { Cord.through(beads) else panic("the cord touches itself") }
+
+test "a cord can't be made that touches itself, or has no link" {
+  expect Cord.through(crossed(0)) is none
+  expect Cord.through([at(0, 0, 0)]) is none
+}
+
+test "a move that touches nothing is made in full" {
+  var cord = cord_of(crossed(9))
+  cord.move_to(crossed(2))
+  expect cord.beads == crossed(2)
+}
+
+test "a link can't land on another or jump through it, however far it's sent" {
+  var cord = cord_of(crossed(9))
+  cord.move_to(crossed(each(0.0, -0.001, -9.0, -4000.0)))
+  expect cord.beads == crossed(9)
+}
+
+test "the rest of the cord moves while two links are held back" {
+  var cord = cord_of(crossed(9)), wanted = crossed(-9), expected = crossed(9)
+  wanted[2] = at(25, 25, 0)
+  expected[2] = at(25, 25, 0)
+  cord.move_to(wanted)
+  expect cord.beads == expected
+}
+
+test "slanting links can slide past each other, though the boxes round them overlap" {
+  start: List<Point> = [at(-10, 0, -10), at(10, 0, 10), at(20, 20, 0), at(0, 10, 4), at(0, -10, 4)]
+  wanted = start[..3] + [at(3, 10, 7), at(3, -10, 7)]
+  var cord = cord_of(start)
+  cord.move_to(wanted)
+  expect cord.beads == wanted
+}
