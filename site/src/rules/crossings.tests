@@ -1,0 +1,71 @@
+import random
+import vectors { vec3 }
+
+fn cord_of(places: [Vector]) -> Cord {
+  Cord.through(places.map(Point.near)) else panic("the cord touches itself")
+}
+
+fn code(places: [Vector]) -> List<Int> {
+  record(cord_of(places))
+    .map(it => if it.pass.is_over { it.pass.crossing } else { -it.pass.crossing })
+}
+
+fn determinant_of(places: [Vector]) -> Text {
+  "{diagram.determinant(record(cord_of(places)).map(it => it.pass))}"
+}
+
+fn curl(height: F64) -> List<Vector> {
+  [vec3(-10, 0, 0), vec3(30, 0, 0), vec3(0, 10, height), vec3(0, -10, height)]
+}
+
+test "the strand that's nearer the viewer is the one that's over" {
+  expect code(curl(5)) == [-1, 1]
+  expect code(curl(-5)) == [1, -1]
+  expect record(cord_of(curl(5))).map(it => it.along) == [0.25, 2.5]
+  expect record(cord_of(curl(5))).map(it => it.place) == [vec3(0.0, 0, 0), vec3(0.0, 0, 5)]
+}
+
+test "a crossing that falls exactly on a bead is recorded once" {
+  var places = curl(5)
+  places.insert(3, vec3(0, 0, 5))
+  places.insert(1, vec3(0, 0, 0))
+  expect code(places) == [-1, 1]
+}
+
+test "an end that's inside the tangle isn't clear" {
+  expect not has_clear_ends(cord_of(curl(5)).beads)
+  expect not has_clear_ends(cord_of(curl(5) + [vec3(30.0, -10, 5)]).beads)
+  expect has_clear_ends(cord_of(curl(5) + [vec3(31.0, -10, 5)]).beads)
+}
+
+// A tangle on so coarse a lattice is full of ties, when it's seen along an axis.
+fn lattice_tangle(seed: Int, size: Int) -> List<Vector> {
+  var rng = random.new(seed), places: List<Vector> = [vec3(-900, 0, 0), vec3(-100, 0, 0)]
+  for _ in 0..size {
+    places.push(vec3(F64(rng.below(4)), F64(rng.below(4)), F64(rng.below(4))) * 100.0)
+    if Cord.through(with_tail(places).map(Point.near)) is none { _ = places.pop() }
+  }
+
+  with_tail(places)
+}
+
+fn with_tail(places: [Vector]) -> List<Vector> { places + [vec3(900.0, 100, 200)] }
+
+fn rolled(places: [Vector], angle: F64) -> List<Vector> {
+  (sin, cos) = (angle.sin(), angle.cos())
+  places.map(it => vec3(it.x, it.y * cos - it.z * sin, it.y * sin + it.z * cos))
+}
+
+test "a tangle that's full of ties has one determinant from every side, and from either end" {
+  var seen = Set<Text>()
+  for seed in 0..150 {
+    places = lattice_tangle(seed, 32)
+    expected = determinant_of(rolled(places, 0.737))
+    expect determinant_of(places) == expected
+    expect determinant_of(places.map(it => vec3(it.x, it.z, it.y))) == expected
+    expect determinant_of(places.reversed()) == expected
+    seen.add(expected)
+  }
+
+  expect seen.size >= 8
+}
