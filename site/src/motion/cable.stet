@@ -1,0 +1,113 @@
+// The physics of a springy cable. Each step only proposes where the beads should go, and the cord
+// decides, so nothing here has to be trusted to keep the cable from passing through itself.
+import vectors { vec3 }
+import ../rules/cord { Cord }
+import ../rules/space { Point, Vector }
+
+pub const link_length = 16.0
+pub const step_seconds = 1.0 / 480.0
+
+// Strands push each other this far apart. They're drawn thinner, so a tight knot can still be read.
+pub const thickness = 15.0
+
+const longest_move = 4.0
+const solver_rounds = 3
+
+pub type Cable { pub readonly cord: Cord, pub velocities: List<Vector> }
+
+pub fn Cable.new(cord: Cord) -> Cable {
+  Cable { cord, velocities: List.filled(cord.beads.size, vec3(0.0, 0, 0)) }
+}
+
+pub fn Cable.last(self) -> Int { @cord.beads.size - 1 }
+pub fn Cable.place(self, bead: Int) -> Vector { @cord.beads[bead].place() }
+
+// `stiffness` is the share of each bend that's straightened in one step, and `confine` moves beads
+// that have strayed.
+pub fn Cable.step(edit self, stiffness: F64, confine: fn(edit List<Vector>)) {
+  before = @cord.beads.map(bead => bead.place())
+  var places = List.filled_by(before.size, i => before[i] + @velocities[i] * step_seconds)
+  straighten(edit places, stiffness)
+  pairs = near_pairs(before)
+  for _ in 0..solver_rounds {
+    keep_lengths(edit places)
+    for (a, b) in pairs { push_apart(edit places, a, b) }
+  }
+
+  confine(edit places)
+  for i in 0..places.size {
+    places[i] = before[i] + space.limited(places[i] - before[i], longest_move)
+  }
+
+  wanted = places.map(Point.near)
+  @cord.move_to(wanted)
+  for i, bead in @cord.beads {
+    moved = if bead == wanted[i] { places[i] - before[i] } else { vec3(0.0, 0, 0) }
+    @velocities[i] = moved / step_seconds
+  }
+}
+
+fn straighten(edit places: List<Vector>, stiffness: F64) {
+  bends = List.filled_by(places.size - 2, i => (places[i] + places[i + 2]) / 2.0 - places[i + 1])
+  for i, bend in bends {
+    places[i] -= bend * (stiffness / 2.0)
+    places[i + 1] += bend * stiffness
+    places[i + 2] -= bend * (stiffness / 2.0)
+  }
+}
+
+// The even links go first and then the odd ones, so that neither end is favored.
+fn keep_lengths(edit places: List<Vector>) {
+  for first in 0..2 {
+    for i in first..places.size - 1 by 2 {
+      link = places[i + 1] - places[i]
+      excess = link * (0.5 - 0.5 * link_length / max(link.length(), 0.001))
+      places[i] += excess
+      places[i + 1] -= excess
+    }
+  }
+}
+
+// Finds the links that could press on each other in this step. From a link that's far away, the
+// cable needs several more to come near, so those are skipped.
+fn near_pairs(places: [Vector]) -> List<(Int, Int)> {
+  middles = List.filled_by(places.size - 1, i => places[i].mix(places[i + 1], 0.5))
+  var pairs = List<(Int, Int)>()
+  for a in 0..middles.size {
+    var b = a + 2
+    while b < middles.size {
+      room = (middles[b] - middles[a]).length() - link_length - thickness
+      if room < 0.0 { pairs.push((a, b)) }
+      b += (room / link_length).to_int_clamped(1, 1000)
+    }
+  }
+
+  pairs
+}
+
+fn push_apart(edit places: List<Vector>, a: Int, b: Int) {
+  (s, t) = space.closest_shares(places[a], places[a + 1], places[b], places[b + 1])
+  gap = places[b].mix(places[b + 1], t) - places[a].mix(places[a + 1], s)
+  distance = max(gap.length(), 0.001)
+  if distance >= thickness { return }
+
+  leverage = (1.0 - s) * (1.0 - s) + s * s + (1.0 - t) * (1.0 - t) + t * t
+  push = gap * ((thickness - distance) / distance / leverage)
+  places[a] -= push * (1.0 - s)
+  places[a + 1] -= push * s
+  places[b] += push * (1.0 - t)
+  places[b + 1] += push * t
+}
+
+// Lays a cord along a finely sampled path, which mustn't touch itself.
+pub fn cord_along(path: [Vector]) -> Cord {
+  var places: List<Vector> = [path[0]], last = path[0]
+  for goal in path {
+    while (goal - last).length() >= link_length {
+      last += space.limited(goal - last, link_length)
+      places.push(last)
+    }
+  }
+
+  Cord.through(places.map(Point.near)) else panic("the path touches itself")
+}
