@@ -6,16 +6,17 @@ pub spec fn has_width(rows: [Row], width: Int) -> Bool {
   every row in rows { row.size == width }
 }
 
-pub fn determinant(square: [Row]) -> Integer {
-  proved require has_width(square, square.size)
-  claim result.value() == expansion(square, 0)
+pub fn determinant(take rows: List<Row>) -> Integer {
+  proved require has_width(rows, rows.size)
+  claim result.value() == expansion(old rows, 0)
 
-  var rows: List<Row> = copy square, product = Integer.from_int(1)
-  for column in 0..square.size {
-    invariant rows.size == square.size - column and has_width(rows, square.size)
-    invariant product.value() * expansion(rows, column) == expansion(square, 0)
+  size = rows.size
+  var product = Integer.from_int(1)
+  for column in 0..size {
+    invariant rows.size == size - column and has_width(rows, size)
+    invariant product.value() * expansion(rows, column) == expansion(old rows, 0)
 
-    clear_column(edit rows, column, square.size)
+    clear_column(edit rows, column, size)
     proof cofactors.cleared_column(rows, column, rows.size)
     top = rows.remove(0)
     product = product.mul(top[column])
