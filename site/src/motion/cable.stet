@@ -13,7 +13,7 @@ pub const thickness = 15.0
 const longest_move = 4.0
 const solver_rounds = 3
 
-pub type Cable { pub readonly cord: Cord, pub velocities: List<Vector> }
+pub type Cable { pub cord: Cord, pub velocities: List<Vector> }
 
 pub fn Cable.new(cord: Cord) -> Cable {
   Cable { cord, velocities: List.filled(cord.beads.size, vec3(0.0, 0, 0)) }
@@ -34,11 +34,11 @@ pub fn Cable.step(edit self, stiffness: F64, confine: fn(edit List<Vector>)) {
     for (a, b) in pairs { push_apart(edit places, a, b) }
   }
 
-  confine(edit places)
   for i in 0..places.size {
     places[i] = before[i] + space.limited(places[i] - before[i], longest_move)
   }
 
+  confine(edit places)
   wanted = places.map(Point.near)
   @cord.move_to(wanted)
   for i, bead in @cord.beads {

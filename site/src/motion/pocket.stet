@@ -94,7 +94,7 @@ pub fn Pocket.confine(self, edit places: List<Vector>) {
   for edit place in places {
     for wall in walls {
       beyond = (place - @offset).dot(wall.outward) - wall.distance
-      if beyond > 0.0 { place -= wall.outward * beyond }
+      if beyond > 0.0 { place -= wall.outward * min(beyond, 3.0) }
     }
   }
 }

@@ -5,9 +5,11 @@ import ./space { Point }
 
 const max_tries = 12
 
-pub type Cord { pub readonly beads: List<Point> }
+pub type Cord { pub readonly beads: List<Point>, pub readonly is_held: Bool = false }
   // A cord never touches itself.
   claim @beads.size >= 2 and clearance.is_clear(@beads, @beads)
+  // While its ends are held, no loop can slip off one of them.
+  claim if @is_held { has_clear_ends(@beads) }
 
 // Returns none if the beads don't make a cord that's clear of itself.
 pub fn Cord.through(beads: [Point]) -> Cord? {
@@ -17,16 +19,45 @@ pub fn Cord.through(beads: [Point]) -> Cord? {
   Cord { beads }
 }
 
+// Until its ends are the leftmost and rightmost beads, there's no one way to join them round the
+// outside, and so the cord isn't any one knot.
+pub fn has_clear_ends(beads: [Point]) -> Bool {
+  require beads.size >= 2
+  spec a = beads[0].x
+  spec b = beads[beads.size - 1].x
+  claim result == every i in 1..beads.size - 1 { a < beads[i].x < b or b < beads[i].x < a }
+
+  (first, last) = (beads[0].x, beads[beads.size - 1].x)
+  beads[1..beads.size - 1].all(bead => min(first, last) < bead.x < max(first, last))
+}
+
+fn runs_rightward(beads: [Point]) -> Bool {
+  require beads.size >= 2
+
+  beads[0].x < beads[beads.size - 1].x
+}
+
+// Takes hold of both ends, if they're clear.
+pub fn Cord.hold(edit self) {
+  claim @beads == old @beads and @is_held == has_clear_ends(@beads)
+
+  @is_held = has_clear_ends(@beads)
+}
+
 // Moves each bead to where it's wanted, but holds back any links that might touch on the way.
 pub fn Cord.move_to(edit self, wanted: [Point]) {
   require wanted.size == @beads.size
   claim clearance.is_clear(old @beads, @beads)
   claim every i, bead in @beads { bead == wanted[i] or bead == (old @beads)[i] }
+  claim @is_held == old @is_held
+  claim if @is_held { runs_rightward(@beads) == runs_rightward(old @beads) }
 
   var next: List<Point> = copy wanted
   for _ in 0..max_tries {
     clashes = clearance.clashes(@beads, next)
     if clashes.is_empty() {
+      keeps_ends = has_clear_ends(next) and runs_rightward(next) == runs_rightward(@beads)
+      if @is_held and not keeps_ends { return }
       proof clearance.ends_clear(@beads, next)
       @beads = next
       return

@@ -41,3 +41,21 @@ test "slanting links can slide past each other, though the boxes round them over
   cord.move_to(wanted)
   expect cord.beads == wanted
 }
+
+fn bow(middle_x: F64) -> List<Point> { [at(-10, 0, 0), at(middle_x, 9, 0), at(10, 0, 0)] }
+
+test "the ends can only be held once they're outermost" {
+  (middle_x, is_clear) = each((9.0, true), (10.0, false), (-11.0, false))
+  var cord = cord_of(bow(middle_x))
+  cord.hold()
+  expect cord.is_held == is_clear
+}
+
+test "nothing gets past an end that's held" {
+  var cord = cord_of(bow(0))
+  cord.hold()
+  cord.move_to(each(bow(10), bow(-50), bow(0).reversed()))
+  expect cord.beads == bow(0)
+  cord.move_to(bow(9))
+  expect cord.beads == bow(9)
+}

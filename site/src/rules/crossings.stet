@@ -30,18 +30,6 @@ pub fn record(cord: Cord) -> List<Sighting> {
   sightings
 }
 
-// Until its ends are the leftmost and rightmost beads, there's no one way to join them round the
-// outside, and so the cord isn't any one knot.
-pub fn has_clear_ends(beads: [Point]) -> Bool {
-  require beads.size >= 2
-  spec a = beads[0].x
-  spec b = beads[beads.size - 1].x
-  claim result == every i in 1..beads.size - 1 { a < beads[i].x < b or b < beads[i].x < a }
-
-  (first, last) = (beads[0].x, beads[beads.size - 1].x)
-  beads[1..beads.size - 1].all(bead => min(first, last) < bead.x < max(first, last))
-}
-
 // Another link crosses this one, and cuts it in the ratio of `before` to `after`.
 data Hit { other: Int, is_over: Bool, before: Area, after: Area }
 

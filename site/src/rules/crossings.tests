@@ -32,12 +32,6 @@ test "a crossing that falls exactly on a bead is recorded once" {
   expect code(places) == [-1, 1]
 }
 
-test "an end that's inside the tangle isn't clear" {
-  expect not has_clear_ends(cord_of(curl(5)).beads)
-  expect not has_clear_ends(cord_of(curl(5) + [vec3(30.0, -10, 5)]).beads)
-  expect has_clear_ends(cord_of(curl(5) + [vec3(31.0, -10, 5)]).beads)
-}
-
 // A tangle on so coarse a lattice is full of ties, when it's seen along an axis.
 fn lattice_tangle(seed: Int, size: Int) -> List<Vector> {
   var rng = random.new(seed), places: List<Vector> = [vec3(-900, 0, 0), vec3(-100, 0, 0)]

@@ -1,0 +1,68 @@
+// Two hands that draw the cable's ends apart, and then hold it taut.
+import vectors { vec3 }
+import ../rules/space { Vector }
+import ./cable { Cable, step_seconds }
+
+const full_pull = 90_000.0
+
+pub type Haul {
+  // This is 1 if the last bead goes to the right, and -1 if it goes to the left.
+  side: F64,
+  seconds: F64 = 0.0,
+  widest: F64 = 0.0,
+  seconds_stalled: F64 = 0.0,
+  pub readonly is_taut: Bool = false,
+}
+
+// Each end goes to the side that it's already nearer.
+pub fn Haul.new(cable: Cable) -> Haul {
+  Haul { side: if cable.place(0).x < cable.place(cable.last()).x { 1.0 } else { -1.0 } }
+}
+
+// `strength` is 1 for an ordinary pull, and `roll` is the angle that a knot is turned to.
+pub fn Haul.step(edit self, edit cable: Cable, strength: F64 = 1.0, roll: F64 = 0.0) {
+  @seconds += step_seconds
+  steady(edit cable, roll)
+  @pull(edit cable, 0, -@side * strength)
+  @pull(edit cable, cable.last(), @side * strength)
+
+  cable.cord.hold()
+  is_held = cable.cord.is_held
+  stiffness = min(0.02 + 0.08 * @seconds, 0.22)
+  cable.step(stiffness, (edit places) => if is_held { keep_between_ends(edit places) })
+
+  span = (cable.place(cable.last()).x - cable.place(0).x).abs()
+  @seconds_stalled += step_seconds
+  if span > @widest + 4.0 { (@widest, @seconds_stalled) = (span, 0.0) }
+  if is_held and @seconds_stalled > 0.9 { @is_taut = true }
+}
+
+// An end is first lifted off the tangle, so that it isn't dragged through a loop on its way out.
+fn Haul.pull(self, edit cable: Cable, end: Int, strength: F64) {
+  (place, velocity) = (cable.place(end), cable.velocities[end])
+  lift = 130.0 * (2.0 - @seconds).clamp(0.0, 1.0)
+  guide = vec3(0, -place.y, lift - place.z) * 900.0 - vec3(0, velocity.y, velocity.z) * 60.0
+  outward = full_pull * strength * min(@seconds / 0.4, 1.0) - velocity.x * 60.0
+  cable.velocities[end] += (vec3(outward, guide.y * min(@seconds, 1.0), guide.z)) * step_seconds
+}
+
+// Calms the cable, lays its loops flat, and eases them toward the middle.
+fn steady(edit cable: Cable, roll: F64) {
+  facing = vec3(0, -roll.sin(), roll.cos())
+  for i in 1..cable.last() {
+    (place, velocity) = (cable.place(i), cable.velocities[i])
+    tangent = (cable.place(i + 1) - cable.place(i - 1)).normalize_or_zero()
+    sideways = velocity - tangent * velocity.dot(tangent)
+    flatten = facing * (-50.0 * place.dot(facing))
+    gather = vec3(-12.0 * place.x * (1.0 - tangent.x.abs()), 0, 0)
+    cable.velocities[i] += (flatten + gather - sideways * 6.0 - velocity * 0.8) * step_seconds
+  }
+}
+
+// The cord would refuse a move that took a loop past a hand, so this stops the loop there.
+fn keep_between_ends(edit places: List<Vector>) {
+  (first, last) = (places[0].x, places[places.size - 1].x)
+  for i in 1..places.size - 1 {
+    places[i].x = min(max(places[i].x, min(first, last) + 2.0), max(first, last) - 2.0)
+  }
+}
