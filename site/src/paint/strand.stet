@@ -1,0 +1,78 @@
+// Paints a cord as a smooth curve, with nearer parts over farther ones.
+import ../rules/space { Vector }
+import browser
+
+pub type Pen = CanvasRenderingContext2D
+
+pub data Look { width: F64, edge: Text, body: Text, shine: Text }
+
+pub const earphone = Look { width: 10.0, edge: "#3d4a5c", body: "#d5dbe3", shine: "#ffffff" }
+
+// The place on the curve that's `along` links from the first bead. It rounds off each bead's corner.
+pub fn curve_at(places: [Vector], along: F64) -> Vector {
+  last = places.size - 1
+  bead = along.round().to_int_clamped(0, last)
+  past = along.clamp(0.0, F64(last)) - F64(bead)
+  here = places[bead]
+  if bead == 0 { return here.mix(places[1], past) }
+  if bead == last { return here.mix(places[last - 1], -past) }
+
+  (entry, exit, t) = (here.mix(places[bead - 1], 0.5), here.mix(places[bead + 1], 0.5), past + 0.5)
+  entry.mix(here, t).mix(here.mix(exit, t), t)
+}
+
+// A stretch of cord that stays at one depth, and so can't cross itself.
+data Run { from: F64, to: F64, depth: Int }
+
+fn runs_from_back(places: [Vector]) -> List<Run> {
+  var runs = List<Run>()
+  for half in 0..2 * (places.size - 1) {
+    from = F64(half) / 2.0
+    depth = (curve_at(places, from + 0.25).z / 4.0).round().to_int_clamped(-9999, 9999)
+    if runs.last()?.depth == depth {
+      runs[runs.size - 1].to = from + 0.5
+    } else {
+      runs.push(Run { from, to: from + 0.5, depth })
+    }
+  }
+
+  runs.sorted_by(run => run.depth)
+}
+
+pub fn paint(pen: Pen, places: [Vector], look: Look) {
+  whole = Run { from: 0.0, to: F64(places.size - 1), depth: 0 }
+  stroke(pen, places, whole, "rgb(0 0 0 / 0.2)", look.width * 1.1, shift: look.width * 0.35)
+
+  // Each coat reaches a little past the one below, which hides the joins between runs.
+  for run in runs_from_back(places) {
+    stroke(pen, places, run, "rgb(4 10 24 / 0.2)", look.width * 1.55)
+    stroke(pen, places, run, look.edge, look.width, reach: 0.04)
+    stroke(pen, places, run, look.body, look.width * 0.8, reach: 0.16)
+    stroke(pen, places, run, look.shine, look.width * 0.36, reach: 0.34, shift: look.width * -0.09)
+  }
+}
+
+fn stroke(
+  pen: Pen,
+  places: [Vector],
+  run: Run,
+  color: Str,
+  width: F64,
+  reach: F64 = 0.0,
+  shift: F64 = 0.0,
+) {
+  var along = run.from - reach, start = curve_at(places, along) + shift
+  pen.begin_path()
+  pen.move_to(start.x, start.y)
+  while along < run.to + reach {
+    next = min((along + 0.5).floor() + 0.5, run.to + reach)
+    end = curve_at(places, next) + shift
+    control = (curve_at(places, (along + next) / 2.0) + shift) * 2.0 - start.mix(end, 0.5)
+    pen.quadratic_curve_to(control.x, control.y, end.x, end.y)
+    (along, start) = (next, end)
+  }
+
+  pen.stroke_style = color
+  pen.line_width = width
+  pen.stroke()
+}

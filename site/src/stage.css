@@ -1,0 +1,16 @@
+.stage { position: relative; align-self: start; overflow: hidden; border-radius: 14px; background: #1a2434 }
+
+/* The cloth is denim: a diagonal twill over uneven threads. */
+canvas {
+  display: block;
+  width: 100%;
+  height: min(max(100svh - 13.5rem, 20rem), 44rem, 100vw);
+  background:
+    radial-gradient(ellipse at 50% 40%, transparent 35%, rgb(4 10 24 / 0.5)),
+    repeating-linear-gradient(120deg, rgb(255 255 255 / 0.05) 0, transparent 2px, rgb(0 0 0 / 0.1) 4px, rgb(255 255 255 / 0.05) 5px),
+    repeating-linear-gradient(90deg, transparent 0 11px, rgb(255 255 255 / 0.015) 11px 13px),
+    #2c4a75;
+}
+
+.controls { display: flex; flex-wrap: wrap; align-items: center; gap: 0.5rem; padding: 0.75rem 1rem 1rem }
+.controls > button { min-height: 2.75rem }
