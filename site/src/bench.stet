@@ -10,6 +10,4 @@ pub fn start_over() { @current = fresh_scene() }
 pub fn shake() { @current.shake() }
 pub fn stop_shaking() { @current.stop_shaking() }
 
-pub fn advance(seconds: F64) {
-  @current.advance(seconds)
-}
+pub fn advance(seconds: F64) { @current.advance(seconds) }

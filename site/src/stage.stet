@@ -1,12 +1,17 @@
 // The canvas, and the controls under it.
-import ./bench
-import ./paint/picture
 import browser
 import icons { Icon }
+import ./bench
+import ./paint/picture
 
 pub view Stage() {
   <section class="stage" id="stage" aria-label="The pocket">
-    <canvas id="cable" role="img" aria-label="An earphone cable" on.mount={await animate(element)}></canvas>
+    <canvas
+      id="cable"
+      role="img"
+      aria-label="An earphone cable"
+      on.mount={await animate(element)}
+    ></canvas>
     <Controls/>
   </section>
 }
@@ -41,10 +46,15 @@ fn repaint(canvas: HTMLCanvasElement) {
 
 view Controls() {
   <div class="controls">
-    <button class="primary" on.click={if bench.phase == :shaking { bench.stop_shaking() } else { bench.shake() }}>
+    <button
+      class="primary"
+      on.click={if bench.phase == :shaking { bench.stop_shaking() } else { bench.shake() }}
+    >
       <Icon name={icons.vibrate}/>
       if bench.phase == :shaking { "Stop shaking" } else { "Shake the pocket" }
     </button>
-    <button class="ghost" on.click={bench.start_over()}><Icon name={icons.rotate_ccw}/>"Fresh cord"</button>
+    <button class="ghost" on.click={bench.start_over()}>
+      <Icon name={icons.rotate_ccw}/>"Fresh cord"
+    </button>
   </div>
 }

@@ -12,7 +12,7 @@ pub const corners: List<Vector> = [
 ]
 
 const seam_width = 22.0
-const half_depth = 60.0
+const half_depth = 50.0
 const top_speed = 1100.0
 
 data Wall { outward: Vector, distance: F64 }
@@ -56,7 +56,7 @@ pub fn Pocket.step(edit self, edit cable: Cable, goal: Vector) {
   @offset += velocity * step_seconds
   @agitation += (min(velocity.length() / 450.0, 1.0) - @agitation) * 6.0 * step_seconds
   @tumble(edit cable, velocity)
-  cable.step(0.03 * @agitation, (edit places) => @confine(edit places))
+  cable.step(0.26 * @agitation, (edit places) => @confine(edit places))
 }
 
 fn Pocket.tumble(edit self, edit cable: Cable, cloth_velocity: Vector) {
@@ -67,11 +67,13 @@ fn Pocket.tumble(edit self, edit cable: Cable, cloth_velocity: Vector) {
     churn = vec3(
       (place.y / 70.0 + @fold.x).sin(),
       (place.x / 70.0 + @fold.y).sin(),
-      (F64(i) / 4.0 + @fold.z).sin(),
+      (F64(i) / 7.0 + @fold.z).sin(),
     )
+    spreading = vec3(place.x, place.y, 0) * 3.0
     pressing = vec3(0, 0, -place.z * 150.0)
     rubbing = (cloth_velocity - cable.velocities[i]) * grip
-    cable.velocities[i] += (pressing.mix(churn * 2000.0, @agitation) + rubbing) * step_seconds
+    cable.velocities[i] += (pressing.mix(churn * 1200.0 + spreading, @agitation) + rubbing)
+      * step_seconds
   }
 
   @fling(edit cable, 0, 0, 1)
@@ -83,7 +85,7 @@ fn Pocket.tumble(edit self, edit cable: Cable, cloth_velocity: Vector) {
 fn Pocket.fling(edit self, edit cable: Cable, which: Int, end: Int, neck: Int) {
   if @rng.chance(7.0 * step_seconds) { @flings[which] = any_direction(edit @rng) }
   ahead = (cable.place(end) - cable.place(neck)).normalize_or_zero()
-  cable.velocities[end] += (ahead + @flings[which] * 0.7) * (60_000.0 * @agitation * step_seconds)
+  cable.velocities[end] += (ahead + @flings[which] * 0.7) * (90_000.0 * @agitation * step_seconds)
 }
 
 fn any_direction(edit rng: random.Rng) -> Vector {

@@ -1,8 +1,8 @@
 // Paints one frame of the scene.
+import browser
 import ../motion/scene { Scene }
 import ./props
 import ./strand { Pen }
-import browser
 
 pub fn paint(pen: Pen, scene: Scene, width: F64, height: F64) {
   places = scene.cable.cord.beads.map(bead => bead.place())

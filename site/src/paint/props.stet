@@ -1,9 +1,9 @@
 // Paints the pocket, and the plug and the earbud on the cable's ends.
+import browser
+import math { tau }
 import ../motion/pocket
 import ../rules/space { Vector }
 import ./strand { Pen }
-import browser
-import math { tau }
 
 pub fn disc(pen: Pen, x: F64, y: F64, radius: F64, color: Str) {
   pen.begin_path()
@@ -86,7 +86,9 @@ fn paint_stitches(pen: Pen) {
   }
 
   for corner in pocket.corners[..2] {
-    for (radius, color) in [(11.0, "#5d2f14"), (9.5, "#d08a52"), (5.0, "#8a4a22"), (3.0, "#f3c49a")] {
+    for (radius, color) in [
+      (11.0, "#5d2f14"), (9.5, "#d08a52"), (5.0, "#8a4a22"), (3.0, "#f3c49a"),
+    ] {
       disc(pen, corner.x, corner.y, radius, color)
     }
   }

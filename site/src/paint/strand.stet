@@ -1,6 +1,6 @@
 // Paints a cord as a smooth curve, with nearer parts over farther ones.
-import ../rules/space { Vector }
 import browser
+import ../rules/space { Vector }
 
 pub type Pen = CanvasRenderingContext2D
 
@@ -8,7 +8,8 @@ pub data Look { width: F64, edge: Text, body: Text, shine: Text }
 
 pub const earphone = Look { width: 10.0, edge: "#3d4a5c", body: "#d5dbe3", shine: "#ffffff" }
 
-// The place on the curve that's `along` links from the first bead. It rounds off each bead's corner.
+// The place on the curve that's `along` links from the first bead. It rounds off each bead's
+// corner.
 pub fn curve_at(places: [Vector], along: F64) -> Vector {
   last = places.size - 1
   bead = along.round().to_int_clamped(0, last)
@@ -46,9 +47,9 @@ pub fn paint(pen: Pen, places: [Vector], look: Look) {
   // Each coat reaches a little past the one below, which hides the joins between runs.
   for run in runs_from_back(places) {
     stroke(pen, places, run, "rgb(4 10 24 / 0.2)", look.width * 1.55)
-    stroke(pen, places, run, look.edge, look.width, reach: 0.04)
-    stroke(pen, places, run, look.body, look.width * 0.8, reach: 0.16)
-    stroke(pen, places, run, look.shine, look.width * 0.36, reach: 0.34, shift: look.width * -0.09)
+    stroke(pen, places, run, look.edge, look.width, reach: 0.02)
+    stroke(pen, places, run, look.body, look.width * 0.8, reach: 0.25)
+    stroke(pen, places, run, look.shine, look.width * 0.36, reach: 0.6, shift: look.width * -0.09)
   }
 }
 
