@@ -11,7 +11,7 @@
   --brass: #e8b95c;
 }
 
-body { background: var(--night) }
+:root, body, main { background: var(--night) }
 
 main { max-width: 80rem; margin: 0 auto; padding: 1rem clamp(0.75rem, 2.5vw, 2rem) 3rem }
 

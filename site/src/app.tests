@@ -13,3 +13,16 @@ test "a shake ends by itself, or when it's stopped" {
   wait(2s)
   expect tab.is_visible("Shake the pocket")
 }
+
+test "pulling takes the pocket away, and a fresh cord brings it back" {
+  tab = open_tab("/")
+  tab.set_frame_rate(20)
+  wait(100ms)
+  expect tab.color_at(css("#cable"), 406, 500).a == 255
+  tab.click("Pull the ends apart")
+  wait(7s)
+  expect tab.color_at(css("#cable"), 406, 330).a == 0
+  tab.click("Fresh cord")
+  wait(2s)
+  expect tab.color_at(css("#cable"), 406, 500).a == 255
+}

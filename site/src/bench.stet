@@ -1,13 +1,44 @@
 // The cable that's being worked on.
 import ./motion/scene { Scene }
+import ./paint/camera { Camera, Frame }
+import ./paint/picture { Picture }
+import ./rules/crossings
 
-pub var current = fresh_scene()
+var current = fresh_scene()
+var frame = camera.on_pocket
+
 pub live phase = @current.phase()
+live cord = @current.cable.cord
+live sightings = crossings.record(@cord)
 
 fn fresh_scene() -> Scene { Scene(Random.below(1_000_000_000)) }
 
 pub fn start_over() { @current = fresh_scene() }
 pub fn shake() { @current.shake() }
 pub fn stop_shaking() { @current.stop_shaking() }
+pub fn draw_apart() { @current.draw_apart() }
 
-pub fn advance(seconds: F64) { @current.advance(seconds) }
+pub fn advance(seconds: F64) {
+  if not @current.is_still() { @current.advance(seconds) }
+  @frame = @frame.eased_toward(wanted_frame(), seconds)
+}
+
+// The camera backs away to follow the ends, and then closes in on whatever is left between them.
+fn wanted_frame() -> Frame {
+  places = @cord.places()
+  whole = camera.around(places, 150)
+  match @phase {
+    :pocketed | :shaking => camera.on_pocket
+    :drawing => whole
+    :taut => camera.on_knot(places, @sightings, 50) else whole
+  }
+}
+
+pub fn picture_for(width: F64, height: F64) -> Picture {
+  Picture {
+    camera: Camera { frame: @frame, width, height },
+    cord: @cord,
+    pocket_offset: @current.pocket.offset,
+    pocket_opacity: @current.pocket_opacity(),
+  }
+}

@@ -11,6 +11,3 @@ canvas {
     repeating-linear-gradient(90deg, transparent 0 11px, rgb(255 255 255 / 0.015) 11px 13px),
     #2c4a75;
 }
-
-.controls { display: flex; flex-wrap: wrap; align-items: center; gap: 0.5rem; padding: 0.75rem 1rem 1rem }
-.controls > button { min-height: 2.75rem }

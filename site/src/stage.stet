@@ -1,8 +1,8 @@
 // The canvas, and the controls under it.
 import browser
-import icons { Icon }
 import ./bench
-import ./paint/picture
+import ./controls { Controls }
+import ./paint/picture { Picture }
 
 pub view Stage() {
   <section class="stage" id="stage" aria-label="The pocket">
@@ -18,8 +18,12 @@ pub view Stage() {
 
 fn animate(canvas: HTMLCanvasElement) {
   var last_frame = await Window.next_frame()
+  var painted: (Picture, F64)? = none
   loop {
-    repaint(canvas)
+    wanted = bench.picture_for(F64(canvas.client_width), F64(canvas.client_height))
+    sharpness = min(window.device_pixel_ratio, 2.0)
+    if painted != (wanted, sharpness) { repaint(canvas, wanted, sharpness) }
+    painted = (wanted, sharpness)
     now = await Window.next_frame()
 
     // A hidden tab gets no frames, so a long gap counts as a short one.
@@ -28,10 +32,9 @@ fn animate(canvas: HTMLCanvasElement) {
   }
 }
 
-fn repaint(canvas: HTMLCanvasElement) {
+fn repaint(canvas: HTMLCanvasElement, wanted: Picture, sharpness: F64) {
   pen = canvas.get_context("2d") else return
-  (width, height) = (F64(canvas.client_width), F64(canvas.client_height))
-  sharpness = min(window.device_pixel_ratio, 2.0)
+  (width, height) = (wanted.camera.width, wanted.camera.height)
   across = (width * sharpness).to_int_clamped(1, 8192)
   down = (height * sharpness).to_int_clamped(1, 8192)
   if canvas.width != across or canvas.height != down {
@@ -41,20 +44,5 @@ fn repaint(canvas: HTMLCanvasElement) {
 
   pen.set_transform(sharpness, 0, 0, sharpness, 0, 0)
   pen.clear_rect(0, 0, width, height)
-  picture.paint(pen, bench.current, width, height)
-}
-
-view Controls() {
-  <div class="controls">
-    <button
-      class="primary"
-      on.click={if bench.phase == :shaking { bench.stop_shaking() } else { bench.shake() }}
-    >
-      <Icon name={icons.vibrate}/>
-      if bench.phase == :shaking { "Stop shaking" } else { "Shake the pocket" }
-    </button>
-    <button class="ghost" on.click={bench.start_over()}>
-      <Icon name={icons.rotate_ccw}/>"Fresh cord"
-    </button>
-  </div>
+  wanted.paint(pen)
 }

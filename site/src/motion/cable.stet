@@ -25,7 +25,7 @@ pub fn Cable.place(self, bead: Int) -> Vector { @cord.beads[bead].place() }
 // `stiffness` is the share of each bend that's straightened in one step, and `confine` moves beads
 // that have strayed.
 pub fn Cable.step(edit self, stiffness: F64, confine: fn(edit List<Vector>)) {
-  before = @cord.beads.map(bead => bead.place())
+  before = @cord.places()
   var places = List.filled_by(before.size, i => before[i] + @velocities[i] * step_seconds)
   straighten(edit places, stiffness)
   pairs = near_pairs(before)

@@ -3,21 +3,28 @@ import vectors { vec3 }
 import ../rules/space { Vector }
 import ./cable { Cable, step_seconds }
 
-const full_pull = 90_000.0
+const full_pull = 80_000.0
+
+// Once the cable will go no further, the hands ease off, and the knot opens enough to be read.
+const easing_seconds = 1.6
+const eased_share = 0.27
 
 pub type Haul {
   // This is 1 if the last bead goes to the right, and -1 if it goes to the left.
   side: F64,
-  seconds: F64 = 0.0,
+  pub readonly seconds: F64 = 0.0,
   widest: F64 = 0.0,
   seconds_stalled: F64 = 0.0,
-  pub readonly is_taut: Bool = false,
+  seconds_eased: F64 = 0.0,
 }
 
 // Each end goes to the side that it's already nearer.
 pub fn Haul.new(cable: Cable) -> Haul {
   Haul { side: if cable.place(0).x < cable.place(cable.last()).x { 1.0 } else { -1.0 } }
 }
+
+pub fn Haul.is_easing(self) -> Bool { @seconds_eased > 0.0 }
+pub fn Haul.is_taut(self) -> Bool { @seconds_eased >= easing_seconds }
 
 // `strength` is 1 for an ordinary pull, and `roll` is the angle that a knot is turned to.
 pub fn Haul.step(edit self, edit cable: Cable, strength: F64 = 1.0, roll: F64 = 0.0) {
@@ -34,7 +41,7 @@ pub fn Haul.step(edit self, edit cable: Cable, strength: F64 = 1.0, roll: F64 = 
   span = (cable.place(cable.last()).x - cable.place(0).x).abs()
   @seconds_stalled += step_seconds
   if span > @widest + 4.0 { (@widest, @seconds_stalled) = (span, 0.0) }
-  if is_held and @seconds_stalled > 0.9 { @is_taut = true }
+  if @is_easing() or (is_held and @seconds_stalled > 0.5) { @seconds_eased += step_seconds }
 }
 
 // An end is first lifted off the tangle, so that it isn't dragged through a loop on its way out.
@@ -42,7 +49,8 @@ fn Haul.pull(self, edit cable: Cable, end: Int, strength: F64) {
   (place, velocity) = (cable.place(end), cable.velocities[end])
   lift = 130.0 * (2.0 - @seconds).clamp(0.0, 1.0)
   guide = vec3(0, -place.y, lift - place.z) * 900.0 - vec3(0, velocity.y, velocity.z) * 60.0
-  outward = full_pull * strength * min(@seconds / 0.4, 1.0) - velocity.x * 60.0
+  share = if @is_easing() { eased_share } else { min(@seconds / 0.4, 1.0) }
+  outward = full_pull * strength * share - velocity.x * 60.0
   cable.velocities[end] += (vec3(outward, guide.y * min(@seconds, 1.0), guide.z)) * step_seconds
 }
 

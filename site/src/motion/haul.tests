@@ -18,7 +18,7 @@ fn determinant_of(cord: Cable) -> Text {
 
 fn draw_apart(edit cord: Cable) -> Haul {
   var haul = Haul(cord)
-  while not haul.is_taut and haul.seconds < 8.0 { haul.step(edit cord) }
+  while not haul.is_taut() and haul.seconds < 8.0 { haul.step(edit cord) }
   haul
 }
 
@@ -27,7 +27,7 @@ test "a shaken cable comes taut with its ends clear, and is knotted some of the 
   var found = List<Text>()
   for seed in 0..8 {
     var cord = shaken(seed, 6)
-    expect draw_apart(edit cord).is_taut
+    expect draw_apart(edit cord).is_taut()
     expect cord.cord.is_held
     found.push(determinant_of(cord))
   }
@@ -37,7 +37,7 @@ test "a shaken cable comes taut with its ends clear, and is knotted some of the 
 
 test "a coil that was never shaken pulls straight" {
   var cord = Cable(pocket.fresh_coil())
-  expect draw_apart(edit cord).is_taut
+  expect draw_apart(edit cord).is_taut()
   expect crossings.record(cord.cord).is_empty()
 }
 

@@ -1,17 +1,55 @@
 // Paints one frame of the scene.
 import browser
-import ../motion/scene { Scene }
+import vectors { vec3 }
+import ../rules/cord { Cord }
+import ../rules/space { Vector }
+import ./camera { Camera }
 import ./props
 import ./strand { Pen }
 
-pub fn paint(pen: Pen, scene: Scene, width: F64, height: F64) {
-  places = scene.cable.cord.beads.map(bead => bead.place())
-  scale = min(width / 600.0, height / 560.0)
+// All that a frame depends on, so that one which hasn't changed needn't be painted.
+pub data Picture { camera: Camera, cord: Cord, pocket_offset: Vector, pocket_opacity: F64 }
+
+pub fn Picture.paint(self, pen: Pen) {
+  places = @cord.places()
+  through(pen, @camera, () => {
+    props.paint_pocket(pen, @pocket_offset, @pocket_opacity)
+    paint_cable(pen, places, @camera)
+  })
+
+  if @pocket_opacity == 0.0 and @camera.zoom() > 0.8 { @paint_overview(pen, places) }
+}
+
+// In a close-up the ends are out of sight, so the whole cable is shown small along the bottom.
+fn Picture.paint_overview(self, pen: Pen, places: [Vector]) {
+  whole = camera.around(places, 150)
+  strip = Camera {
+    frame: camera.Frame { ..whole, height: 1 },
+    width: @camera.width,
+    height: @camera.width / 14.0,
+  }
+
   pen.save()
-  pen.translate(width / 2.0, height / 2.0)
-  pen.scale(scale, scale)
-  props.paint_pocket(pen, scene.pocket.offset, 1.0)
+  pen.translate(0, @camera.height - strip.height)
+  pen.begin_path()
+  pen.rect(0, 0, strip.width, strip.height)
+  pen.clip()
+  pen.fill_style = "rgb(10 20 38 / 0.7)"
+  pen.fill()
+  through(pen, strip, () => paint_cable(pen, places, strip))
+  pen.restore()
+}
+
+fn paint_cable(pen: Pen, places: [Vector], lens: Camera) {
   strand.paint(pen, places, strand.earphone)
-  props.paint_ends(pen, places, 1.0)
+  props.paint_ends(pen, places, max(1.0, 0.6 / lens.zoom()))
+}
+
+fn through(pen: Pen, lens: Camera, paint: fn()) {
+  origin = lens.to_screen(vec3(0, 0, 0))
+  pen.save()
+  pen.translate(origin.x, origin.y)
+  pen.scale(lens.zoom(), lens.zoom())
+  paint()
   pen.restore()
 }

@@ -1,7 +1,7 @@
 // The cord's shape. Other modules can't write its beads, so whatever the physics asks for, a cord
 // only ever changes by `move_to`, which never lets it pass through itself.
 import ./clearance
-import ./space { Point }
+import ./space { Point, Vector }
 
 const max_tries = 12
 
@@ -18,6 +18,8 @@ pub fn Cord.through(beads: [Point]) -> Cord? {
   if beads.size < 2 or not clearance.clashes(beads, beads).is_empty() { return none }
   Cord { beads }
 }
+
+pub fn Cord.places(self) -> List<Vector> { @beads.map(bead => bead.place()) }
 
 // Until its ends are the leftmost and rightmost beads, there's no one way to join them round the
 // outside, and so the cord isn't any one knot.
