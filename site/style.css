@@ -21,6 +21,23 @@ main { max-width: 80rem; margin: 0 auto; padding: 1rem clamp(0.75rem, 2.5vw, 2re
 
 .bench { display: grid; grid-template-columns: minmax(0, 1fr) 24rem; gap: 1.25rem }
 
+/* A brass plate with a screw at each end. */
+.plate {
+  flex: none;
+  min-width: 2.3em;
+  padding: 0.2em 0.65em;
+  border-radius: 0.22em;
+  background:
+    radial-gradient(circle at 0.25em 50%, #6b4a14 0.06em, transparent 0.085em),
+    radial-gradient(circle at calc(100% - 0.25em) 50%, #6b4a14 0.06em, transparent 0.085em),
+    linear-gradient(160deg, #f9e3a1, var(--brass) 45%, #c08f32);
+  box-shadow: inset 0 0 0 1px #8f6a22, 0 2px 3px rgb(0 0 0 / 0.35);
+  color: #3a2807;
+  font: bold 1.25rem / 1.15 var(--font-heading);
+  font-variant-numeric: lining-nums;
+  text-align: center;
+}
+
 @media (max-width: 60rem) {
   .bench { grid-template-columns: minmax(0, 1fr) }
 }

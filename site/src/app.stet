@@ -1,3 +1,4 @@
+import ./logbook { Logbook }
 import ./stage { Stage }
 
 view Page() {
@@ -8,6 +9,7 @@ view Page() {
     </header>
     <div class="bench">
       <Stage/>
+      <Logbook/>
     </div>
   </main>
 }

@@ -26,3 +26,15 @@ test "pulling takes the pocket away, and a fresh cord brings it back" {
   wait(2s)
   expect tab.color_at(css("#cable"), 406, 500).a == 255
 }
+
+test "there's no determinant until the ends are apart, and an unshaken coil then gives 1" {
+  tab = open_tab("/")
+  tab.set_frame_rate(20)
+  expect tab.texts(css("#determinant")) == ["?"]
+  tab.click("Pull the ends apart")
+  wait(1s)
+  expect tab.texts(css("#determinant")) == ["?"]
+  wait(6s)
+  expect tab.texts(css("#determinant")) == ["1"]
+  expect tab.texts(css("#crossing-count")) == ["0 crossings"]
+}

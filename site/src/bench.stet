@@ -3,17 +3,26 @@ import ./motion/scene { Scene }
 import ./paint/camera { Camera, Frame }
 import ./paint/picture { Picture }
 import ./rules/crossings
+import ./rules/diagram
 
 var current = fresh_scene()
 var frame = camera.on_pocket
 
+// The crossing that's being pointed at in the list.
+pub var picked: Int? = none
+
 pub live phase = @current.phase()
 live cord = @current.cable.cord
 live sightings = crossings.record(@cord)
+pub live passes = @sightings.map(it => it.pass)
+
+// This is worked out afresh whenever the list changes, so it's seen to survive, and not made to.
+pub live determinant = if @phase == :taut { some(diagram.determinant(@passes)) } else { none }
 
 fn fresh_scene() -> Scene { Scene(Random.below(1_000_000_000)) }
 
 pub fn start_over() { @current = fresh_scene() }
+pub fn pick(crossing: Int?) { @picked = crossing }
 pub fn shake() { @current.shake() }
 pub fn stop_shaking() { @current.stop_shaking() }
 pub fn draw_apart() { @current.draw_apart() }
@@ -40,5 +49,7 @@ pub fn picture_for(width: F64, height: F64) -> Picture {
     cord: @cord,
     pocket_offset: @current.pocket.offset,
     pocket_opacity: @current.pocket_opacity(),
+    tagged: if @phase is :shaking | :drawing { [] } else { @sightings },
+    picked: @picked,
   }
 }

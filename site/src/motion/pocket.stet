@@ -69,7 +69,7 @@ fn Pocket.tumble(edit self, edit cable: Cable, cloth_velocity: Vector) {
       (place.x / 70.0 + @fold.y).sin(),
       (F64(i) / 7.0 + @fold.z).sin(),
     )
-    spreading = vec3(place.x, place.y, 0) * 3.0
+    spreading = space.flat(place) * 3.0
     pressing = vec3(0, 0, -place.z * 150.0)
     rubbing = (cloth_velocity - cable.velocities[i]) * grip
     cable.velocities[i] += (pressing.mix(churn * 1200.0 + spreading, @agitation) + rubbing)

@@ -42,8 +42,7 @@ pub fn Camera.to_screen(self, place: Vector) -> Vector {
 }
 
 pub fn Camera.to_world(self, x: F64, y: F64) -> Vector {
-  place = @frame.center + vec3(x - @width / 2.0, y - @height / 2.0, 0) / @zoom()
-  vec3(place.x, place.y, 0)
+  space.flat(@frame.center) + vec3(x - @width / 2.0, y - @height / 2.0, 0) / @zoom()
 }
 
 test "a frame is centered on its canvas, and fills the tighter dimension" {

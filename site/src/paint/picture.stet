@@ -2,13 +2,22 @@
 import browser
 import vectors { vec3 }
 import ../rules/cord { Cord }
+import ../rules/crossings { Sighting }
 import ../rules/space { Vector }
 import ./camera { Camera }
 import ./props
 import ./strand { Pen }
+import ./tags
 
 // All that a frame depends on, so that one which hasn't changed needn't be painted.
-pub data Picture { camera: Camera, cord: Cord, pocket_offset: Vector, pocket_opacity: F64 }
+pub data Picture {
+  camera: Camera,
+  cord: Cord,
+  pocket_offset: Vector,
+  pocket_opacity: F64,
+  tagged: List<Sighting>,
+  picked: Int?,
+}
 
 pub fn Picture.paint(self, pen: Pen) {
   places = @cord.places()
@@ -17,6 +26,7 @@ pub fn Picture.paint(self, pen: Pen) {
     paint_cable(pen, places, @camera)
   })
 
+  tags.paint(pen, places, @tagged, @camera, @picked)
   if @pocket_opacity == 0.0 and @camera.zoom() > 0.8 { @paint_overview(pen, places) }
 }
 

@@ -22,6 +22,11 @@ pub fn curve_at(places: [Vector], along: F64) -> Vector {
   entry.mix(here, t).mix(here.mix(exit, t), t)
 }
 
+// The way that the curve runs on the screen.
+pub fn heading_at(places: [Vector], along: F64) -> Vector {
+  space.flat(curve_at(places, along + 0.1) - curve_at(places, along - 0.1)).normalize_or_zero()
+}
+
 // A stretch of cord that stays at one depth, and so can't cross itself.
 data Run { from: F64, to: F64, depth: Int }
 

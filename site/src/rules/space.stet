@@ -22,6 +22,8 @@ fn snap(units: F64) -> Coordinate {
 
 pub fn Point.place(self) -> Vector { vec3(F64(@x), F64(@y), F64(@z)) / grid_steps }
 
+pub fn flat(vector: Vector) -> Vector { vec3(vector.x, vector.y, 0) }
+
 pub fn limited(vector: Vector, most: F64) -> Vector {
   length = vector.length()
   if length > most { vector * (most / length) } else { vector }

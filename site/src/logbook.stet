@@ -1,0 +1,56 @@
+// The sheet beside the canvas, which says what has been found.
+import ./bench
+
+pub view Logbook() {
+  <aside class="logbook light" aria-label="Logbook">
+    <Determinant/>
+    <CrossingList/>
+  </aside>
+}
+
+view Determinant() {
+  <section class="reading" role="status">
+    <div>
+      <h2>"Knot determinant"</h2>
+      <p>
+        match bench.phase {
+          :pocketed
+            | :shaking => "A loose end can still slip out, so pull the ends apart to get a number."
+          :drawing => "Drawing the ends apart. Whatever isn’t a knot will fall out."
+          :taut => "Worked out exactly from the crossing list. No wiggling will change it."
+        }
+      </p>
+    </div>
+    <strong class="plate" id="determinant">
+      if bench.determinant is some(number) { "{number}" } else { "?" }
+    </strong>
+  </section>
+}
+
+view CrossingList() {
+  <section>
+    <h2>
+      "Crossing list "
+      <small id="crossing-count">
+        {(bench.passes.size / 2).with_noun("crossing", "crossings")}
+      </small>
+    </h2>
+    if bench.passes.is_empty() {
+      <p>"The cord doesn’t cross itself anywhere."</p>
+    } else {
+      <p>"From the plug to the earbud, the cord goes:"</p>
+    }
+    <ol class="passes" on.pointerleave={bench.pick(none)}>
+      for i, pass in bench.passes key i {
+        <li
+          class.over={pass.is_over}
+          class.picked={bench.picked == pass.crossing}
+          on.pointerenter={bench.pick(pass.crossing)}
+        >
+          if pass.is_over { "over " } else { "under " }
+          <b>"{pass.crossing}"</b>
+        </li>
+      }
+    </ol>
+  </section>
+}
