@@ -21,6 +21,8 @@ main { max-width: 80rem; margin: 0 auto; padding: 1rem clamp(0.75rem, 2.5vw, 2re
 
 .bench { display: grid; grid-template-columns: minmax(0, 1fr) 24rem; gap: 1.25rem }
 
+.felt { background: radial-gradient(ellipse at 50% 30%, #1f4a44, #12302e); box-shadow: inset 0 2px 14px rgb(0 0 0 / 0.6) }
+
 /* A brass plate with a screw at each end. */
 .plate {
   flex: none;

@@ -37,4 +37,5 @@ test "there's no determinant until the ends are apart, and an unshaken coil then
   wait(6s)
   expect tab.texts(css("#determinant")) == ["1"]
   expect tab.texts(css("#crossing-count")) == ["0 crossings"]
+  expect tab.texts(css("#matches h2, #matches .name")) == ["Possible match", "No knot 0₁"]
 }

@@ -1,9 +1,13 @@
 // The sheet beside the canvas, which says what has been found.
+import big { Integer }
 import ./bench
+import ./exhibit { Specimen }
+import ./rules/knots
 
 pub view Logbook() {
   <aside class="logbook light" aria-label="Logbook">
     <Determinant/>
+    if bench.determinant is some(number) { <Matches determinant={number}/> }
     <CrossingList/>
   </aside>
 }
@@ -24,6 +28,33 @@ view Determinant() {
     <strong class="plate" id="determinant">
       if bench.determinant is some(number) { "{number}" } else { "?" }
     </strong>
+  </section>
+}
+
+view Matches(determinant: Integer) {
+  live matches = knots.possible_matches(determinant)
+
+  <section id="matches">
+    if @matches.is_empty() {
+      <h2>"An unnamed tangle"</h2>
+      <p>
+        "It’s truly knotted, but no knot of seven crossings or fewer has determinant {determinant}, so it gets no name here."
+      </p>
+    } else {
+      <h2>
+        if @matches.size == 1 { "Possible match" } else { "Possible matches" }
+      </h2>
+      <div class="felt">
+        for knot in @matches { <Specimen knot={knot}/> }
+      </div>
+      <p>
+        if @matches.has(:unknot) {
+          "It seems not to be knotted, though some intricate knots have determinant 1 too."
+        } else {
+          "It’s truly knotted, but a name is only a guess: different knots can share a number."
+        }
+      </p>
+    }
   </section>
 }
 

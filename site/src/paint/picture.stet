@@ -55,7 +55,7 @@ fn paint_cable(pen: Pen, places: [Vector], lens: Camera) {
   props.paint_ends(pen, places, max(1.0, 0.6 / lens.zoom()))
 }
 
-fn through(pen: Pen, lens: Camera, paint: fn()) {
+pub fn through(pen: Pen, lens: Camera, paint: fn()) {
   origin = lens.to_screen(vec3(0, 0, 0))
   pen.save()
   pen.translate(origin.x, origin.y)

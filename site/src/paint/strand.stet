@@ -1,12 +1,21 @@
 // Paints a cord as a smooth curve, with nearer parts over farther ones.
 import browser
+import vectors { vec3 }
 import ../rules/space { Vector }
 
 pub type Pen = CanvasRenderingContext2D
 
-pub data Look { width: F64, edge: Text, body: Text, shine: Text }
+pub data Look { width: F64, edge: Text, body: Text, shine: Text, is_twisted: Bool = false }
 
 pub const earphone = Look { width: 10.0, edge: "#3d4a5c", body: "#d5dbe3", shine: "#ffffff" }
+
+pub const manila = Look {
+  width: 13.0,
+  edge: "#4a3014",
+  body: "#c79a56",
+  shine: "#ebcb8f",
+  is_twisted: true,
+}
 
 // The place on the curve that's `along` links from the first bead. It rounds off each bead's
 // corner.
@@ -55,7 +64,25 @@ pub fn paint(pen: Pen, places: [Vector], look: Look) {
     stroke(pen, places, run, look.edge, look.width, reach: 0.02)
     stroke(pen, places, run, look.body, look.width * 0.8, reach: 0.25)
     stroke(pen, places, run, look.shine, look.width * 0.36, reach: 0.6, shift: look.width * -0.09)
+    if look.is_twisted { paint_twist(pen, places, run, look.width) }
   }
+}
+
+// Draws the slanting grooves between a rope's yarns.
+fn paint_twist(pen: Pen, places: [Vector], run: Run, width: F64) {
+  var along = run.from - 0.5
+  pen.begin_path()
+  while along <= run.to + 0.5 {
+    (middle, heading) = (curve_at(places, along), heading_at(places, along))
+    slant = (heading + vec3(-heading.y, heading.x, 0)) * (width * 0.38)
+    pen.move_to(middle.x - slant.x, middle.y - slant.y)
+    pen.line_to(middle.x + slant.x, middle.y + slant.y)
+    along += 0.5
+  }
+
+  pen.stroke_style = "#85602c"
+  pen.line_width = 1.3
+  pen.stroke()
 }
 
 fn stroke(

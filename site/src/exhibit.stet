@@ -1,0 +1,28 @@
+// A knot's picture and its label.
+import browser
+import ./motion/specimens
+import ./paint/portrait
+import ./paint/strand { Look }
+import ./rules/cord { Cord }
+import ./rules/knots { Knot }
+
+pub view Specimen(knot: Knot) {
+  live cord = specimens.tie(knot)
+
+  <div class="exhibit">
+    <Portrait cord={@cord} look={strand.manila}/>
+    <span class="name">"{knot.title} " <small>{knot.symbol}</small></span>
+  </div>
+}
+
+// This is painted once, so give it a key if its cord can change.
+view Portrait(cord: Cord, look: Look) {
+  <canvas
+    width="440"
+    height="240"
+    aria-hidden="true"
+    on.mount={
+      if element.get_context("2d") is some(pen) { portrait.paint(pen, cord, look, 440, 240) }
+    }
+  ></canvas>
+}
