@@ -1,3 +1,5 @@
+import widgets/dialog
+import ./board { Board }
 import ./logbook { Logbook }
 import ./stage { Stage }
 
@@ -11,5 +13,7 @@ view Page() {
       <Stage/>
       <Logbook/>
     </div>
+    <Board/>
+    <dialog.ConfirmDialog/>
   </main>
 }

@@ -1,10 +1,11 @@
-import test_tabs { css, open_tab, wait }
+import test_tabs { css, wait }
+import ./helpers { open_page }
 
 with test_tabs
 
 test "a shake ends by itself, or when it's stopped" {
-  tab = open_tab("/")
-  tab.set_frame_rate(20)
+  set_time_limit(3m)
+  tab = open_page()
   tab.click("Shake the pocket")
   tab.click("Stop shaking")
   tab.click("Shake the pocket")
@@ -15,8 +16,8 @@ test "a shake ends by itself, or when it's stopped" {
 }
 
 test "pulling takes the pocket away, and a fresh cord brings it back" {
-  tab = open_tab("/")
-  tab.set_frame_rate(20)
+  set_time_limit(3m)
+  tab = open_page()
   wait(100ms)
   expect tab.color_at(css("#cable"), 406, 500).a == 255
   tab.click("Pull the ends apart")
@@ -28,8 +29,8 @@ test "pulling takes the pocket away, and a fresh cord brings it back" {
 }
 
 test "there's no determinant until the ends are apart, and an unshaken coil then gives 1" {
-  tab = open_tab("/")
-  tab.set_frame_rate(20)
+  set_time_limit(3m)
+  tab = open_page()
   expect tab.texts(css("#determinant")) == ["?"]
   tab.click("Pull the ends apart")
   wait(1s)

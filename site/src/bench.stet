@@ -4,6 +4,7 @@ import ./paint/camera { Camera, Frame }
 import ./paint/picture { Picture }
 import ./rules/crossings
 import ./rules/diagram
+import ./saved
 
 var current = fresh_scene()
 var frame = camera.on_pocket
@@ -28,7 +29,9 @@ pub fn stop_shaking() { @current.stop_shaking() }
 pub fn draw_apart() { @current.draw_apart() }
 
 pub fn advance(seconds: F64) {
+  was_drawing = @phase == :drawing
   if not @current.is_still() { @current.advance(seconds) }
+  if was_drawing and @phase == :taut { saved.hang(@cord) }
   @frame = @frame.eased_toward(wanted_frame(), seconds)
 }
 

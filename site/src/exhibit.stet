@@ -3,6 +3,7 @@ import browser
 import ./motion/specimens
 import ./paint/portrait
 import ./paint/strand { Look }
+import ./rules/collection { Find }
 import ./rules/cord { Cord }
 import ./rules/knots { Knot }
 
@@ -12,6 +13,19 @@ pub view Specimen(knot: Knot) {
   <div class="exhibit">
     <Portrait cord={@cord} look={strand.manila}/>
     <span class="name">"{knot.title} " <small>{knot.symbol}</small></span>
+  </div>
+}
+
+pub view Trophy(find: Find, label: Str) {
+  live saved_cord = Cord.through(find.beads)
+
+  cord = @saved_cord else return
+
+  <div class="exhibit">
+    <Portrait key={find.times} cord={cord} look={strand.earphone}/>
+    <span class="tag">
+      {label} if find.times > 1 { " ×{find.times}" }
+    </span>
   </div>
 }
 

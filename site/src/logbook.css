@@ -10,9 +10,10 @@
 
 section { padding: 1rem 0 }
 section + section { border-top: 1px solid #d5c7a3 }
-h2 { display: flex; justify-content: space-between; align-items: baseline; margin: 0 0 0.25rem; font-size: 1.3rem }
+h2 { display: flex; justify-content: space-between; align-items: baseline; margin: 0 0 0.25rem; font: bold 1.35rem var(--font-heading) }
 h2 small { font: 0.875rem var(--font-sans); color: var(--faded-ink); letter-spacing: 0 }
 p { margin: 0; color: var(--faded-ink) }
+.link { margin-top: 0.35rem; color: #8c2f19; text-decoration: underline }
 
 .reading { display: flex; justify-content: space-between; align-items: center; gap: 1rem }
 .reading .plate { font-size: 2.6rem }

@@ -55,6 +55,14 @@ view Matches(determinant: Integer) {
         }
       </p>
     }
+    <button
+      class="link"
+      on.click={Window.scroll_to(
+        if @matches.is_empty() { "unnamed" } else { "number-{determinant}" }
+      )}
+    >
+      "See it on the board"
+    </button>
   </section>
 }
 

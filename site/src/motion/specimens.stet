@@ -12,9 +12,11 @@ const column_width = 32.0
 const row_height = 46.0
 const lift = 11.0
 
-pub fn tie(knot: Knot) -> Cord {
+pub fn tie(knot: Knot) -> Cord { plaited(knot.twists) }
+
+pub fn plaited(parts: [List<Int>]) -> Cord {
   var path: List<Vector> = [vec3(-140, 0, 0)], left = 0.0
-  for twists in knot.twists {
+  for twists in parts {
     columns = columns_of(twists)
     path.extend(plait(columns).map(place => place + vec3(left, 0, 0)))
     left += (F64(columns.size) + 1.7) * column_width

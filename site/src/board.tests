@@ -1,0 +1,53 @@
+import test_tabs { css, wait }
+import ./helpers { open_page, pull, stock_board }
+
+with test_tabs
+
+test "a pull hangs once, and is still there after a reload" {
+  set_time_limit(3m)
+  tab = open_page()
+  expect tab.texts(css("#tally")) == ["0 of 11 numbers found in 0 pulls"]
+  pull(tab)
+  expect tab.texts(css(".current h3, .current .tag")) == ["1", "Yours"]
+  tab.reload()
+  expect tab.texts(css("#number-1 .tag")) == ["Yours"] and tab.count(css(".current")) == 0
+  expect tab.texts(css("#tally")) == ["1 of 11 numbers found in 1 pull"]
+}
+
+test "a pull that's abandoned hangs nothing" {
+  set_time_limit(3m)
+  tab = open_page()
+  tab.click("Pull the ends apart")
+  wait(1s)
+  tab.click("Fresh cord")
+  wait(6s)
+  expect tab.texts(css("#tally")) == ["0 of 11 numbers found in 0 pulls"]
+}
+
+test "each cable hangs beside its matches, and one with no match has no name" {
+  tab = open_page()
+  stock_board(tab)
+  expect tab.texts(css("#number-5 .exhibit"))
+    == ["Figure-eight 4₁", "Double overhand 5₁", "Yours ×2"]
+  expect tab.texts(css("#unnamed .exhibit")) == ["Determinant 27"]
+  expect tab.texts(css("#tally")) == ["1 of 11 numbers found in 3 pulls"]
+}
+
+test "clearing the board asks first" {
+  tab = open_page()
+  stock_board(tab)
+  tab.click("Clear the board")
+  tab.click("Cancel")
+  expect tab.count(css(".tag")) == 2
+  tab.click("Clear the board")
+  tab.click("Take them off")
+  expect tab.count(css(".tag")) == 0 and tab.is_disabled("Clear the board")
+}
+
+test "a result still hangs if what was saved is damaged" {
+  set_time_limit(3m)
+  tab = open_page()
+  tab.store(:local, "board", `{"finds": 7`)
+  pull(tab)
+  expect tab.texts(css("#number-1 .tag")) == ["Yours"]
+}
