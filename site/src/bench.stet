@@ -30,7 +30,7 @@ pub fn draw_apart() { @current.draw_apart() }
 
 pub fn advance(seconds: F64) {
   was_drawing = @phase == :drawing
-  if not @current.is_still() { @current.advance(seconds) }
+  if not @current.is_still() { @current.advance(seconds, :weave) }
   if was_drawing and @phase == :taut { saved.hang(@cord) }
   @frame = @frame.eased_toward(wanted_frame(), seconds)
 }

@@ -38,6 +38,12 @@ pub fn fresh_coil() -> Cord {
   }))
 }
 
+// Weaving a fresh coil's earbud along this, out over one turn and back under it, ties an overhand.
+pub const first_lesson: List<Vector> = [
+  vec3(-58, -66, 0), vec3(-38, -122, 0), vec3(20, -132, 0), vec3(66, -104, 0), vec3(40, -50, 0),
+  vec3(18, 5, 0),
+]
+
 pub type Pocket {
   pub readonly offset: Vector = vec3(0, 0, 0),
   // How hard it has lately been shaken, from 0 to 1.
@@ -93,12 +99,17 @@ fn any_direction(edit rng: random.Rng) -> Vector {
 }
 
 pub fn Pocket.confine(self, edit places: List<Vector>) {
-  for edit place in places {
-    for wall in walls {
-      beyond = (place - @offset).dot(wall.outward) - wall.distance
-      if beyond > 0.0 { place -= wall.outward * min(beyond, 3.0) }
-    }
+  for edit place in places { place += space.limited(@nearest_inside(place) - place, 3.0) }
+}
+
+pub fn Pocket.nearest_inside(self, place: Vector) -> Vector {
+  var inside = place
+  for wall in walls {
+    beyond = (inside - @offset).dot(wall.outward) - wall.distance
+    if beyond > 0.0 { inside -= wall.outward * beyond }
   }
+
+  inside
 }
 
 // Where a good shake has the pocket, at a time in seconds.

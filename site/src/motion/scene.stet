@@ -1,7 +1,9 @@
 // Everything that moves, and the things that a person can do to it.
+import ../rules/space { Vector }
 import ./cable { Cable, step_seconds }
 import ./haul { Haul }
 import ./pocket { Pocket }
+import ./threader { Route, Threader }
 
 const shake_seconds = 6.0
 
@@ -10,10 +12,14 @@ const settling_seconds = 2.5
 
 pub type Phase = pocketed | shaking | drawing | taut
 
+// What a person has hold of.
+type Grip = nothing | cloth(start: Vector, now: Vector) | end(Threader)
+
 pub type Scene {
   pub readonly cable: Cable,
   pub readonly pocket: Pocket,
   haul: Haul? = none,
+  grip: Grip = :nothing,
   shake_left: F64 = 0.0,
   seconds_idle: F64 = settling_seconds,
   seconds_owed: F64 = 0.0,
@@ -36,32 +42,71 @@ pub fn Scene.pocket_opacity(self) -> F64 { max(1.0 - (@haul?.seconds else 0.0) /
 
 pub fn Scene.is_still(self) -> Bool { @seconds_idle >= settling_seconds and not @is_busy() }
 
-fn Scene.is_busy(self) -> Bool { @shake_left > 0.0 or @phase() == :drawing }
-
-pub fn Scene.draw_apart(edit self) {
-  @shake_left = 0.0
-  if @haul is none { @haul = Haul(@cable) }
+fn Scene.is_busy(self) -> Bool {
+  @shake_left > 0.0 or @phase() == :drawing or @grip is not :nothing
 }
 
-pub fn Scene.shake(edit self) { @shake_left = shake_seconds }
+pub fn Scene.threader(self) -> Threader? {
+  if @grip is :end(hand) { hand } else { none }
+}
+
+pub fn Scene.draw_apart(edit self) {
+  if @haul is not none { return }
+  (@shake_left, @grip) = (0.0, :nothing)
+  @haul = Haul(@cable)
+}
+
+pub fn Scene.shake(edit self) { (@shake_left, @grip) = (shake_seconds, :nothing) }
 pub fn Scene.stop_shaking(edit self) { @shake_left = 0.0 }
 
-pub fn Scene.advance(edit self, seconds: F64) {
+// Takes hold of an end if there's one within reach, and otherwise of the pocket.
+pub fn Scene.press(edit self, place: Vector, reach: F64) {
+  if @haul is not none { return }
+  @shake_left = 0.0
+  @grip = match @nearest([0, @cable.last()], place, reach) {
+    some(end) => :end(Threader { end, aim: :toward(place) })
+    none => :cloth(place, place)
+  }
+}
+
+fn Scene.nearest(self, beads: [Int], place: Vector, reach: F64) -> Int? {
+  bead = try beads.min_by(it => space.flat(@cable.place(it) - place).length())
+  if space.flat(@cable.place(bead) - place).length() <= reach { bead } else { none }
+}
+
+pub fn Scene.drag(edit self, place: Vector) {
+  match edit @grip {
+    :nothing => {}
+    :cloth(_, now) => now = place
+    :end(hand) => hand.aim = :toward(place)
+  }
+}
+
+// Leads the earbud in a direction, until it's released.
+pub fn Scene.steer(edit self, direction: Vector) {
+  if @phase() != :pocketed { return }
+  is_over = @threader()?.is_over else true
+  @grip = :end(Threader { end: @cable.last(), aim: :along(direction), is_over })
+}
+
+pub fn Scene.release(edit self) { @grip = :nothing }
+
+pub fn Scene.advance(edit self, seconds: F64, route: Route) {
   @seconds_idle = if @is_busy() { 0.0 } else { @seconds_idle + seconds }
-  if @is_still() { return }
+  if edit @grip is :end(hand) { hand.choose_side(@cable, route) }
 
   @seconds_owed += seconds
   while @seconds_owed >= step_seconds {
     @seconds_owed -= step_seconds
-    @step()
+    @shake_left = max(@shake_left - step_seconds, 0.0)
+    if edit @haul is some(haul) { haul.step(edit @cable) } else { @step_in_pocket() }
   }
 }
 
-fn Scene.step(edit self) {
-  @shake_left = max(@shake_left - step_seconds, 0.0)
-  if edit @haul is some(haul) {
-    haul.step(edit @cable)
-  } else {
-    @pocket.step(edit @cable, pocket.shaken_to(@shake_left))
+fn Scene.step_in_pocket(edit self) {
+  match @grip {
+    :end(hand) => hand.step(edit @cable, @pocket)
+    :cloth(start, now) => @pocket.step(edit @cable, space.limited((now - start) * 0.7, 110.0))
+    else => @pocket.step(edit @cable, pocket.shaken_to(@shake_left))
   }
 }

@@ -1,0 +1,54 @@
+import vectors { vec3 }
+import ../rules/collection
+import ../rules/crossings
+
+fn Scene.run(edit self, frames: Int, route: Route = :weave) {
+  for _ in 0..frames { @advance(1.0 / 60.0, route) }
+}
+
+fn Scene.lead_earbud(edit self, route: Route, stops: [Vector]) {
+  @press(@cable.place(@cable.last()), 5.0)
+  for stop in stops {
+    @drag(stop)
+    @run(80, route: route)
+  }
+
+  @release()
+  @run(30)
+}
+
+fn Scene.pulled(edit self) -> Text {
+  @draw_apart()
+  for _ in 0..60 {
+    if @phase() != :taut { @run(10) }
+  }
+
+  if @phase() != :taut { panic("the cable never came taut") }
+  "{collection.determinant_of(@cable.cord)}"
+}
+
+test "an end passes each strand on the side that was chosen" {
+  (route, sides) = each((Route.over, "ooo"), (Route.under, "uuu"), (Route.weave, "ouo"))
+  var scene = Scene(1)
+  scene.lead_earbud(route, [vec3(-20, -20, 0), vec3(215, -150, 0)])
+  passes = crossings.record(scene.cable.cord).map(it => if it.pass.is_over { "o" } else { "u" })
+  expect passes[3..].join("") == sides
+}
+
+test "an end that only ever goes over ties no knot" {
+  var scene = Scene(1)
+  scene.lead_earbud(:over, [vec3(215, -150, 0), vec3(100, 180, 0), vec3(-200, 0, 0)])
+  expect scene.pulled() == "1"
+}
+
+test "weaving straight out of a coil makes only curls, which pull out" {
+  var scene = Scene(1)
+  scene.lead_earbud(:weave, [vec3(-20, -20, 0), vec3(215, -150, 0)])
+  expect scene.pulled() == "1"
+}
+
+test "the first lesson ties an overhand" {
+  var scene = Scene(1)
+  scene.lead_earbud(:weave, pocket.first_lesson)
+  expect scene.pulled() == "3"
+}
