@@ -1,13 +1,16 @@
 // The cable that's being worked on.
 import ./motion/scene { Scene }
+import ./motion/threader { Route }
 import ./paint/camera { Camera, Frame }
 import ./paint/picture { Picture }
-import ./rules/crossings
+import ./rules/crossings { Sighting }
 import ./rules/diagram
+import ./rules/space { Vector }
 import ./saved
 
 var current = fresh_scene()
 var frame = camera.on_pocket
+pub var route = Route.weave
 
 // The crossing that's being pointed at in the list.
 pub var picked: Int? = none
@@ -27,10 +30,15 @@ pub fn pick(crossing: Int?) { @picked = crossing }
 pub fn shake() { @current.shake() }
 pub fn stop_shaking() { @current.stop_shaking() }
 pub fn draw_apart() { @current.draw_apart() }
+pub fn choose_route(chosen: Route) { @route = chosen }
+pub fn press(place: Vector, reach: F64) { @current.press(place, reach) }
+pub fn drag(place: Vector) { @current.drag(place) }
+pub fn steer(direction: Vector) { @current.steer(direction) }
+pub fn release() { @current.release() }
 
 pub fn advance(seconds: F64) {
   was_drawing = @phase == :drawing
-  if not @current.is_still() { @current.advance(seconds, :weave) }
+  if not @current.is_still() { @current.advance(seconds, @route) }
   if was_drawing and @phase == :taut { saved.hang(@cord) }
   @frame = @frame.eased_toward(wanted_frame(), seconds)
 }
@@ -46,13 +54,28 @@ fn wanted_frame() -> Frame {
   }
 }
 
+pub fn camera_for(width: F64, height: F64) -> Camera { Camera { frame: @frame, width, height } }
+
+// Tags would bury a crowded tangle, so there only the picked crossing gets one.
+fn tagged() -> List<Sighting> {
+  most_crossings = match @phase {
+    :pocketed => 9
+    :taut => 24
+    else => 0
+  }
+
+  @sightings.filter(it => @sightings.size <= 2 * most_crossings or @picked == it.pass.crossing)
+}
+
 pub fn picture_for(width: F64, height: F64) -> Picture {
   Picture {
-    camera: Camera { frame: @frame, width, height },
+    camera: camera_for(width, height),
     cord: @cord,
     pocket_offset: @current.pocket.offset,
     pocket_opacity: @current.pocket_opacity(),
-    tagged: if @phase is :shaking | :drawing { [] } else { @sightings },
+    tagged: tagged(),
     picked: @picked,
+    shows_lesson: @current.is_fresh,
+    hand: @current.threader(),
   }
 }

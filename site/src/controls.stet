@@ -1,10 +1,14 @@
 // The buttons under the canvas.
 import icons { Icon }
 import ./bench
+import ./motion/threader { Route }
 
 pub view Controls() {
   <div class="controls" tabindex="-1">
-    if bench.phase is :pocketed | :shaking { <PocketButtons/> }
+    if bench.phase is :pocketed | :shaking {
+      <PocketButtons/>
+      <RouteChoice/>
+    }
     <button class="ghost end" on.click={bench.start_over()}>
       <Icon name={icons.rotate_ccw}/>"Fresh cord"
     </button>
@@ -24,4 +28,17 @@ view PocketButtons() {
   <button on.click={bench.draw_apart()}>
     <Icon name={icons.move_horizontal}/>"Pull the ends apart"
   </button>
+}
+
+view RouteChoice() {
+  <div class="routes" role="group" aria-label="How a threaded end passes each strand">
+    "Thread"
+    <div class="segmented">
+      for route in Route.all {
+        <button aria-pressed={bench.route == route} on.click={bench.choose_route(route)}>
+          {route.label}
+        </button>
+      }
+    </div>
+  </div>
 }

@@ -1,6 +1,9 @@
 import json
-import test_tabs { BrowserTab, open_tab, wait }
+import test_tabs { BrowserTab, css, open_tab, wait }
+import ./motion/pocket
 import ./motion/specimens
+import ./paint/camera
+import ./rules/space { Vector }
 import ./rules/collection { Collection }
 
 pub fn open_page() -> BrowserTab {
@@ -22,3 +25,29 @@ pub fn stock_board(tab: BrowserTab) {
   board.hang(specimens.plaited([[3], [3], [3]]))
   tab.store(:local, "board", json.encode(board))
 }
+
+pub fn canvas() -> Text { css("#cable") }
+
+// Where a place in the pocket is on the canvas.
+pub fn on_canvas(tab: BrowserTab, place: Vector) -> Vector {
+  box = tab.bounding_box(canvas())
+  camera.Camera { frame: camera.on_pocket, width: box.width, height: box.height }.to_screen(place)
+}
+
+pub fn point(tab: BrowserTab, place: Vector) {
+  spot = on_canvas(tab, place)
+  tab.point_at(canvas(), spot.x, spot.y)
+}
+
+pub fn earbud() -> Vector { pocket.fresh_coil().places().reversed()[0] }
+
+// This draws the whole line in no time, so the earbud has to follow the trail.
+pub fn follow_lesson(tab: BrowserTab) {
+  point(tab, earbud())
+  tab.pointer_down()
+  for place in pocket.first_lesson { point(tab, place) }
+  tab.pointer_up()
+  wait(2s)
+}
+
+pub fn crossing_list(tab: BrowserTab) -> Text { tab.texts(css(".passes li")).join(", ") }

@@ -15,6 +15,9 @@ h2 small { font: 0.875rem var(--font-sans); color: var(--faded-ink); letter-spac
 p { margin: 0; color: var(--faded-ink) }
 .link { margin-top: 0.35rem; color: #8c2f19; text-decoration: underline }
 
+.instructions p + p { margin-top: 0.4rem }
+.instructions b { color: var(--ink) }
+
 .reading { display: flex; justify-content: space-between; align-items: center; gap: 1rem }
 .reading .plate { font-size: 2.6rem }
 

@@ -7,7 +7,11 @@ import ./rules/knots
 pub view Logbook() {
   <aside class="logbook light" aria-label="Logbook">
     <Determinant/>
-    if bench.determinant is some(number) { <Matches determinant={number}/> }
+    if bench.determinant is some(number) {
+      <Matches determinant={number}/>
+    } else {
+      <Instructions/>
+    }
     <CrossingList/>
   </aside>
 }
@@ -28,6 +32,25 @@ view Determinant() {
     <strong class="plate" id="determinant">
       if bench.determinant is some(number) { "{number}" } else { "?" }
     </strong>
+  </section>
+}
+
+view Instructions() {
+  <section class="instructions">
+    <h2>"Tie something"</h2>
+    <p><b>"Shake"</b> " with the button, or grab the pocket and waggle it."</p>
+    <p>
+      <b>"Or thread"</b>
+      " either end by dragging it. Weave takes it over and under by turns. The dotted line ties a first knot."
+    </p>
+    <p><b>"Then pull"</b> " the ends apart, and see what stays."</p>
+    <p class="wide-only">
+      "Keys: "
+      <kbd>"W"</kbd> " "
+      <kbd>"O"</kbd> " "
+      <kbd>"U"</kbd>
+      " choose how to thread. Tab to the pocket, and the arrows lead the earbud."
+    </p>
   </section>
 }
 

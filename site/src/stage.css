@@ -3,6 +3,9 @@
 /* The cloth is denim: a diagonal twill over uneven threads. */
 canvas {
   display: block;
+  cursor: grab;
+  touch-action: none;
+  outline-offset: -3px;
   width: 100%;
   height: min(max(100svh - 13.5rem, 20rem), 44rem, 100vw);
   background:
@@ -11,3 +14,5 @@ canvas {
     repeating-linear-gradient(90deg, transparent 0 11px, rgb(255 255 255 / 0.015) 11px 13px),
     #2c4a75;
 }
+
+.held { cursor: grabbing }

@@ -2,14 +2,24 @@
 import browser
 import ./bench
 import ./controls { Controls }
+import ./input
 import ./paint/picture { Picture }
 
 pub view Stage() {
   <section class="stage" id="stage" aria-label="The pocket">
     <canvas
       id="cable"
-      role="img"
-      aria-label="An earphone cable"
+      role="application"
+      aria-label="An earphone cable. In the pocket, the arrow keys lead its earbud."
+      tabindex="0"
+      class.held={input.pointer is not none}
+      on.pointerdown={input.press(event)}
+      on.pointermove={input.drag(event)}
+      on.pointerup={input.lift(event)}
+      on.pointercancel={input.lift(event)}
+      on.keydown={input.hold_key(event)}
+      on.keyup={input.lift_key(event)}
+      on.blur={input.let_go()}
       on.mount={await animate(element)}
     ></canvas>
     <Controls/>

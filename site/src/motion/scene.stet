@@ -20,6 +20,9 @@ pub type Scene {
   pub readonly pocket: Pocket,
   haul: Haul? = none,
   grip: Grip = :nothing,
+  // Once an end is let go, it has this long to finish its trail.
+  grace_left: F64? = none,
+  pub readonly is_fresh: Bool = true,
   shake_left: F64 = 0.0,
   seconds_idle: F64 = settling_seconds,
   seconds_owed: F64 = 0.0,
@@ -62,9 +65,9 @@ pub fn Scene.stop_shaking(edit self) { @shake_left = 0.0 }
 // Takes hold of an end if there's one within reach, and otherwise of the pocket.
 pub fn Scene.press(edit self, place: Vector, reach: F64) {
   if @haul is not none { return }
-  @shake_left = 0.0
+  (@shake_left, @grace_left) = (0.0, none)
   @grip = match @nearest([0, @cable.last()], place, reach) {
-    some(end) => :end(Threader { end, aim: :toward(place) })
+    some(end) => :end(Threader { end })
     none => :cloth(place, place)
   }
 }
@@ -78,22 +81,26 @@ pub fn Scene.drag(edit self, place: Vector) {
   match edit @grip {
     :nothing => {}
     :cloth(_, now) => now = place
-    :end(hand) => hand.aim = :toward(place)
+    :end(hand) => hand.lead_to(@pocket.nearest_inside(place))
   }
 }
 
 // Leads the earbud in a direction, until it's released.
 pub fn Scene.steer(edit self, direction: Vector) {
   if @phase() != :pocketed { return }
+  @grace_left = none
   is_over = @threader()?.is_over else true
-  @grip = :end(Threader { end: @cable.last(), aim: :along(direction), is_over })
+  @grip = :end(Threader { end: @cable.last(), direction, is_over })
 }
 
-pub fn Scene.release(edit self) { @grip = :nothing }
+pub fn Scene.release(edit self) {
+  if @grip is :end(_) { @grace_left = 2.0 } else { @grip = :nothing }
+}
 
 pub fn Scene.advance(edit self, seconds: F64, route: Route) {
   @seconds_idle = if @is_busy() { 0.0 } else { @seconds_idle + seconds }
-  if edit @grip is :end(hand) { hand.choose_side(@cable, route) }
+  @guide_hand(seconds, route)
+  if @is_disturbed() { @is_fresh = false }
 
   @seconds_owed += seconds
   while @seconds_owed >= step_seconds {
@@ -103,8 +110,22 @@ pub fn Scene.advance(edit self, seconds: F64, route: Route) {
   }
 }
 
+fn Scene.guide_hand(edit self, seconds: F64, route: Route) {
+  if edit @grip is :end(hand) { hand.choose_side(@cable, route) }
+  if @threader() is some(hand) and @grace_left is some(left) {
+    if left <= 0.0 or hand.has_caught_up(@cable) { @grip = :nothing }
+    @grace_left = left - seconds
+  }
+}
+
+// A coil counts as fresh until the end of its first threading, so that the lesson stays in view.
+fn Scene.is_disturbed(self) -> Bool {
+  has_left = @nearest([@cable.last()], pocket.first_lesson[0], 60.0) is none
+  @pocket.agitation > 0.1 or @haul is not none or (has_left and @grip is :nothing)
+}
+
 fn Scene.step_in_pocket(edit self) {
-  match @grip {
+  match edit @grip {
     :end(hand) => hand.step(edit @cable, @pocket)
     :cloth(start, now) => @pocket.step(edit @cable, space.limited((now - start) * 0.7, 110.0))
     else => @pocket.step(edit @cable, pocket.shaken_to(@shake_left))

@@ -15,10 +15,24 @@ pub table Route | label: Str {
   under         | "Under"
 }
 
-// A pointer leads the end to a place, and the arrow keys lead it in a direction.
-pub type Aim = toward(Vector) | along(Vector)
+// A pointer leaves a trail for the end to follow, and the arrow keys give it a direction.
+pub data Threader {
+  end: Int,
+  trail: List<Vector> = [],
+  direction: Vector = vec3(0, 0, 0),
+  is_over: Bool = true,
+}
 
-pub data Threader { end: Int, aim: Aim, is_over: Bool = true }
+// A pointer can be quicker than the end. The end still goes the same way round, unless it has
+// fallen very far behind.
+pub fn Threader.lead_to(edit self, place: Vector) {
+  @trail.push(place)
+  if @trail.size > 120 { _ = @trail.remove(0) }
+}
+
+pub fn Threader.has_caught_up(self, cable: Cable) -> Bool {
+  @trail.all(place => space.flat(place - cable.place(@end)).length() < 6.0)
+}
 
 // To weave, the end changes sides as soon as it's clear of the last strand that it passed.
 pub fn Threader.choose_side(edit self, cable: Cable, route: Route) {
@@ -34,7 +48,11 @@ pub fn Threader.choose_side(edit self, cable: Cable, route: Route) {
   }
 }
 
-pub fn Threader.step(self, edit cable: Cable, pocket: Pocket) {
+pub fn Threader.step(edit self, edit cable: Cable, pocket: Pocket) {
+  while @trail.size > 1 and space.flat(@trail[0] - cable.place(@end)).length() < 16.0 {
+    _ = @trail.remove(0)
+  }
+
   velocity = @hand_velocity(cable, pocket)
   behind = if @end == 0 { 1 } else { -1 }
   speed = max(space.flat(velocity).dot(forward(cable, @end, behind)), 0.0)
@@ -54,15 +72,12 @@ pub fn Threader.step(self, edit cable: Cable, pocket: Pocket) {
 
 fn Threader.hand_velocity(self, cable: Cable, pocket: Pocket) -> Vector {
   place = cable.place(@end)
-  goal = match @aim {
-    :toward(pointer) => pointer
-    :along(direction) => place + direction * 8.0
-  }
+  goal = @trail.first() else (place + @direction * 6.0)
 
   // The hand slows down until it has reached its side, or it would run into the next strand.
   climb = @passing_height(cable) - place.z
   most = if climb.abs() < 10.0 { top_speed } else { 200.0 }
-  across = space.limited(space.flat(pocket.nearest_inside(goal) - place) * 18.0, most)
+  across = space.limited(space.flat(pocket.nearest_inside(goal) - place) * 24.0, most)
   across + vec3(0, 0, (climb * 40.0).clamp(-600.0, 600.0))
 }
 

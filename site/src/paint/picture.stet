@@ -1,10 +1,12 @@
 // Paints one frame of the scene.
 import browser
 import vectors { vec3 }
+import ../motion/threader { Threader }
 import ../rules/cord { Cord }
 import ../rules/crossings { Sighting }
 import ../rules/space { Vector }
 import ./camera { Camera }
+import ./hints
 import ./props
 import ./strand { Pen }
 import ./tags
@@ -17,6 +19,8 @@ pub data Picture {
   pocket_opacity: F64,
   tagged: List<Sighting>,
   picked: Int?,
+  shows_lesson: Bool,
+  hand: Threader?,
 }
 
 pub fn Picture.paint(self, pen: Pen) {
@@ -24,9 +28,14 @@ pub fn Picture.paint(self, pen: Pen) {
   through(pen, @camera, () => {
     props.paint_pocket(pen, @pocket_offset, @pocket_opacity)
     paint_cable(pen, places, @camera)
+    if @shows_lesson { hints.paint_lesson(pen) }
   })
 
   tags.paint(pen, places, @tagged, @camera, @picked)
+  if @hand is some(hand) {
+    hints.paint_hand(pen, @camera.to_screen(places[hand.end]), hand.is_over)
+  }
+
   if @pocket_opacity == 0.0 and @camera.zoom() > 0.8 { @paint_overview(pen, places) }
 }
 
@@ -51,8 +60,8 @@ fn Picture.paint_overview(self, pen: Pen, places: [Vector]) {
 }
 
 fn paint_cable(pen: Pen, places: [Vector], lens: Camera) {
-  strand.paint(pen, places, strand.earphone)
-  props.paint_ends(pen, places, max(1.0, 0.6 / lens.zoom()))
+  scale = max(1.0, 0.6 / lens.zoom())
+  strand.paint(pen, places, strand.earphone, end => props.paint_end(pen, places, end, scale))
 }
 
 pub fn through(pen: Pen, lens: Camera, paint: fn()) {

@@ -11,7 +11,11 @@ pub fn paint(pen: Pen, cord: Cord, look: Look, width: F64, height: F64) {
   knot = camera.on_knot(places, crossings.record(cord), 14)
     else camera.around([places[places.size / 2]], 0)
   frame = Frame { ..knot, width: max(knot.width * 1.14, 230.0) }
-  picture.through(pen, Camera { frame, width, height }, () => strand.paint(pen, places, look))
+  picture.through(
+    pen,
+    Camera { frame, width, height },
+    () => strand.paint(pen, places, look, _ => {}),
+  )
   fade_sides(pen, width, height)
 }
 

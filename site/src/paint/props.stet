@@ -21,33 +21,31 @@ fn bar(pen: Pen, from: F64, to: F64, height: F64, color: Str) {
   pen.stroke()
 }
 
-pub fn paint_ends(pen: Pen, places: [Vector], scale: F64) {
-  at_end(pen, places[0], places[1], scale, () => {
-    bar(pen, 4, 28, 6, "#e9c46a")
-    for ring in [13.0, 19.0] { bar(pen, ring, ring + 1.0, 6, "#222") }
-    bar(pen, -16, 8, 13, "#f4f6f9")
-  })
-
-  at_end(pen, places[places.size - 1], places[places.size - 2], scale, () => {
-    bar(pen, -18, 12, 12, "#f4f6f9")
-    disc(pen, 17, -14, 8.5, "#ef7b62")
-    pen.stroke()
-    disc(pen, 12, -3, 13, "#f4f6f9")
-    pen.stroke()
-    disc(pen, 12, -3, 5, "#c3cad4")
-  })
-}
-
-// Paints with the origin at an end, and the x axis pointing out of the cable.
-fn at_end(pen: Pen, end: Vector, neck: Vector, scale: F64, paint: fn()) {
+pub fn paint_end(pen: Pen, places: [Vector], bead: Int, scale: F64) {
+  (end, neck) = (places[bead], places[(bead - 1).abs()])
   pen.save()
   pen.translate(end.x, end.y)
   pen.rotate((end.y - neck.y).atan2(end.x - neck.x))
   pen.scale(scale, scale)
   pen.stroke_style = strand.earphone.edge
   pen.line_width = 1.1
-  paint()
+  if bead == 0 { paint_plug(pen) } else { paint_earbud(pen) }
   pen.restore()
+}
+
+fn paint_plug(pen: Pen) {
+  bar(pen, -4, 18, 6, "#e9c46a")
+  for ring in [5.0, 10.0] { bar(pen, ring, ring + 1.0, 6, "#222") }
+  bar(pen, -20, 0, 13, "#f4f6f9")
+}
+
+fn paint_earbud(pen: Pen) {
+  bar(pen, -24, 0, 12, "#f4f6f9")
+  disc(pen, 6, -13, 8.5, "#ef7b62")
+  pen.stroke()
+  disc(pen, 1, -2, 13, "#f4f6f9")
+  pen.stroke()
+  disc(pen, 1, -2, 5, "#c3cad4")
 }
 
 pub fn paint_pocket(pen: Pen, offset: Vector, opacity: F64) {

@@ -54,17 +54,24 @@ fn runs_from_back(places: [Vector]) -> List<Run> {
   runs.sorted_by(run => run.depth)
 }
 
-pub fn paint(pen: Pen, places: [Vector], look: Look) {
+// `paint_end` is given each end's bead, when it's that end's turn by depth.
+pub fn paint(pen: Pen, places: [Vector], look: Look, paint_end: fn(Int)) {
   whole = Run { from: 0.0, to: F64(places.size - 1), depth: 0 }
   stroke(pen, places, whole, "rgb(0 0 0 / 0.2)", look.width * 1.1, shift: look.width * 0.35)
 
+  runs = runs_from_back(places)
+  first_end = runs.find_last_where(run => run.from < 1.5)
+  last_end = runs.find_last_where(run => run.to > whole.to - 1.5)
+
   // Each coat reaches a little past the one below, which hides the joins between runs.
-  for run in runs_from_back(places) {
+  for i, run in runs {
     stroke(pen, places, run, "rgb(4 10 24 / 0.2)", look.width * 1.55)
     stroke(pen, places, run, look.edge, look.width, reach: 0.02)
     stroke(pen, places, run, look.body, look.width * 0.8, reach: 0.25)
     stroke(pen, places, run, look.shine, look.width * 0.36, reach: 0.6, shift: look.width * -0.09)
     if look.is_twisted { paint_twist(pen, places, run, look.width) }
+    if first_end == i { paint_end(0) }
+    if last_end == i { paint_end(places.size - 1) }
   }
 }
 
