@@ -1,5 +1,5 @@
 import test_tabs { css, wait }
-import ./helpers { open_page }
+import ./helpers { follow_lesson, open_page, pull }
 
 with test_tabs
 
@@ -39,4 +39,25 @@ test "there's no determinant until the ends are apart, and an unshaken coil then
   expect tab.texts(css("#determinant")) == ["1"]
   expect tab.texts(css("#crossing-count")) == ["0 crossings"]
   expect tab.texts(css("#matches h2, #matches .name")) == ["Possible match", "No knot 0₁"]
+}
+
+test "a wiggle and a yank change the list but not the determinant, and hang nothing more" {
+  set_time_limit(4m)
+  tab = open_page()
+  follow_lesson(tab)
+  pull(tab)
+  var longest = 0
+  for button in ["Wiggle it", "Yank it"] {
+    tab.click(button)
+    for _ in 0..15 {
+      wait(150ms)
+      longest = max(longest, tab.count(css(".passes li")))
+      expect tab.texts(css("#determinant")) == ["3"]
+    }
+  }
+
+  expect longest > 6 and tab.has_text(css("#survey"), "Every one gave 3.")
+  expect tab.texts(css("#tally")) == ["1 of 11 numbers found in 1 pull"]
+  tab.click("Fresh cord")
+  expect tab.count(css("#survey")) == 0
 }

@@ -6,10 +6,12 @@ import ./paint/picture { Picture }
 import ./rules/crossings { Sighting }
 import ./rules/diagram
 import ./rules/space { Vector }
+import ./rules/survey { Survey }
 import ./saved
 
 var current = fresh_scene()
 var frame = camera.on_pocket
+pub var lists_seen = Survey()
 pub var route = Route.weave
 
 // The crossing that's being pointed at in the list.
@@ -25,11 +27,17 @@ pub live determinant = if @phase == :taut { some(diagram.determinant(@passes)) }
 
 fn fresh_scene() -> Scene { Scene(Random.below(1_000_000_000)) }
 
-pub fn start_over() { @current = fresh_scene() }
+pub fn start_over() {
+  @current = fresh_scene()
+  @lists_seen = Survey()
+}
+
 pub fn pick(crossing: Int?) { @picked = crossing }
 pub fn shake() { @current.shake() }
 pub fn stop_shaking() { @current.stop_shaking() }
 pub fn draw_apart() { @current.draw_apart() }
+pub fn wiggle() { @current.play.wiggle() }
+pub fn yank() { @current.play.yank() }
 pub fn choose_route(chosen: Route) { @route = chosen }
 pub fn press(place: Vector, reach: F64) { @current.press(place, reach) }
 pub fn drag(place: Vector) { @current.drag(place) }
@@ -37,10 +45,18 @@ pub fn steer(direction: Vector) { @current.steer(direction) }
 pub fn release() { @current.release() }
 
 pub fn advance(seconds: F64) {
-  was_drawing = @phase == :drawing
-  if not @current.is_still() { @current.advance(seconds, @route) }
-  if was_drawing and @phase == :taut { saved.hang(@cord) }
+  if not @current.is_still() { move_cable(seconds) }
+
+  // If the camera followed a knot that's being tugged, the pointer would run away with it.
+  if @phase == :taut and @current.is_gripped() { return }
   @frame = @frame.eased_toward(wanted_frame(), seconds)
+}
+
+fn move_cable(seconds: F64) {
+  was_drawing = @phase == :drawing
+  @current.advance(seconds, @route)
+  if was_drawing and @phase == :taut { saved.hang(@cord) }
+  if @determinant is some(number) { @lists_seen.note(@passes, number) }
 }
 
 // The camera backs away to follow the ends, and then closes in on whatever is left between them.

@@ -5,14 +5,26 @@ import ./motion/threader { Route }
 
 pub view Controls() {
   <div class="controls" tabindex="-1">
-    if bench.phase is :pocketed | :shaking {
-      <PocketButtons/>
-      <RouteChoice/>
+    match bench.phase {
+      :pocketed | :shaking => {
+        <PocketButtons/>
+        <RouteChoice/>
+      }
+      :drawing => <p>"Pulling…"</p>
+      :taut => <TautButtons/>
     }
-    <button class="ghost end" on.click={bench.start_over()}>
+    <button
+      class={if bench.phase == :taut { "primary end" } else { "ghost end" }}
+      on.click={bench.start_over()}
+    >
       <Icon name={icons.rotate_ccw}/>"Fresh cord"
     </button>
   </div>
+}
+
+view TautButtons() {
+  <button on.click={bench.wiggle()}><Icon name={icons.audio_waveform}/>"Wiggle it"</button>
+  <button on.click={bench.yank()}><Icon name={icons.zap}/>"Yank it"</button>
 }
 
 view PocketButtons() {

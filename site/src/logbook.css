@@ -23,6 +23,8 @@ p { margin: 0; color: var(--faded-ink) }
 
 .felt { display: flex; justify-content: center; margin: 0.5rem 0; padding: 0.25rem; border-radius: 8px }
 
+#survey { margin-bottom: 0.35rem; color: var(--ink); font-weight: 600 }
+
 .passes { display: grid; grid-template-columns: repeat(auto-fill, minmax(3.8rem, 1fr)); gap: 4px; margin: 0.5rem 0 0; padding: 0; list-style: none }
 .passes li { margin: 0; padding: 2px 0; border: 1px solid #2c4a75; border-radius: 5px; color: #223b60; font-size: 0.78rem; text-align: center; white-space: nowrap; cursor: default }
 .passes .over { background: #2c4a75; color: white }

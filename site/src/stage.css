@@ -16,3 +16,4 @@ canvas {
 }
 
 .held { cursor: grabbing }
+.hint { position: absolute; inset: 0.75rem 1rem auto; margin: 0; color: #d3deee; font: italic 1rem var(--font-heading); text-align: center; pointer-events: none }

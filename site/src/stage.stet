@@ -22,6 +22,9 @@ pub view Stage() {
       on.blur={input.let_go()}
       on.mount={await animate(element)}
     ></canvas>
+    if bench.phase == :taut {
+      <p class="hint">"Tug the cord, or drag up and down beside it to turn it."</p>
+    }
     <Controls/>
   </section>
 }

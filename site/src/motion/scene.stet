@@ -2,23 +2,30 @@
 import ../rules/space { Vector }
 import ./cable { Cable, step_seconds }
 import ./haul { Haul }
+import ./play { Play }
 import ./pocket { Pocket }
 import ./threader { Route, Threader }
 
 const shake_seconds = 6.0
 
 // After this long with nothing to move it, the cable is left alone, to spare the battery.
-const settling_seconds = 2.5
+const settling_seconds = 4.0
 
 pub type Phase = pocketed | shaking | drawing | taut
 
 // What a person has hold of.
-type Grip = nothing | cloth(start: Vector, now: Vector) | end(Threader)
+type Grip =
+  | nothing
+  | cloth(start: Vector, now: Vector)
+  | end(Threader)
+  | strand(bead: Int, goal: Vector)
+  | air(last: Vector)
 
 pub type Scene {
   pub readonly cable: Cable,
   pub readonly pocket: Pocket,
   haul: Haul? = none,
+  pub play: Play = Play(),
   grip: Grip = :nothing,
   // Once an end is let go, it has this long to finish its trail.
   grace_left: F64? = none,
@@ -46,8 +53,10 @@ pub fn Scene.pocket_opacity(self) -> F64 { max(1.0 - (@haul?.seconds else 0.0) /
 pub fn Scene.is_still(self) -> Bool { @seconds_idle >= settling_seconds and not @is_busy() }
 
 fn Scene.is_busy(self) -> Bool {
-  @shake_left > 0.0 or @phase() == :drawing or @grip is not :nothing
+  @phase() is :shaking | :drawing or @is_gripped() or @play.is_busy()
 }
+
+pub fn Scene.is_gripped(self) -> Bool { @grip is not :nothing }
 
 pub fn Scene.threader(self) -> Threader? {
   if @grip is :end(hand) { hand } else { none }
@@ -62,13 +71,18 @@ pub fn Scene.draw_apart(edit self) {
 pub fn Scene.shake(edit self) { (@shake_left, @grip) = (shake_seconds, :nothing) }
 pub fn Scene.stop_shaking(edit self) { @shake_left = 0.0 }
 
-// Takes hold of an end if there's one within reach, and otherwise of the pocket.
 pub fn Scene.press(edit self, place: Vector, reach: F64) {
-  if @haul is not none { return }
   (@shake_left, @grace_left) = (0.0, none)
-  @grip = match @nearest([0, @cable.last()], place, reach) {
-    some(end) => :end(Threader { end })
-    none => :cloth(place, place)
+  @grip = match @phase() {
+    :pocketed | :shaking => match @nearest([0, @cable.last()], place, reach) {
+      some(end) => :end(Threader { end })
+      none => :cloth(place, place)
+    }
+    :drawing => :nothing
+    :taut => match @nearest(List.filled_by(@cable.last() + 1, i => i), place, reach) {
+      some(bead) => :strand(bead, place)
+      none => :air(place)
+    }
   }
 }
 
@@ -82,6 +96,11 @@ pub fn Scene.drag(edit self, place: Vector) {
     :nothing => {}
     :cloth(_, now) => now = place
     :end(hand) => hand.lead_to(@pocket.nearest_inside(place))
+    :strand(_, goal) => goal = place
+    :air(last) => {
+      @play.turn((last.y - place.y) / 40.0)
+      last = place
+    }
   }
 }
 
@@ -106,7 +125,8 @@ pub fn Scene.advance(edit self, seconds: F64, route: Route) {
   while @seconds_owed >= step_seconds {
     @seconds_owed -= step_seconds
     @shake_left = max(@shake_left - step_seconds, 0.0)
-    if edit @haul is some(haul) { haul.step(edit @cable) } else { @step_in_pocket() }
+    if @grip is :strand(bead, goal) { play.tug(edit @cable, bead, goal) }
+    if edit @haul is some(haul) { @play.step(edit @cable, edit haul) } else { @step_in_pocket() }
   }
 }
 

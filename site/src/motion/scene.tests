@@ -1,3 +1,4 @@
+import random
 import vectors { vec3 }
 import ../rules/collection
 import ../rules/crossings
@@ -51,4 +52,28 @@ test "the first lesson ties an overhand" {
   var scene = Scene(1)
   scene.lead_earbud(:weave, pocket.first_lesson)
   expect scene.pulled() == "3"
+}
+
+test "a knot keeps its determinant in every frame, however it's teased" {
+  set_time_limit(2m)
+  var scene = Scene(1), rng = random.new(each(1, 2, 3)), most_passes = 0
+  scene.lead_earbud(:weave, pocket.first_lesson)
+  expect scene.pulled() == "3"
+  for _ in 0..30 {
+    match rng.below(6) {
+      0 => scene.play.wiggle()
+      1 => scene.play.yank()
+      2 => scene.press(scene.cable.place(rng.below(scene.cable.last())), 5.0)
+      3 => scene.press(scene.cable.place(0), 5.0)
+      else => scene.drag(vec3(rng.normal(), rng.normal(), 0) * 2000.0)
+    }
+
+    for _ in 0..40 {
+      scene.run(1)
+      expect collection.determinant_of(scene.cable.cord).to_int() == 3
+      most_passes = max(most_passes, crossings.record(scene.cable.cord).size)
+    }
+  }
+
+  expect most_passes > 6
 }
