@@ -3,6 +3,7 @@ import ./motion/scene { Scene }
 import ./motion/threader { Route }
 import ./paint/camera { Camera, Frame }
 import ./paint/picture { Picture }
+import ./rules/cord { Cord }
 import ./rules/crossings { Sighting }
 import ./rules/diagram
 import ./rules/space { Vector }
@@ -13,6 +14,10 @@ var current = fresh_scene()
 var frame = camera.on_pocket
 pub var lists_seen = Survey()
 pub var route = Route.weave
+
+// While something from the board is on the bench, the person's own cord waits here.
+var set_aside: (Scene, Survey)? = none
+pub var borrowed: Text? = none
 
 // The crossing that's being pointed at in the list.
 pub var picked: Int? = none
@@ -30,6 +35,20 @@ fn fresh_scene() -> Scene { Scene(Random.below(1_000_000_000)) }
 pub fn start_over() {
   @current = fresh_scene()
   @lists_seen = Survey()
+}
+
+pub fn borrow(title: Str, exhibit: Cord) {
+  held = Scene.holding(exhibit) else return
+  if @set_aside is none { @set_aside = (@current, @lists_seen) }
+  (@current, @lists_seen) = (held, Survey())
+  @borrowed = title
+  Window.scroll("html", 0, 0)
+  Window.focus("controls")
+}
+
+pub fn put_back() {
+  (@current, @lists_seen) = @set_aside.take() else return
+  @borrowed = none
 }
 
 pub fn pick(crossing: Int?) { @picked = crossing }

@@ -14,7 +14,7 @@ pub view Board() {
     <header>
       <h2 class="plate">"The Knot Board"</h2>
       <p>
-        "Every knot of up to seven crossings, in rope, under its determinant. Your cable hangs beside its possible matches."
+        "Every knot of up to seven crossings, in rope, under its determinant. Your cable hangs beside its possible matches. Choose any to examine it."
       </p>
     </header>
     <div class="panels">

@@ -1,5 +1,5 @@
 import test_tabs { css, wait }
-import ./helpers { open_page, pull, stock_board }
+import ./helpers { crossing_list, follow_lesson, open_page, pull, stock_board }
 
 with test_tabs
 
@@ -50,4 +50,26 @@ test "a result still hangs if what was saved is damaged" {
   tab.store(:local, "board", `{"finds": 7`)
   pull(tab)
   expect tab.texts(css("#number-1 .tag")) == ["Yours"]
+}
+
+test "examining knots hangs nothing, and gives the person's own cord back untouched" {
+  set_time_limit(3m)
+  tab = open_page()
+  follow_lesson(tab)
+  tab.click("Examine Figure-eight")
+  expect tab.texts(css("#determinant, #crossing-count")) == ["5", "4 crossings"]
+  tab.click("Examine Reef")
+  wait(500ms)
+  expect tab.texts(css("#matches h2, #matches .name"))
+    == ["Possible matches", "Stevedore 6₁", "Granny 3₁#3₁", "Reef 3₁#3₁*"]
+  tab.click("Back to my cord")
+  expect crossing_list(tab) == "under 1, over 2, over 1, under 2"
+  expect tab.texts(css("#determinant, #tally")) == ["?", "0 of 11 numbers found in 0 pulls"]
+}
+
+test "a tangle that's beyond the table is offered no name" {
+  tab = open_page()
+  stock_board(tab)
+  tab.click("Examine your cable with determinant 27")
+  expect tab.texts(css("#determinant, #matches h2, #matches .name")) == ["27", "An unnamed tangle"]
 }

@@ -4,7 +4,7 @@ import ./bench
 import ./motion/threader { Route }
 
 pub view Controls() {
-  <div class="controls" tabindex="-1">
+  <div class="controls" id="controls" tabindex="-1">
     match bench.phase {
       :pocketed | :shaking => {
         <PocketButtons/>
@@ -15,9 +15,10 @@ pub view Controls() {
     }
     <button
       class={if bench.phase == :taut { "primary end" } else { "ghost end" }}
-      on.click={bench.start_over()}
+      on.click={if bench.borrowed is none { bench.start_over() } else { bench.put_back() }}
     >
-      <Icon name={icons.rotate_ccw}/>"Fresh cord"
+      <Icon name={icons.rotate_ccw}/>
+      if bench.borrowed is none { "Fresh cord" } else { "Back to my cord" }
     </button>
   </div>
 }

@@ -1,5 +1,6 @@
 // A knot's picture and its label.
 import browser
+import ./bench
 import ./motion/specimens
 import ./paint/portrait
 import ./paint/strand { Look }
@@ -10,10 +11,14 @@ import ./rules/knots { Knot }
 pub view Specimen(knot: Knot) {
   live cord = specimens.tie(knot)
 
-  <div class="exhibit">
+  <button
+    class="exhibit plain"
+    aria-label="Examine {knot.title}"
+    on.click={bench.borrow(knot.title, @cord)}
+  >
     <Portrait cord={@cord} look={strand.manila}/>
     <span class="name">"{knot.title} " <small>{knot.symbol}</small></span>
-  </div>
+  </button>
 }
 
 pub view Trophy(find: Find, label: Str) {
@@ -21,12 +26,16 @@ pub view Trophy(find: Find, label: Str) {
 
   cord = @saved_cord else return
 
-  <div class="exhibit">
+  <button
+    class="exhibit plain"
+    aria-label="Examine your cable with determinant {find.determinant}"
+    on.click={bench.borrow("your cable", cord)}
+  >
     <Portrait key={find.times} cord={cord} look={strand.earphone}/>
     <span class="tag">
       {label} if find.times > 1 { " ×{find.times}" }
     </span>
-  </div>
+  </button>
 }
 
 // This is painted once, so give it a key if its cord can change.

@@ -23,7 +23,10 @@ pub view Stage() {
       on.mount={await animate(element)}
     ></canvas>
     if bench.phase == :taut {
-      <p class="hint">"Tug the cord, or drag up and down beside it to turn it."</p>
+      <p class="hint">
+        if bench.borrowed is some(title) { <b>"From the board: {title}. "</b> }
+        "Tug the cord, or drag up and down beside it to turn it."
+      </p>
     }
     <Controls/>
   </section>

@@ -111,3 +111,15 @@ pub fn cord_along(path: [Vector]) -> Cord {
 
   Cord.through(places.map(Point.near)) else panic("the path touches itself")
 }
+
+// Centers a cord that has been drawn apart, and lengthens its tails if it's short.
+pub fn with_long_tails(cord: Cord) -> Cord? {
+  places = cord.places()
+  (first, last) = (places[0], places[places.size - 1])
+  link = vec3(link_length.copysign(last.x - first.x), 0, 0)
+  extra = max((150 - places.size) / 2, 0)
+  whole = List.filled_by(extra, i => first - link * F64(extra - i))
+    + places
+    + List.filled_by(extra, i => last + link * F64(i + 1))
+  Cord.through(whole.map(place => Point.near(place - first.mix(last, 0.5))))
+}

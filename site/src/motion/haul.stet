@@ -23,6 +23,13 @@ pub fn Haul.new(cable: Cable) -> Haul {
   Haul { side: if cable.place(0).x < cable.place(cable.last()).x { 1.0 } else { -1.0 } }
 }
 
+// Takes over a cable whose ends are already held apart.
+pub fn Haul.finished(cable: Cable) -> Haul {
+  require cable.cord.is_held
+
+  Haul { ..Haul(cable), seconds: 10.0, seconds_eased: easing_seconds }
+}
+
 pub fn Haul.is_easing(self) -> Bool { @seconds_eased > 0.0 }
 pub fn Haul.is_taut(self) -> Bool { @seconds_eased >= easing_seconds }
 

@@ -1,4 +1,5 @@
 // Everything that moves, and the things that a person can do to it.
+import ../rules/cord { Cord }
 import ../rules/space { Vector }
 import ./cable { Cable, step_seconds }
 import ./haul { Haul }
@@ -37,6 +38,20 @@ pub type Scene {
 
 pub fn Scene.new(seed: Int) -> Scene {
   Scene { cable: Cable(pocket.fresh_coil()), pocket: Pocket(seed) }
+}
+
+// Starts with a cord from the board, already taut. Returns none if its ends can't be held.
+pub fn Scene.holding(exhibit: Cord) -> Scene? {
+  var held = Cable(try cable.with_long_tails(exhibit))
+  held.cord.hold()
+  if not held.cord.is_held { return none }
+  Scene {
+    haul: Haul.finished(held),
+    cable: held,
+    pocket: Pocket(0),
+    seconds_idle: 0.0,
+    is_fresh: false,
+  }
 }
 
 pub fn Scene.phase(self) -> Phase {
