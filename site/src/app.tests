@@ -61,3 +61,15 @@ test "a wiggle and a yank change the list but not the determinant, and hang noth
   tab.click("Fresh cord")
   expect tab.count(css("#survey")) == 0
 }
+
+// The list is under 1, over 2, under 3, over 1, under 2, over 3, so the arcs are A, B, C and A.
+test "the working shows an overhand's matrix" {
+  set_time_limit(3m)
+  tab = open_page()
+  follow_lesson(tab)
+  pull(tab)
+  tab.click("Show the working")
+  expect tab.texts(css("#working tr")) == ["A B C", "1 −1 −1 2", "2 −1 2 −1", "3 2 −1 −1"]
+  expect tab.texts(css("#working tbody td:not(.struck)")) == ["−1", "2", "2", "−1"]
+  expect tab.texts(css("#working b")) == ["3"]
+}

@@ -1,6 +1,7 @@
 // The cable that's being worked on.
 import ./motion/scene { Scene }
 import ./motion/threader { Route }
+import ./paint/arcs
 import ./paint/camera { Camera, Frame }
 import ./paint/picture { Picture }
 import ./rules/cord { Cord }
@@ -14,6 +15,7 @@ var current = fresh_scene()
 var frame = camera.on_pocket
 pub var lists_seen = Survey()
 pub var route = Route.weave
+pub var shows_working = false
 
 // While something from the board is on the bench, the person's own cord waits here.
 var set_aside: (Scene, Survey)? = none
@@ -52,6 +54,7 @@ pub fn put_back() {
 }
 
 pub fn pick(crossing: Int?) { @picked = crossing }
+pub fn show_working(is_shown: Bool) { @shows_working = is_shown }
 pub fn shake() { @current.shake() }
 pub fn stop_shaking() { @current.stop_shaking() }
 pub fn draw_apart() { @current.draw_apart() }
@@ -110,6 +113,11 @@ pub fn picture_for(width: F64, height: F64) -> Picture {
     pocket_opacity: @current.pocket_opacity(),
     tagged: tagged(),
     picked: @picked,
+    dyed: if @shows_working and @phase == :taut {
+      arcs.between_underpasses(@sightings, @cord.beads.size - 1)
+    } else {
+      []
+    },
     shows_lesson: @current.is_fresh,
     hand: @current.threader(),
   }

@@ -8,7 +8,8 @@
   color: var(--ink);
 }
 
-section { padding: 1rem 0 }
+section { padding: 0.8rem 0 }
+.verdict { margin: 0; padding: 0; border-bottom: 1px solid #d5c7a3 }
 section + section { border-top: 1px solid #d5c7a3 }
 h2 { display: flex; justify-content: space-between; align-items: baseline; margin: 0 0 0.25rem; font: bold 1.35rem var(--font-heading) }
 h2 small { font: 0.875rem var(--font-sans); color: var(--faded-ink); letter-spacing: 0 }

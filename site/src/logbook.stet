@@ -1,14 +1,16 @@
 // The sheet beside the canvas, which says what has been found.
 import big { Integer }
+import widgets/tabs
 import ./bench
 import ./exhibit { Specimen }
 import ./rules/knots
+import ./working { Working }
 
 pub view Logbook() {
   <aside class="logbook light" aria-label="Logbook">
     <Determinant/>
     if bench.determinant is some(number) {
-      <Matches determinant={number}/>
+      <Verdict determinant={number}/>
     } else {
       <Instructions/>
     }
@@ -52,6 +54,27 @@ view Instructions() {
       " choose how to thread. Tab to the pocket, and the arrows lead the earbud."
     </p>
   </section>
+}
+
+view Verdict(determinant: Integer) {
+  <tabs.Tabs
+    id="verdict"
+    aria-label="About this knot"
+    items={[false, true]}
+    selected={bench.shows_working}
+    on.select={bench.show_working(value)}
+  >
+    view label(is_working) {
+      if is_working { "Show the working" } else { "What might it be?" }
+    }
+  </tabs.Tabs>
+  <tabs.Panel id="verdict" class="verdict">
+    if bench.shows_working {
+      <Working determinant={determinant}/>
+    } else {
+      <Matches determinant={determinant}/>
+    }
+  </tabs.Panel>
 }
 
 view Matches(determinant: Integer) {

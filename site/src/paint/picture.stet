@@ -5,6 +5,7 @@ import ../motion/threader { Threader }
 import ../rules/cord { Cord }
 import ../rules/crossings { Sighting }
 import ../rules/space { Vector }
+import ./arcs { Arc }
 import ./camera { Camera }
 import ./hints
 import ./props
@@ -19,6 +20,7 @@ pub data Picture {
   pocket_opacity: F64,
   tagged: List<Sighting>,
   picked: Int?,
+  dyed: List<Arc>,
   shows_lesson: Bool,
   hand: Threader?,
 }
@@ -27,10 +29,11 @@ pub fn Picture.paint(self, pen: Pen) {
   places = @cord.places()
   through(pen, @camera, () => {
     props.paint_pocket(pen, @pocket_offset, @pocket_opacity)
-    paint_cable(pen, places, @camera)
+    @paint_cable(pen, places, @camera)
     if @shows_lesson { hints.paint_lesson(pen) }
   })
 
+  tags.paint_letters(pen, places, @dyed, @camera)
   tags.paint(pen, places, @tagged, @camera, @picked)
   if @hand is some(hand) {
     hints.paint_hand(pen, @camera.to_screen(places[hand.end]), hand.is_over)
@@ -55,13 +58,14 @@ fn Picture.paint_overview(self, pen: Pen, places: [Vector]) {
   pen.clip()
   pen.fill_style = "rgb(10 20 38 / 0.7)"
   pen.fill()
-  through(pen, strip, () => paint_cable(pen, places, strip))
+  through(pen, strip, () => @paint_cable(pen, places, strip))
   pen.restore()
 }
 
-fn paint_cable(pen: Pen, places: [Vector], lens: Camera) {
+fn Picture.paint_cable(self, pen: Pen, places: [Vector], lens: Camera) {
+  look = strand.Look { ..strand.earphone, dyed: @dyed }
   scale = max(1.0, 0.6 / lens.zoom())
-  strand.paint(pen, places, strand.earphone, end => props.paint_end(pen, places, end, scale))
+  strand.paint(pen, places, look, end => props.paint_end(pen, places, end, scale))
 }
 
 pub fn through(pen: Pen, lens: Camera, paint: fn()) {

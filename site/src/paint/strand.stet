@@ -2,10 +2,18 @@
 import browser
 import vectors { vec3 }
 import ../rules/space { Vector }
+import ./arcs { Arc }
 
 pub type Pen = CanvasRenderingContext2D
 
-pub data Look { width: F64, edge: Text, body: Text, shine: Text, is_twisted: Bool = false }
+pub data Look {
+  width: F64,
+  edge: Text,
+  body: Text,
+  shine: Text,
+  is_twisted: Bool = false,
+  dyed: List<Arc> = [],
+}
 
 pub const earphone = Look { width: 10.0, edge: "#3d4a5c", body: "#d5dbe3", shine: "#ffffff" }
 
@@ -69,9 +77,18 @@ pub fn paint(pen: Pen, places: [Vector], look: Look, paint_end: fn(Int)) {
     stroke(pen, places, run, look.edge, look.width, reach: 0.02)
     stroke(pen, places, run, look.body, look.width * 0.8, reach: 0.25)
     stroke(pen, places, run, look.shine, look.width * 0.36, reach: 0.6, shift: look.width * -0.09)
+    for arc in look.dyed { dye(pen, places, run, arc, look.width) }
     if look.is_twisted { paint_twist(pen, places, run, look.width) }
     if first_end == i { paint_end(0) }
     if last_end == i { paint_end(places.size - 1) }
+  }
+}
+
+fn dye(pen: Pen, places: [Vector], run: Run, arc: Arc, width: F64) {
+  for (reach, lightness, share) in [(0.62, 66, 0.8), (0.7, 80, 0.36)] {
+    part = Run { ..run, from: max(run.from - reach, arc.from), to: min(run.to + reach, arc.to) }
+    if part.from >= part.to { continue }
+    stroke(pen, places, part, "hsl({arcs.hue(arc.number)} 80% {lightness}%)", width * share)
   }
 }
 

@@ -1,7 +1,8 @@
-// Numbers the crossings in the picture, to match the crossing list.
+// Numbers the crossings in the picture, and letters the arcs, to match the logbook.
 import browser
 import ../rules/crossings { Sighting }
 import ../rules/space { Vector }
+import ./arcs { Arc }
 import ./camera { Camera }
 import ./props
 import ./strand { Pen }
@@ -9,10 +10,7 @@ import ./strand { Pen }
 data Tag { crossing: Int, target: Vector, place: Vector }
 
 pub fn paint(pen: Pen, places: [Vector], sightings: [Sighting], lens: Camera, picked: Int?) {
-  radius = (5.0 + 3.0 * lens.zoom()).clamp(7.0, 12.0)
-  pen.font = "bold {radius * 1.2}px system-ui, sans-serif"
-  pen.text_align = :center
-  pen.text_baseline = :middle
+  radius = set_font(pen, lens)
   for tag in lay_out(places, sightings, lens, radius) {
     is_picked = picked == tag.crossing
     color = if is_picked { "#ff8a70" } else { "#f0c568" }
@@ -26,6 +24,34 @@ pub fn paint(pen: Pen, places: [Vector], sightings: [Sighting], lens: Camera, pi
     pen.fill_style = "#2b2519"
     pen.fill_text("{tag.crossing}", tag.place.x, tag.place.y + 0.5)
   }
+}
+
+pub fn paint_letters(pen: Pen, places: [Vector], dyed: [Arc], lens: Camera) {
+  radius = set_font(pen, lens)
+  for i, arc in dyed {
+    // A tail's letter stays near the knot, where it's in view.
+    along = if i == 0 {
+      arc.to - 3.5
+    } else if i == dyed.size - 1 {
+      arc.from + 3.5
+    } else {
+      arc.from * 0.6 + arc.to * 0.4
+    }
+
+    place = lens.to_screen(strand.curve_at(places, along))
+    props.disc(pen, place.x, place.y, radius, "#12223c")
+    pen.fill_style = "hsl({arcs.hue(arc.number)} 80% 80%)"
+    pen.fill_text(arcs.letter(arc.number), place.x, place.y + 0.5)
+  }
+}
+
+// Returns the radius of a tag that the lettering fits in.
+fn set_font(pen: Pen, lens: Camera) -> F64 {
+  radius = (5.0 + 3.0 * lens.zoom()).clamp(7.0, 12.0)
+  pen.font = "bold {radius * 1.2}px system-ui, sans-serif"
+  pen.text_align = :center
+  pen.text_baseline = :middle
+  radius
 }
 
 // Each tag goes in one of the four angles at its crossing: a wide one, unless that's taken.

@@ -59,6 +59,16 @@ pub fn knot_matrix(passes: [Pass]) -> List<Row> {
   List.filled_by(size, i => List.filled_by(size, j => Integer.from_int(cell(passes, i + 1, j + 1))))
 }
 
+// The matrix before anything is struck out, for people to read.
+pub fn full_matrix(passes: [Pass]) -> List<List<Int>> {
+  size = passes.size / 2
+  List.filled_by(size, i => {
+    var row = List.filled_by(size, arc => cell(passes, i + 1, arc))
+    row[0] += cell(passes, i + 1, size)
+    row
+  })
+}
+
 pub fn determinant(passes: [Pass]) -> Integer {
   claim result.value() == cofactors.expansion(knot_matrix(passes), 0).abs()
 

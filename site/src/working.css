@@ -1,0 +1,10 @@
+section { padding: 0.75rem 0 1rem }
+p { margin: 0; color: var(--faded-ink) }
+b { color: var(--ink) }
+
+.scroller { margin: 0.5rem 0; overflow-x: auto }
+table { display: table; width: auto; margin: 0 auto; border: 0 }
+tr, th, td { height: auto; padding: 1px 3px; border: 0; background: none; color: var(--ink); text-align: center }
+th span { display: grid; place-content: center; min-width: 1.35rem; height: 1.35rem; border-radius: 4px; font-size: 0.75rem; font-weight: bold }
+tbody th span { border-radius: 50%; background: var(--brass) }
+.struck { background: #e5d9ba; color: var(--faded-ink); text-decoration: line-through }

@@ -1,0 +1,52 @@
+// Shows how the determinant comes from the crossing list.
+import big { Integer }
+import ./bench
+import ./paint/arcs
+import ./rules/diagram
+
+pub view Working(determinant: Integer) {
+  live rows = diagram.full_matrix(bench.passes)
+
+  <section id="working">
+    if @rows.size < 2 {
+      <p>"With fewer than two crossings there’s nothing to work out, and the determinant is 1."</p>
+    } else {
+      <p>
+        "Going under cuts the cord into arcs. Each crossing gets a row: 2 for the arc on top, and −1 for each that ends beneath it."
+      </p>
+      <Matrix rows={@rows}/>
+      <p>
+        "Strike out one row and one column. What’s left has determinant "
+        <b>"{determinant}"</b>
+        ", ignoring its sign."
+      </p>
+    }
+  </section>
+}
+
+view Matrix(rows: List<List<Int>>) {
+  <div class="scroller" on.pointerleave={bench.pick(none)}>
+    <table aria-label="A row for each crossing, and a column for each arc">
+      <thead>
+        <tr>
+          <td></td>
+          for arc in 0..rows.size {
+            <th scope="col">
+              <span style.background-color="hsl({arcs.hue(arc)} 80% 72%)">{arcs.letter(arc)}</span>
+            </th>
+          }
+        </tr>
+      </thead>
+      <tbody>
+        for i, row in rows key i {
+          <tr on.pointerenter={bench.pick(i + 1)}>
+            <th scope="row"><span>"{i + 1}"</span></th>
+            for arc, number in row key arc {
+              <td class.struck={arc == 0 or i == rows.size - 1}>{"{number}".replace("-", "−")}</td>
+            }
+          </tr>
+        }
+      </tbody>
+    </table>
+  </div>
+}
