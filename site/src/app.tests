@@ -1,5 +1,9 @@
 import test_tabs { css, wait }
-import ./helpers { follow_lesson, open_page, pull }
+import ./motion/scene { Scene }
+import ./motion/specimens
+import ./paint/camera { Camera }
+import ./rules/crossings
+import ./helpers { canvas, follow_lesson, open_page, pull }
 
 with test_tabs
 
@@ -72,4 +76,30 @@ test "the working shows an overhand's matrix" {
   expect tab.texts(css("#working tr")) == ["A B C", "1 −1 −1 2", "2 −1 2 −1", "3 2 −1 −1"]
   expect tab.texts(css("#working tbody td:not(.struck)")) == ["−1", "2", "2", "−1"]
   expect tab.texts(css("#working b")) == ["3"]
+}
+
+test "at each crossing, the canvas shows the arc that the matrix says is on top" {
+  set_time_limit(3m)
+  tab = open_page()
+  tab.click("Examine Overhand")
+  tab.click("Show the working")
+  wait(6s)
+  expect tab.texts(css("#working tbody tr")) == ["1 2 −1 −1", "2 −1 −1 2", "3 −1 2 −1"]
+
+  // The same knot is left to settle here, to find where its crossings are.
+  var twin = Scene.holding(specimens.tie(:overhand)) else panic("its ends aren't clear")
+  while not twin.is_still() { twin.advance(0.05, :weave) }
+  sightings = crossings.record(twin.cable.cord)
+  frame = camera.on_knot(twin.cable.cord.places(), sightings, 50) else panic("it came untied")
+  box = tab.bounding_box(canvas())
+  lens = Camera { frame, width: box.width, height: box.height }
+  colors = sightings[..3].map(it => {
+    spot = lens.to_screen(it.place)
+    pixel = tab.color_at(canvas(), spot.x, spot.y)
+    strongest = max(pixel.r, max(pixel.g, pixel.b))
+    if strongest == pixel.r { "red" } else if strongest == pixel.g { "green" } else { "blue" }
+  })
+
+  // A is blue, B is red and C is green.
+  expect colors == ["blue", "green", "red"]
 }

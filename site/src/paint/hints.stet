@@ -26,7 +26,8 @@ pub fn paint_lesson(pen: Pen) {
   for (x, y) in [(-3.0, 7.0), (-5.0, -9.0), (9.0, -3.5)] { pen.line_to(tip.x + x, tip.y + y) }
   pen.fill_style = coral
   pen.fill()
-  write(pen, "drag the earbud", tip.x, tip.y + 26.0)
+  write(pen, "drag the", tip.x, tip.y + 22.0)
+  write(pen, "earbud", tip.x, tip.y + 40.0)
   pen.restore()
 }
 

@@ -8,9 +8,9 @@ import ./strand { Look, Pen }
 
 pub fn paint(pen: Pen, cord: Cord, look: Look, width: F64, height: F64) {
   places = cord.places()
-  knot = camera.on_knot(places, crossings.record(cord), 14)
+  knot = camera.on_knot(places, crossings.record(cord), 22)
     else camera.around([places[places.size / 2]], 0)
-  frame = Frame { ..knot, width: max(knot.width * 1.14, 230.0) }
+  frame = Frame { ..knot, width: max(knot.width * 1.07, 230.0) }
   picture.through(
     pen,
     Camera { frame, width, height },

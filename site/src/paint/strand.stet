@@ -65,7 +65,7 @@ fn runs_from_back(places: [Vector]) -> List<Run> {
 // `paint_end` is given each end's bead, when it's that end's turn by depth.
 pub fn paint(pen: Pen, places: [Vector], look: Look, paint_end: fn(Int)) {
   whole = Run { from: 0.0, to: F64(places.size - 1), depth: 0 }
-  stroke(pen, places, whole, "rgb(0 0 0 / 0.2)", look.width * 1.1, shift: look.width * 0.35)
+  stroke(pen, places, whole, "rgb(0 0 0 / 0.16)", look.width * 1.1, shift: look.width * 0.35)
 
   runs = runs_from_back(places)
   first_end = runs.find_last_where(run => run.from < 1.5)
@@ -73,23 +73,29 @@ pub fn paint(pen: Pen, places: [Vector], look: Look, paint_end: fn(Int)) {
 
   // Each coat reaches a little past the one below, which hides the joins between runs.
   for i, run in runs {
-    stroke(pen, places, run, "rgb(4 10 24 / 0.2)", look.width * 1.55)
-    stroke(pen, places, run, look.edge, look.width, reach: 0.02)
-    stroke(pen, places, run, look.body, look.width * 0.8, reach: 0.25)
-    stroke(pen, places, run, look.shine, look.width * 0.36, reach: 0.6, shift: look.width * -0.09)
-    for arc in look.dyed { dye(pen, places, run, arc, look.width) }
+    stroke(pen, places, run, "rgb(4 10 24 / 0.25)", look.width * 1.3)
+    stroke(pen, places, run.reaching(0.02, whole), look.edge, look.width)
+    if look.dyed.is_empty() { coat(pen, places, run, whole, look) }
+    for arc in look.dyed { coat(pen, places, run, Run { ..run, from: arc.from, to: arc.to }, dye(arc)) }
     if look.is_twisted { paint_twist(pen, places, run, look.width) }
     if first_end == i { paint_end(0) }
     if last_end == i { paint_end(places.size - 1) }
   }
 }
 
-fn dye(pen: Pen, places: [Vector], run: Run, arc: Arc, width: F64) {
-  for (reach, lightness, share) in [(0.62, 66, 0.8), (0.7, 80, 0.36)] {
-    part = Run { ..run, from: max(run.from - reach, arc.from), to: min(run.to + reach, arc.to) }
-    if part.from >= part.to { continue }
-    stroke(pen, places, part, "hsl({arcs.hue(arc.number)} 80% {lightness}%)", width * share)
-  }
+// Colors as much of a run as lies within `part`.
+fn coat(pen: Pen, places: [Vector], run: Run, part: Run, look: Look) {
+  stroke(pen, places, run.reaching(0.25, part), look.body, look.width * 0.8)
+  stroke(pen, places, run.reaching(0.6, part), look.shine, look.width * 0.36, shift: look.width * -0.09)
+}
+
+fn Run.reaching(self, reach: F64, within: Run) -> Run {
+  Run { ..self, from: max(@from - reach, within.from), to: min(@to + reach, within.to) }
+}
+
+fn dye(arc: Arc) -> Look {
+  hue = arcs.hue(arc.number)
+  Look { ..earphone, body: "hsl({hue} 65% 64%)", shine: "hsl({hue} 80% 80%)" }
 }
 
 // Draws the slanting grooves between a rope's yarns.
@@ -115,14 +121,14 @@ fn stroke(
   run: Run,
   color: Str,
   width: F64,
-  reach: F64 = 0.0,
   shift: F64 = 0.0,
 ) {
-  var along = run.from - reach, start = curve_at(places, along) + shift
+  if run.from >= run.to { return }
+  var along = run.from, start = curve_at(places, along) + shift
   pen.begin_path()
   pen.move_to(start.x, start.y)
-  while along < run.to + reach {
-    next = min((along + 0.5).floor() + 0.5, run.to + reach)
+  while along < run.to {
+    next = min((along + 0.5).floor() + 0.5, run.to)
     end = curve_at(places, next) + shift
     control = (curve_at(places, (along + next) / 2.0) + shift) * 2.0 - start.mix(end, 0.5)
     pen.quadratic_curve_to(control.x, control.y, end.x, end.y)

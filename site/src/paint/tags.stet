@@ -28,17 +28,8 @@ pub fn paint(pen: Pen, places: [Vector], sightings: [Sighting], lens: Camera, pi
 
 pub fn paint_letters(pen: Pen, places: [Vector], dyed: [Arc], lens: Camera) {
   radius = set_font(pen, lens)
-  for i, arc in dyed {
-    // A tail's letter stays near the knot, where it's in view.
-    along = if i == 0 {
-      arc.to - 3.5
-    } else if i == dyed.size - 1 {
-      arc.from + 3.5
-    } else {
-      arc.from * 0.6 + arc.to * 0.4
-    }
-
-    place = lens.to_screen(strand.curve_at(places, along))
+  for arc in dyed {
+    place = lens.to_screen(strand.curve_at(places, arc.label_at))
     props.disc(pen, place.x, place.y, radius, "#12223c")
     pen.fill_style = "hsl({arcs.hue(arc.number)} 80% 80%)"
     pen.fill_text(arcs.letter(arc.number), place.x, place.y + 0.5)
