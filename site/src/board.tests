@@ -1,4 +1,7 @@
-import test_tabs { css, wait }
+import json
+import test_tabs { BrowserTab, css, wait }
+import ./motion/specimens
+import ./rules/collection { Collection }
 import ./helpers { crossing_list, follow_lesson, open_page, pull, stock_board }
 
 with test_tabs
@@ -72,4 +75,32 @@ test "a tangle that's beyond the table is offered no name" {
   stock_board(tab)
   tab.click("Examine your cable with determinant 27")
   expect tab.texts(css("#determinant, #matches h2, #matches .name")) == ["27", "An unnamed tangle"]
+}
+
+fn first_unnamed_pixels(tab: BrowserTab) -> List<Int> {
+  picture = css("#unnamed .exhibit:first-of-type canvas")
+  List.filled_by(30, i => tab.color_at(picture, F64(i) * 5.0, 45).a)
+}
+
+test "a new unnamed tangle gets its own picture, and not the one whose place it took" {
+  set_time_limit(3m)
+  tab = open_page()
+  var hung = Collection {}
+  for twists in [9, 5] {
+    hung.hang(specimens.plaited([[5], [twists]]))
+    tab.store(:local, "board", json.encode(hung))
+  }
+
+  shown = first_unnamed_pixels(tab)
+  tab.reload()
+  expect first_unnamed_pixels(tab) == shown and shown.has(255)
+}
+
+test "a double click on the way back doesn't throw the person's cord away" {
+  set_time_limit(3m)
+  tab = open_page()
+  follow_lesson(tab)
+  tab.click("Examine Reef")
+  tab.double_click("Back to my cord")
+  expect crossing_list(tab) == "under 1, over 2, over 1, under 2"
 }

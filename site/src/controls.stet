@@ -15,12 +15,23 @@ pub view Controls() {
     }
     <button
       class={if bench.phase == :taut { "primary end" } else { "ghost end" }}
-      on.click={if bench.borrowed is none { bench.start_over() } else { bench.put_back() }}
+      on.click={if is_single(event) { leave_cord() }}
     >
       <Icon name={icons.rotate_ccw}/>
       if bench.borrowed is none { "Fresh cord" } else { "Back to my cord" }
     </button>
   </div>
+}
+
+// Some buttons change their meaning when they're pressed, so a double click counts only once.
+fn is_single(event: PointerEvent) -> Bool { event.click_count < 2 }
+
+fn leave_cord() {
+  if bench.borrowed is none { bench.start_over() } else { bench.put_back() }
+}
+
+fn toggle_shaking() {
+  if bench.phase == :shaking { bench.stop_shaking() } else { bench.shake() }
 }
 
 view TautButtons() {
@@ -31,10 +42,7 @@ view TautButtons() {
 view PocketButtons() {
   live is_shaking = bench.phase == :shaking
 
-  <button
-    class="primary shake"
-    on.click={if @is_shaking { bench.stop_shaking() } else { bench.shake() }}
-  >
+  <button class="primary shake" on.click={if is_single(event) { toggle_shaking() }}>
     <Icon name={icons.vibrate}/>
     if @is_shaking { "Stop shaking" } else { "Shake the pocket" }
   </button>

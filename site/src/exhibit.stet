@@ -31,7 +31,7 @@ pub view Trophy(find: Find, label: Str) {
     aria-label="Examine your cable with determinant {find.determinant}"
     on.click={bench.borrow("your cable", cord)}
   >
-    <Portrait key={find.times} cord={cord} look={strand.earphone}/>
+    <Portrait key="{find.determinant} {find.times}" cord={cord} look={strand.earphone}/>
     <span class="tag">
       {label} if find.times > 1 { " ×{find.times}" }
     </span>

@@ -76,7 +76,10 @@ pub fn paint(pen: Pen, places: [Vector], look: Look, paint_end: fn(Int)) {
     stroke(pen, places, run, "rgb(4 10 24 / 0.25)", look.width * 1.3)
     stroke(pen, places, run.reaching(0.02, whole), look.edge, look.width)
     if look.dyed.is_empty() { coat(pen, places, run, whole, look) }
-    for arc in look.dyed { coat(pen, places, run, Run { ..run, from: arc.from, to: arc.to }, dye(arc)) }
+    for arc in look.dyed {
+      coat(pen, places, run, Run { ..run, from: arc.from, to: arc.to }, dye(arc))
+    }
+
     if look.is_twisted { paint_twist(pen, places, run, look.width) }
     if first_end == i { paint_end(0) }
     if last_end == i { paint_end(places.size - 1) }
@@ -86,7 +89,14 @@ pub fn paint(pen: Pen, places: [Vector], look: Look, paint_end: fn(Int)) {
 // Colors as much of a run as lies within `part`.
 fn coat(pen: Pen, places: [Vector], run: Run, part: Run, look: Look) {
   stroke(pen, places, run.reaching(0.25, part), look.body, look.width * 0.8)
-  stroke(pen, places, run.reaching(0.6, part), look.shine, look.width * 0.36, shift: look.width * -0.09)
+  stroke(
+    pen,
+    places,
+    run.reaching(0.6, part),
+    look.shine,
+    look.width * 0.36,
+    shift: look.width * -0.09,
+  )
 }
 
 fn Run.reaching(self, reach: F64, within: Run) -> Run {
@@ -115,14 +125,7 @@ fn paint_twist(pen: Pen, places: [Vector], run: Run, width: F64) {
   pen.stroke()
 }
 
-fn stroke(
-  pen: Pen,
-  places: [Vector],
-  run: Run,
-  color: Str,
-  width: F64,
-  shift: F64 = 0.0,
-) {
+fn stroke(pen: Pen, places: [Vector], run: Run, color: Str, width: F64, shift: F64 = 0.0) {
   if run.from >= run.to { return }
   var along = run.from, start = curve_at(places, along) + shift
   pen.begin_path()
