@@ -3,7 +3,7 @@ import ./motion/scene { Scene }
 import ./motion/specimens
 import ./paint/camera { Camera }
 import ./rules/crossings
-import ./helpers { canvas, follow_lesson, open_page, pull }
+import ./helpers { canvas, follow_lesson, open_page, pull, stock_board }
 
 with test_tabs
 
@@ -102,4 +102,15 @@ test "at each crossing, the canvas shows the arc that the matrix says is on top"
 
   // A is blue, B is red and C is green.
   expect colors == ["blue", "green", "red"]
+}
+
+test "the page fits a phone, even with a large matrix" {
+  set_time_limit(3m)
+  tab = open_page()
+  tab.resize(340, 700)
+  expect not tab.overflows_horizontally(css("html, .controls"))
+  stock_board(tab)
+  tab.click("Examine your cable with determinant 27")
+  tab.click("Show the working")
+  expect not tab.overflows_horizontally(css("html, .controls"))
 }

@@ -25,6 +25,7 @@ pub var borrowed: Text? = none
 pub var picked: Int? = none
 
 pub live phase = @current.phase()
+pub live is_fresh = @current.is_fresh
 live cord = @current.cable.cord
 live sightings = crossings.record(@cord)
 pub live passes = @sightings.map(it => it.pass)

@@ -41,12 +41,14 @@ view TautButtons() {
 
 view PocketButtons() {
   live is_shaking = bench.phase == :shaking
+  live is_ready = not @is_shaking and not bench.is_fresh
 
-  <button class="primary shake" on.click={if is_single(event) { toggle_shaking() }}>
+  <button class="shake"
+    class.primary={not @is_ready} on.click={if is_single(event) { toggle_shaking() }}>
     <Icon name={icons.vibrate}/>
     if @is_shaking { "Stop shaking" } else { "Shake the pocket" }
   </button>
-  <button on.click={bench.draw_apart()}>
+  <button class.primary={@is_ready} on.click={bench.draw_apart()}>
     <Icon name={icons.move_horizontal}/>"Pull the ends apart"
   </button>
 }

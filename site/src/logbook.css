@@ -2,6 +2,7 @@
 .logbook {
   contain: size;
   overflow-y: auto;
+  scrollbar-width: thin;
   padding: 0.25rem 1.25rem;
   border-radius: 14px;
   background: var(--paper);

@@ -43,7 +43,7 @@ view Instructions() {
     <p><b>"Shake"</b> " with the button, or grab the pocket and waggle it."</p>
     <p>
       <b>"Or thread"</b>
-      " either end by dragging it. Weave takes it over and under by turns. The dotted line ties a first knot."
+      " either end by dragging it. Weave takes it over and under by turns. On a fresh cord, the dotted line ties a first knot."
     </p>
     <p><b>"Then pull"</b> " the ends apart, and see what stays."</p>
     <p class="wide-only">

@@ -16,4 +16,4 @@ canvas {
 }
 
 .held { cursor: grabbing }
-.hint { position: absolute; inset: 0.75rem 1rem auto; margin: 0; color: #d3deee; font: italic 1rem var(--font-heading); text-align: center; pointer-events: none }
+.hint { position: absolute; inset: 0.75rem 1rem auto; margin: 0; color: #d3deee; font: italic clamp(1rem, 1.5vw, 1.2rem) var(--font-heading); text-align: center; pointer-events: none }

@@ -22,14 +22,21 @@ pub view Stage() {
       on.blur={input.let_go()}
       on.mount={await animate(element)}
     ></canvas>
-    if bench.phase == :taut {
-      <p class="hint">
-        if bench.borrowed is some(title) { <b>"From the board: {title}. "</b> }
-        "Tug the cord, or drag up and down beside it to turn it."
-      </p>
-    }
+    if bench.phase == :taut { <Hint/> }
     <Controls/>
   </section>
+}
+
+view Hint() {
+  <p class="hint">
+    if bench.borrowed is some(title) { <b>"From the board: {title}. "</b> }
+    if bench.borrowed is none and bench.passes.is_empty() {
+      <b>"It all fell out. "</b>
+      "Pockets don’t tie a knot every time, so try a fresh cord."
+    } else {
+      "Tug the cord, or drag up and down beside it to turn it."
+    }
+  </p>
 }
 
 fn animate(canvas: HTMLCanvasElement) {

@@ -20,7 +20,7 @@ pub table Knot       | title: Str           | symbol: Str | determinant: Int | t
   seven_five         | "Seven-five"         | "7₅"        | 17               | [[3, 2, 2]]
   seven_six          | "Seven-six"          | "7₆"        | 19               | [[2, 2, 1, 2]]
   seven_seven        | "Seven-seven"        | "7₇"        | 21               | [[2, 1, 1, 1, 2]]
-  overhand_and_eight | "Overhand and eight" | "3₁#4₁"     | 15               | [[3], [2, 2]]
+  overhand_and_eight | "Overhand + eight" | "3₁#4₁"     | 15               | [[3], [2, 2]]
 }
 
 // A determinant can rule a knot out, but never in, so there's no function that gives just one name.
