@@ -43,8 +43,11 @@ view PocketButtons() {
   live is_shaking = bench.phase == :shaking
   live is_ready = not @is_shaking and not bench.is_fresh
 
-  <button class="shake"
-    class.primary={not @is_ready} on.click={if is_single(event) { toggle_shaking() }}>
+  <button
+    class="shake"
+    class.primary={not @is_ready}
+    on.click={if is_single(event) { toggle_shaking() }}
+  >
     <Icon name={icons.vibrate}/>
     if @is_shaking { "Stop shaking" } else { "Shake the pocket" }
   </button>

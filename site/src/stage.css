@@ -16,4 +16,4 @@ canvas {
 }
 
 .held { cursor: grabbing }
-.hint { position: absolute; inset: 0.75rem 1rem auto; margin: 0; color: #d3deee; font: italic clamp(1rem, 1.5vw, 1.2rem) var(--font-heading); text-align: center; pointer-events: none }
+.hint { position: absolute; inset: 0.75rem 1rem auto; width: fit-content; margin: 0 auto; padding: 0.2rem 0.9rem; border-radius: 1rem; background: rgb(18 34 60 / 0.8); color: #d3deee; font: italic clamp(1rem, 1.5vw, 1.2rem) var(--font-heading); text-align: center; pointer-events: none }

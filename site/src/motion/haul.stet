@@ -5,6 +5,9 @@ import ./cable { Cable, step_seconds }
 
 const full_pull = 80_000.0
 
+// A hand that's dragged this near the middle braces itself, so the cable can't be crushed flat.
+const bracing_distance = 450.0
+
 // Once the cable will go no further, the hands ease off, and the knot opens enough to be read.
 const easing_seconds = 1.6
 const eased_share = 0.27
@@ -56,7 +59,8 @@ fn Haul.pull(self, edit cable: Cable, end: Int, strength: F64) {
   (place, velocity) = (cable.place(end), cable.velocities[end])
   lift = 130.0 * (2.0 - @seconds).clamp(0.0, 1.0)
   guide = vec3(0, -place.y, lift - place.z) * 900.0 - vec3(0, velocity.y, velocity.z) * 60.0
-  share = if @is_easing() { eased_share } else { min(@seconds / 0.4, 1.0) }
+  bracing = max(bracing_distance - place.x.abs(), 0.0) / 30.0
+  share = if @is_easing() { eased_share + bracing } else { min(@seconds / 0.4, 1.0) }
   outward = full_pull * strength * share - velocity.x * 60.0
   cable.velocities[end] += (vec3(outward, guide.y * min(@seconds, 1.0), guide.z)) * step_seconds
 }

@@ -1,5 +1,6 @@
 import random
 import vectors { vec3 }
+import ./specimens
 import ../rules/collection
 import ../rules/crossings
 
@@ -76,4 +77,30 @@ test "a knot keeps its determinant in every frame, however it's teased" {
   }
 
   expect most_passes > 6
+}
+
+test "an end that's dragged at the other one springs back" {
+  set_time_limit(2m)
+  var scene = Scene(1)
+  expect scene.pulled() == "1"
+  scene.press(scene.cable.place(0), 5.0)
+  scene.drag(scene.cable.place(0) * -2.0)
+  scene.run(900)
+  scene.release()
+  scene.run(235)
+  expect (scene.cable.place(0) - scene.cable.place(scene.cable.last())).length() > 2000.0
+}
+
+test "a tug moves the knot, and a drag beside it turns it over" {
+  set_time_limit(2m)
+  var scene = Scene.holding(specimens.tie(:overhand)) else panic("its ends aren't clear")
+  scene.press(scene.cable.place(75), 5.0)
+  scene.drag(vec3(0, -100, 0))
+  scene.run(120)
+  expect scene.cable.place(75).y < -90.0 and crossings.record(scene.cable.cord)[0].pass.is_over
+
+  scene.press(vec3(0, 500, 0), 5.0)
+  scene.drag(vec3(0, 375, 0))
+  scene.run(240)
+  expect not crossings.record(scene.cable.cord)[0].pass.is_over
 }
