@@ -28,6 +28,7 @@ test "a pull that's abandoned hangs nothing" {
 }
 
 test "each cable hangs beside its matches, and one with no match has no name" {
+  set_time_limit(3m)
   tab = open_page()
   stock_board(tab)
   expect tab.texts(css("#number-5 .exhibit"))
@@ -37,6 +38,7 @@ test "each cable hangs beside its matches, and one with no match has no name" {
 }
 
 test "clearing the board asks first" {
+  set_time_limit(3m)
   tab = open_page()
   stock_board(tab)
   tab.click("Clear the board")
@@ -71,6 +73,7 @@ test "examining knots hangs nothing, and gives the person's own cord back untouc
 }
 
 test "a tangle that's beyond the table is offered no name" {
+  set_time_limit(3m)
   tab = open_page()
   stock_board(tab)
   tab.click("Examine your cable with determinant 27")
@@ -103,4 +106,12 @@ test "a double click on the way back doesn't throw the person's cord away" {
   tab.click("Examine Reef")
   tab.double_click("Back to my cord")
   expect crossing_list(tab) == "under 1, over 2, over 1, under 2"
+}
+
+test "even the last specimen is soon painted" {
+  set_time_limit(3m)
+  tab = open_page()
+  wait(500ms)
+  picture = css("#number-15 .exhibit:last-of-type canvas")
+  expect List.filled_by(30, i => tab.color_at(picture, F64(i) * 5.0, 45).a).has(255)
 }

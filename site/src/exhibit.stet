@@ -9,14 +9,12 @@ import ./rules/cord { Cord }
 import ./rules/knots { Knot }
 
 pub view Specimen(knot: Knot) {
-  live cord = specimens.tie(knot)
-
   <button
     class="exhibit plain"
     aria-label="Examine {knot.title}"
-    on.click={bench.borrow(knot.title, @cord)}
+    on.click={bench.borrow(knot.title, specimens.tie(knot))}
   >
-    <Portrait cord={@cord} look={strand.manila}/>
+    <canvas width="440" height="240" aria-hidden="true" on.mount={await paint_specimen(element, knot)}></canvas>
     <span class="name">"{knot.title} " <small>{knot.symbol}</small></span>
   </button>
 }
@@ -31,21 +29,20 @@ pub view Trophy(find: Find, label: Str) {
     aria-label="Examine your cable with determinant {find.determinant}"
     on.click={bench.borrow("your cable", cord)}
   >
-    <Portrait key="{find.determinant} {find.times}" cord={cord} look={strand.earphone}/>
+    <canvas key="{find.determinant} {find.times}" width="440" height="240" aria-hidden="true" on.mount={paint(element, cord, strand.earphone)}></canvas>
     <span class="tag">
       {label} if find.times > 1 { " ×{find.times}" }
     </span>
   </button>
 }
 
-// This is painted once, so give it a key if its cord can change.
-view Portrait(cord: Cord, look: Look) {
-  <canvas
-    width="440"
-    height="240"
-    aria-hidden="true"
-    on.mount={
-      if element.get_context("2d") is some(pen) { portrait.paint(pen, cord, look, 440, 240) }
-    }
-  ></canvas>
+// Tying all the specimens at once would hold up the first screen, so they take turns.
+fn paint_specimen(canvas: HTMLCanvasElement, knot: Knot) {
+  await sleep(20ms * (Int(knot) + 1))
+  paint(canvas, specimens.tie(knot), strand.manila)
+}
+
+fn paint(canvas: HTMLCanvasElement, cord: Cord, look: Look) {
+  pen = canvas.get_context("2d") else return
+  portrait.paint(pen, cord, look, F64(canvas.width), F64(canvas.height))
 }
