@@ -14,7 +14,12 @@ pub view Specimen(knot: Knot) {
     aria-label="Examine {knot.title}"
     on.click={bench.borrow(knot.title, specimens.tie(knot))}
   >
-    <canvas width="440" height="240" aria-hidden="true" on.mount={await paint_specimen(element, knot)}></canvas>
+    <canvas
+      width="440"
+      height="240"
+      aria-hidden="true"
+      on.mount={await paint_specimen(element, knot)}
+    ></canvas>
     <span class="name">"{knot.title} " <small>{knot.symbol}</small></span>
   </button>
 }
@@ -29,7 +34,13 @@ pub view Trophy(find: Find, label: Str) {
     aria-label="Examine your cable with determinant {find.determinant}"
     on.click={bench.borrow("your cable", cord)}
   >
-    <canvas key="{find.determinant} {find.times}" width="440" height="240" aria-hidden="true" on.mount={paint(element, cord, strand.earphone)}></canvas>
+    <canvas
+      key="{find.determinant} {find.times}"
+      width="440"
+      height="240"
+      aria-hidden="true"
+      on.mount={paint(element, cord, strand.earphone)}
+    ></canvas>
     <span class="tag">
       {label} if find.times > 1 { " ×{find.times}" }
     </span>

@@ -55,6 +55,11 @@ fn Collection.panel(self, number: Int) -> Panel {
 }
 
 pub fn Collection.unnamed(self) -> List<Find> {
+  claim is_permutation(
+    result,
+    @finds.filter(it => knots.possible_matches(it.determinant).is_empty()),
+  )
+
   var found = @finds.filter(it => knots.possible_matches(it.determinant).is_empty())
   found.sort_with((a, b) => a.determinant.compare(b.determinant) < 0)
   found

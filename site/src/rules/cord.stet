@@ -51,11 +51,20 @@ pub fn Cord.move_to(edit self, wanted: [Point]) {
   require wanted.size == @beads.size
   claim clearance.is_clear(old @beads, @beads)
   claim every i, bead in @beads { bead == wanted[i] or bead == (old @beads)[i] }
+
+  // Nothing is held back unless the search for clashes finds one.
+  claim if not @is_held and clearance.clashes(old @beads, wanted).is_empty() { @beads == wanted }
   claim @is_held == old @is_held
   claim if @is_held { runs_rightward(@beads) == runs_rightward(old @beads) }
 
   var next: List<Point> = copy wanted
-  for _ in 0..max_tries {
+  for tries in 0..max_tries {
+    invariant if tries == 0 {
+      next == wanted
+    } else {
+      not clearance.clashes(@beads, wanted).is_empty()
+    }
+
     clashes = clearance.clashes(@beads, next)
     if clashes.is_empty() {
       keeps_ends = has_clear_ends(next) and runs_rightward(next) == runs_rightward(@beads)
