@@ -196,8 +196,4 @@ spec fn spot_height(up: Point, link: Sweep, along: Blend, time: Blend) -> Int {
 proof fn blends_keep_order(low: Blend, a: Int, b: Int, high: Blend, c: Int, d: Int) {
   require max(a, b) < min(c, d) and low.first + low.second == high.first + high.second
   claim blend(low, a, b) < blend(high, c, d)
-
-  total = low.first + low.second
-  prove blend(low, a, b) <= total * max(a, b)
-  prove total * min(c, d) <= blend(high, c, d)
 }

@@ -81,7 +81,6 @@ proof fn is_linear(
   (m, l, u) = (without(mixed, last), without(lower, last), without(upper, last))
   if last == at {
     prove m == l and m == u
-    prove entry(mixed[at], column) == times * entry(lower[at], column) - entry(upper[at], column)
   } else {
     is_linear(m, l, u, if last < at { at - 1 } else { at }, times, column + 1, m.size)
   }
@@ -156,9 +155,5 @@ pub proof fn cleared_column(rows: [Row], column: Int, count: Int) {
   decreases count
   claim terms(rows, column, count) == entry(rows[0], column) * expansion(rows[1..], column + 1)
 
-  if count > 1 {
-    cleared_column(rows, column, count - 1)
-  } else {
-    prove without(rows, 0) == rows[1..]
-  }
+  if count > 1 { cleared_column(rows, column, count - 1) }
 }

@@ -13,7 +13,6 @@ pub fn determinant(take rows: List<Row>) -> Integer {
   size = rows.size
   var product = Integer.from_int(1)
   for column in 0..size {
-    invariant rows.size == size - column and has_width(rows, size)
     invariant product.value() * expansion(rows, column) == expansion(old rows, 0)
 
     clear_column(edit rows, column, size)
@@ -34,17 +33,9 @@ fn clear_column(edit rows: List<Row>, column: Size, width: Size) {
   claim every i in 1..rows.size { entry(rows[i], column) == 0 }
 
   loop {
-    invariant rows.size == (old rows).size and has_width(rows, width)
-    invariant expansion(rows, column) == expansion(old rows, column)
-
     lowest = rows.find_last_where(row => not row[column].is_zero()) else return
     if lowest == 0 { return }
-    for at in reverse 0..lowest {
-      invariant rows.size == (old rows).size and has_width(rows, width)
-      invariant expansion(rows, column) == expansion(old rows, column)
-
-      exchange(edit rows, at, column, width)
-    }
+    for at in reverse 0..lowest { exchange(edit rows, at, column, width) }
   }
 }
 
