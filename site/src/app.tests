@@ -114,3 +114,8 @@ test "the page fits a phone, even with a large matrix" {
   tab.click("Show the working")
   expect not tab.overflows_horizontally(css("html, .controls"))
 }
+
+test "random clicks and keys break nothing" {
+  set_time_limit(5m)
+  open_page().run_random_steps(30)
+}
