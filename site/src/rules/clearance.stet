@@ -2,8 +2,10 @@
 //
 // A cord is a chain of beads with straight links between them, and in a move each bead goes along a
 // straight line. If one link is wholly below another in some direction, both before the move and
-// after it, then it's below at every instant between, so the two can't have touched.
-import ./space { Point }
+// after it, then it's below at every instant between, so the two can't have touched. Neighbors
+// share a bead, so they both have to climb in some direction. Then one is below that bead and the
+// other is above it.
+import ./space { Point, Vector }
 
 // A link's two beads, before a move and after it.
 pub data Sweep { from: Point, to: Point, next_from: Point, next_to: Point }
@@ -34,13 +36,26 @@ spec fn stay_apart(a: Sweep, b: Sweep) -> Bool {
   any up: Point { stays_below(up, a, b) }
 }
 
-// No two links touch during this move, apart from neighbors, which share a bead.
+fn climbs(up: Point, link: Sweep) -> Bool {
+  height(up, link.from) < height(up, link.to)
+    and height(up, link.next_from) < height(up, link.next_to)
+}
+
+spec fn stay_open(a: Sweep, b: Sweep) -> Bool {
+  any up: Point { climbs(up, a) and climbs(up, b) }
+}
+
+// No two links touch during this move, except that neighbors share their one bead.
 pub spec fn is_clear(before: [Point], after: [Point]) -> Bool {
-  after.size == before.size and every later in 0..before.size - 1 {
-    every earlier in 0..later - 1 {
-      stay_apart(sweep(before, after, earlier), sweep(before, after, later))
+  after.size == before.size
+    and (every later in 0..before.size - 1 {
+      every earlier in 0..later - 1 {
+        stay_apart(sweep(before, after, earlier), sweep(before, after, later))
+      }
+    })
+    and every link in 1..before.size - 1 {
+      stay_open(sweep(before, after, link - 1), sweep(before, after, link))
     }
-  }
 }
 
 // A clear move leaves the cord clear of itself.
@@ -55,6 +70,29 @@ pub fn clashes(before: [Point], after: [Point]) -> List<(Size, Size)> {
   claim if result.is_empty() { is_clear(before, after) }
 
   sweeps = List.filled_by(max(before.size - 1, 0), link => sweep(before, after, link))
+  near_misses(sweeps) + folds(sweeps)
+}
+
+fn folds(sweeps: [Sweep]) -> List<(Size, Size)> {
+  claim if result.is_empty() {
+    every link in 1..sweeps.size { stay_open(sweeps[link - 1], sweeps[link]) }
+  }
+
+  var found = List<(Size, Size)>()
+  for link in 1..sweeps.size {
+    if not have_opening(sweeps[link - 1], sweeps[link]) { found.push((link - 1, link)) }
+  }
+
+  found
+}
+
+fn near_misses(sweeps: [Sweep]) -> List<(Size, Size)> {
+  claim if result.is_empty() {
+    every j in 0..sweeps.size {
+      every i in 0..j - 1 { stay_apart(sweeps[i], sweeps[j]) }
+    }
+  }
+
   boxes = sweeps.map(box_around)
   var found = List<(Size, Size)>()
   for later in 0..sweeps.size {
@@ -137,6 +175,37 @@ fn have_gap(a: Sweep, b: Sweep) -> Bool {
   gap.length() >= least_gap and stays_below(Point.near(gap), a, b)
 }
 
+// In the same way, the angle between neighbors is kept to about this many radians.
+const least_opening = 0.05
+
+fn have_opening(a: Sweep, b: Sweep) -> Bool {
+  claim if result { stay_open(a, b) }
+
+  // Most bends are so gentle that the first link's own direction settles it.
+  (from, to) = (a.next_from, a.next_to)
+  ahead = Point { x: (to.x - from.x) / 2, y: (to.y - from.y) / 2, z: (to.z - from.z) / 2 }
+  if climbs(ahead, a) and climbs(ahead, b) { return true }
+
+  at_end = onward(a.next_from, a.next_to, b.next_to)
+  if at_end.length() < least_opening { return false }
+
+  // If the bend swings a long way, the direction that it has halfway is likelier to suit.
+  both_climb(at_end, a, b) or both_climb(at_end + onward(a.from, a.to, b.to), a, b)
+}
+
+fn both_climb(direction: Vector, a: Sweep, b: Sweep) -> Bool {
+  claim if result { stay_open(a, b) }
+
+  up = Point.near(direction * 100.0)
+  climbs(up, a) and climbs(up, b)
+}
+
+// The way that the cord runs through a bend. The sharper the bend, the shorter this is.
+fn onward(from: Point, bend: Point, to: Point) -> Vector {
+  (bend.place() - from.place()).normalize_or_zero()
+    + (to.place() - bend.place()).normalize_or_zero()
+}
+
 // Two weights that pick a place between two others. (1, 3) is three quarters of the way.
 pub data Blend { first: Size, second: Size } where first + second > 0
 
@@ -154,8 +223,52 @@ spec fn spot(link: Sweep, along: Blend, time: Blend) -> (Int, Int, Int) {
   )
 }
 
-// This is the harm that `stays_below` is there to prevent: at no instant of the move is a spot on
-// one link in the same place as a spot on the other.
+// This is the harm that `is_clear` is there to prevent. If spots on two links are in the same place
+// at any instant of a move, they're just the bead where one link ends and the next begins.
+pub proof fn never_touches_itself(
+  before: [Point],
+  after: [Point],
+  earlier: Int,
+  later: Int,
+  on_earlier: Blend,
+  on_later: Blend,
+  time: Blend,
+) {
+  require is_clear(before, after) and 0 <= earlier < later < before.size - 1
+  require on_earlier.first + on_earlier.second == on_later.first + on_later.second
+
+  spec a = sweep(before, after, earlier)
+  spec b = sweep(before, after, later)
+  claim if spot(a, on_earlier, time) == spot(b, on_later, time) {
+    later == earlier + 1 and on_earlier.first == 0 and on_later.second == 0
+  }
+
+  meet = spot(a, on_earlier, time) == spot(b, on_later, time)
+  if later > earlier + 1 {
+    prove every up: Point {
+      if stays_below(up, a, b) { not meet }
+    } by {
+      never_meet(up, a, b, on_earlier, on_later, time)
+    }
+  } else if on_earlier.first + on_later.second > 0 {
+    prove every up: Point {
+      if climbs(up, a) and climbs(up, b) { not meet }
+    } by {
+      never_fold(up, a, b, on_earlier, on_later, time)
+    }
+  }
+}
+
+proof fn never_fold(up: Point, a: Sweep, b: Sweep, on_a: Blend, on_b: Blend, time: Blend) {
+  require climbs(up, a) and climbs(up, b) and a.to == b.from and a.next_to == b.next_from
+  require on_a.first + on_a.second == on_b.first + on_b.second and on_a.first + on_b.second > 0
+  claim spot(a, on_a, time) != spot(b, on_b, time)
+
+  blends_climb(on_a, on_b, height(up, a.from), height(up, a.to), height(up, b.to))
+  blends_climb(on_a, on_b, height(up, a.next_from), height(up, a.next_to), height(up, b.next_to))
+  prove spot_height(up, a, on_a, time) < spot_height(up, b, on_b, time)
+}
+
 pub proof fn never_meet(up: Point, a: Sweep, b: Sweep, on_a: Blend, on_b: Blend, time: Blend) {
   require stays_below(up, a, b)
   require on_a.first + on_a.second == on_b.first + on_b.second
@@ -196,4 +309,10 @@ spec fn spot_height(up: Point, link: Sweep, along: Blend, time: Blend) -> Int {
 proof fn blends_keep_order(low: Blend, a: Int, b: Int, high: Blend, c: Int, d: Int) {
   require max(a, b) < min(c, d) and low.first + low.second == high.first + high.second
   claim blend(low, a, b) < blend(high, c, d)
+}
+
+proof fn blends_climb(low: Blend, high: Blend, a: Int, b: Int, c: Int) {
+  require a < b < c and low.first + low.second == high.first + high.second
+  require low.first + high.second > 0
+  claim blend(low, a, b) < blend(high, b, c)
 }

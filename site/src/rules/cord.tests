@@ -59,3 +59,27 @@ test "nothing gets past an end that's held" {
   cord.move_to(bow(9))
   expect cord.beads == bow(9)
 }
+
+// The second link turns back toward the first, and ends this far to one side of it.
+fn hairpin(side: F64) -> List<Point> { [at(0, 0, 0), at(10, 0, 0), at(5, side, 0)] }
+
+test "a cord can't be made that doubles back along itself, or has a link of no length" {
+  expect Cord.through(hairpin(0)) is none
+  expect Cord.through([at(0, 0, 0), at(10, 0, 0), at(each(0.0, -5.0, 10.0), 0, 0)]) is none
+  expect Cord.through([at(0, 0, 0), at(0, 0, 0), at(10, 0, 0)]) is none
+}
+
+test "a link can't fold onto its neighbor, or sweep through it" {
+  var cord = cord_of(hairpin(3))
+  cord.move_to(hairpin(each(0.0, -3.0, -4000.0)))
+  expect cord.beads == hairpin(3)
+}
+
+test "a link can swing round its neighbor to the other side" {
+  var cord = cord_of(hairpin(3))
+  for (y, z) in [(2.0, 2.0), (0.0, 3.0), (-2.0, 2.0), (-3.0, 0.0)] {
+    cord.move_to([at(0, 0, 0), at(10, 0, 0), at(5, y, z)])
+  }
+
+  expect cord.beads == hairpin(-3)
+}
