@@ -49,11 +49,13 @@ pub fn Cord.hold(edit self) {
 // Moves each bead to where it's wanted, but holds back any links that might touch on the way.
 pub fn Cord.move_to(edit self, wanted: [Point]) {
   require wanted.size == @beads.size
+  spec may_move = not old @is_held
+    or (has_clear_ends(wanted) and runs_rightward(wanted) == runs_rightward(old @beads))
   claim clearance.is_clear(old @beads, @beads)
   claim every i, bead in @beads { bead == wanted[i] or bead == (old @beads)[i] }
 
-  // Nothing is held back unless the search for clashes finds one.
-  claim if not @is_held and clearance.clashes(old @beads, wanted).is_empty() { @beads == wanted }
+  // Nothing is held back unless the search for clashes finds one, or a held end would be passed.
+  claim if may_move and clearance.clashes(old @beads, wanted).is_empty() { @beads == wanted }
   claim @is_held == old @is_held
   claim if @is_held { runs_rightward(@beads) == runs_rightward(old @beads) }
 

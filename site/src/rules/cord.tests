@@ -1,3 +1,4 @@
+import random
 import vectors { vec3 }
 
 fn at(x: F64, y: F64, z: F64) -> Point { Point.near(vec3(x, y, z)) }
@@ -82,4 +83,30 @@ test "a link can swing round its neighbor to the other side" {
   }
 
   expect cord.beads == hairpin(-3)
+}
+
+fn any_step(edit rng: random.Rng, length: F64) -> Vector {
+  vec3(rng.normal(), rng.normal(), rng.normal()).normalize_or_zero() * length
+}
+
+// A crumpled cord whose links are at least six units apart, though their boxes often overlap.
+fn crumpled(edit rng: random.Rng) -> List<Vector> {
+  var places: List<Vector> = [vec3(-60, 0, 0), vec3(-44, 0, 0), vec3(-28, 0, 0)]
+  for _ in 0..200 {
+    next = places[places.size - 1] + any_step(edit rng, 16.0)
+    if next.length() < 30.0 and places.all(it => (it - next).length() > 13.0) { places.push(next) }
+  }
+
+  places
+}
+
+// Each bead goes a quarter of that gap, so the gap after the move shows a way between them before
+// it.
+test "a crumpled cord with room to move is never held back" (seed: Int) {
+  var rng = random.new(seed)
+  places = crumpled(edit rng)
+  var cord = cord_of(places.map(Point.near)), wanted = List<Point>()
+  for place in places { wanted.push(Point.near(place + any_step(edit rng, 1.5))) }
+  cord.move_to(wanted)
+  expect cord.beads == wanted
 }
