@@ -1,7 +1,7 @@
 // The physics of a springy cable. Each step only proposes where the beads should go, and the cord
 // decides, so nothing here has to be trusted to keep the cable from passing through itself.
 import vectors { vec3 }
-import ../rules/cord { Cord }
+import ../rules/cord { Cord, is_move }
 import ../rules/space { Point, Vector }
 
 pub const link_length = 16.0
@@ -13,10 +13,37 @@ pub const thickness = 15.0
 const longest_move = 4.0
 const solver_rounds = 3
 
-pub type Cable { pub cord: Cord, pub velocities: List<Vector> }
+pub type Cable {
+  pub readonly cord: Cord,
+  pub velocities: List<Vector>,
+  // Every shape that the cord has had. Only the proofs keep this, so it costs nothing.
+  history: ProofOnly<List<Cord>>,
+}
+  // The cord has come from its first shape by one clear move after another.
+  claim @history.size >= 1 and @history[@history.size - 1] == @cord
+  claim every i in 1..@history.size { is_move(@history[i - 1], @history[i]) }
+
+// This is the same cable at a later time, and not another that has been put in its place.
+pub spec fn Cable.follows(self, earlier: Cable) -> Bool {
+  @history.size >= earlier.history.size
+    and (every i in 0..earlier.history.size { @history[i] == earlier.history[i] })
+    and (@cord.is_held or not earlier.cord.is_held)
+}
 
 pub fn Cable.new(cord: Cord) -> Cable {
-  Cable { cord, velocities: List.filled(cord.beads.size, vec3(0.0, 0, 0)) }
+  Cable {
+    cord,
+    velocities: List.filled(cord.beads.size, vec3(0.0, 0, 0)),
+    history: proof_only([cord]),
+  }
+}
+
+// Takes hold of both ends, if they're clear.
+pub fn Cable.hold(edit self) {
+  claim @follows(old self)
+
+  @cord.hold()
+  @history = proof_only(@history + [@cord])
 }
 
 pub fn Cable.last(self) -> Int { @cord.beads.size - 1 }
@@ -25,6 +52,8 @@ pub fn Cable.place(self, bead: Int) -> Vector { @cord.beads[bead].place() }
 // `stiffness` is the share of each bend that's straightened in one step, and `confine` moves beads
 // that have strayed.
 pub fn Cable.step(edit self, stiffness: F64, confine: fn(edit List<Vector>)) {
+  claim @follows(old self)
+
   before = @cord.places()
   var places = List.filled_by(before.size, i => before[i] + @velocities[i] * step_seconds)
   straighten(edit places, stiffness)
@@ -41,6 +70,7 @@ pub fn Cable.step(edit self, stiffness: F64, confine: fn(edit List<Vector>)) {
   confine(edit places)
   wanted = places.map(Point.near)
   @cord.move_to(wanted)
+  @history = proof_only(@history + [@cord])
   for i, bead in @cord.beads {
     moved = if bead == wanted[i] { places[i] - before[i] } else { vec3(0.0, 0, 0) }
     @velocities[i] = moved / step_seconds

@@ -38,12 +38,17 @@ pub fn Haul.is_taut(self) -> Bool { @seconds_eased >= easing_seconds }
 
 // `strength` is 1 for an ordinary pull, and `roll` is the angle that a knot is turned to.
 pub fn Haul.step(edit self, edit cable: Cable, strength: F64 = 1.0, roll: F64 = 0.0) {
+  claim cable.follows(old cable)
+
+  // The hands don't ease off, and so the cable isn't taut, until they hold both ends.
+  claim if @is_easing() and not old @is_easing() { cable.cord.is_held }
+
   @seconds += step_seconds
   steady(edit cable, roll)
   @pull(edit cable, 0, -@side * strength)
   @pull(edit cable, cable.last(), @side * strength)
 
-  cable.cord.hold()
+  cable.hold()
   is_held = cable.cord.is_held
   stiffness = min(0.02 + 0.08 * @seconds, 0.22)
   cable.step(stiffness, (edit places) => if is_held { keep_between_ends(edit places) })

@@ -35,6 +35,10 @@ pub type Scene {
   seconds_idle: F64 = settling_seconds,
   seconds_owed: F64 = 0.0,
 }
+  // By the time that the hands ease off, they hold both ends.
+  claim if @haul is some(haul) and haul.is_easing() { @cable.cord.is_held }
+  // Whatever a person or the physics does, the cord only changes by clear moves.
+  claim every method { @cable.follows(old @cable) }
 
 pub fn Scene.new(seed: Int) -> Scene {
   Scene { cable: Cable(pocket.fresh_coil()), pocket: Pocket(seed) }
@@ -43,7 +47,7 @@ pub fn Scene.new(seed: Int) -> Scene {
 // Starts with a cord from the board, already taut. Returns none if its ends can't be held.
 pub fn Scene.holding(exhibit: Cord) -> Scene? {
   var held = Cable(try cable.with_long_tails(exhibit))
-  held.cord.hold()
+  held.hold()
   if not held.cord.is_held { return none }
   Scene {
     haul: Haul.finished(held),
@@ -55,6 +59,8 @@ pub fn Scene.holding(exhibit: Cord) -> Scene? {
 }
 
 pub fn Scene.phase(self) -> Phase {
+  claim if result == :taut { @cable.cord.is_held }
+
   if @haul is some(haul) {
     return if haul.is_taut() { :taut } else { :drawing }
   }

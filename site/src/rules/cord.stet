@@ -10,6 +10,16 @@ pub type Cord { pub readonly beads: List<Point>, pub readonly is_held: Bool = fa
   claim @beads.size >= 2 and clearance.is_clear(@beads, @beads)
   // While its ends are held, no loop can slip off one of them.
   claim if @is_held { has_clear_ends(@beads) }
+  claim every method { is_move(old self, self) }
+
+// This is all that can happen to a cord. It doesn't touch itself on the way, and ends that are held
+// aren't let go or swapped.
+pub spec fn is_move(from: Cord, to: Cord) -> Bool {
+  clearance.is_clear(from.beads, to.beads)
+    and if from.is_held {
+      to.is_held and runs_rightward(to.beads) == runs_rightward(from.beads)
+    }
+}
 
 // Returns none if the beads don't make a cord that's clear of itself.
 pub fn Cord.through(beads: [Point]) -> Cord? {
