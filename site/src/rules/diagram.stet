@@ -71,6 +71,7 @@ pub fn full_matrix(passes: [Pass]) -> List<List<Int>> {
 
 pub fn determinant(passes: [Pass]) -> Integer {
   claim result.value() == cofactors.expansion(knot_matrix(passes), 0).abs()
+  claim terminates
 
   matrix.determinant(knot_matrix(passes)).abs()
 }
