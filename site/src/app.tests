@@ -3,7 +3,7 @@ import ./motion/scene { Scene }
 import ./motion/specimens
 import ./paint/camera { Camera }
 import ./rules/crossings
-import ./helpers { canvas, follow_lesson, open_page, pull, stock_board }
+import ./helpers { canvas, crossing_list, follow_lesson, open_page, pull, stock_board }
 
 with test_tabs
 
@@ -76,6 +76,24 @@ test "the working shows an overhand's matrix" {
   expect tab.texts(css("#working tr")) == ["A B C", "1 −1 −1 2", "2 −1 2 −1", "3 2 −1 −1"]
   expect tab.texts(css("#working tbody td:not(.struck)")) == ["−1", "2", "2", "−1"]
   expect tab.texts(css("#working b")) == ["3"]
+}
+
+// An overhand's matrix is symmetric, so it would look right with its rows shown as columns.
+test "the working shows the matrix of the list beside it" {
+  set_time_limit(3m)
+  tab = open_page()
+  tab.click("Examine Three-twist")
+  tab.click("Show the working")
+  expect crossing_list(tab)
+    == "over 1, under 2, over 3, under 4, over 5, under 3, over 2, under 1, over 4, under 5"
+  expect tab.texts(css("#working tr")) == [
+    "A B C D E",
+    "1 2 0 0 −1 −1",
+    "2 −1 −1 0 2 0",
+    "3 0 2 −1 −1 0",
+    "4 0 −1 −1 0 2",
+    "5 −1 0 2 0 −1",
+  ]
 }
 
 test "at each crossing, the canvas shows the arc that the matrix says is on top" {

@@ -61,6 +61,22 @@ pub fn knot_matrix(passes: [Pass]) -> List<Row> {
 
 // The matrix before anything is struck out, for people to read.
 pub fn full_matrix(passes: [Pass]) -> List<List<Int>> {
+  claim result.size == passes.size / 2 and every row in result { row.size == result.size }
+
+  // Without its last row and its first column, it's the matrix whose determinant is taken.
+  claim every i, row in knot_matrix(passes) {
+    every j, number in row { result[i][j + 1] == number.value() }
+  }
+
+  // What's struck out follows the same rule as the rest, with the two tails as one arc.
+  claim every i, row in result {
+    every arc, number in row {
+      number
+        == weight(passes, passes.size, i + 1, arc)
+          + if arc == 0 { weight(passes, passes.size, i + 1, row.size) } else { 0 }
+    }
+  }
+
   size = passes.size / 2
   List.filled_by(size, i => {
     var row = List.filled_by(size, arc => cell(passes, i + 1, arc))
