@@ -21,10 +21,14 @@ fn sweep(before: [Point], after: [Point], link: Int) -> Sweep {
   }
 }
 
-fn height(up: Point, point: Point) -> Int { up.x * point.x + up.y * point.y + up.z * point.z }
+pub fn height(up: Point, point: Point) -> Int { up.x * point.x + up.y * point.y + up.z * point.z }
 
-fn is_below(up: Point, a: Point, b: Point, c: Point, d: Point) -> Bool {
+pub fn is_below(up: Point, a: Point, b: Point, c: Point, d: Point) -> Bool {
   max(height(up, a), height(up, b)) < min(height(up, c), height(up, d))
+}
+
+pub spec fn are_apart(a: Point, b: Point, c: Point, d: Point) -> Bool {
+  any up: Point { is_below(up, a, b, c, d) }
 }
 
 fn stays_below(up: Point, low: Sweep, high: Sweep) -> Bool {
@@ -62,6 +66,13 @@ pub spec fn is_clear(before: [Point], after: [Point]) -> Bool {
 pub proof fn ends_clear(before: [Point], after: [Point]) {
   require is_clear(before, after)
   claim is_clear(after, after)
+}
+
+pub proof fn links_are_apart(beads: [Point], earlier: Int, later: Int) {
+  require is_clear(beads, beads) and 0 <= earlier < later - 1 and later < beads.size - 1
+  claim are_apart(beads[earlier], beads[earlier + 1], beads[later], beads[later + 1])
+
+  prove stay_apart(sweep(beads, beads, earlier), sweep(beads, beads, later))
 }
 
 // Returns each pair of links that it can't show to stay apart.
