@@ -3,43 +3,147 @@ import ./clearance
 import ./cord { Cord }
 import ./diagram { Pass }
 import ./sight { Cut }
-import ./space { Point, Vector }
+import ./space { Vector }
 
-// A pass, with how many links along the cord it is, and where that is in space.
-pub data Sighting { pass: Pass, along: F64, place: Vector }
+// Two links of a cord, of which the upper is nearer the viewer.
+pub data Overlap { upper: Int, lower: Int }
+
+// A pass, with the links that make it, how many links along the cord it is, and where that is in
+// space.
+pub data Sighting { pass: Pass, links: Overlap, along: F64, place: Vector }
+
+spec fn is_crossing(cord: Cord, links: Overlap) -> Bool {
+  (beads, upper, lower) = (cord.beads, links.upper, links.lower)
+  0 <= upper < beads.size - 1
+    and 0 <= lower < beads.size - 1
+    and sight.hides(beads[upper], beads[upper + 1], beads[lower], beads[lower + 1])
+}
+
+spec fn Overlap.link(self, is_over: Bool) -> Int {
+  if is_over { @upper } else { @lower }
+}
 
 // Lists the passes in order along the cord. Crossings are numbered as they're first met.
 pub fn record(cord: Cord) -> List<Sighting> {
-  beads = cord.beads
-  var numbers = Map<(Int, Int), Int>(), sightings = List<Sighting>()
-  for link in 0..beads.size - 1 {
-    for hit in hits_on(cord, link) {
-      next_number = numbers.size + 1
-      crossing = numbers.get_or_insert((min(link, hit.other), max(link, hit.other)), next_number)
-      sightings.push(Sighting {
-        pass: Pass { crossing, is_over: hit.cut.is_over },
-        along: F64(link) + hit.cut.share(),
-        place: beads[link].place().mix(beads[link + 1].place(), hit.cut.share()),
-      })
+  // No crossing is made up, and none is missed.
+  claim every it in result { is_crossing(cord, it.links) }
+  claim every links: Overlap {
+    if is_crossing(cord, links) {
+      any it in result { it.links == links }
     }
   }
 
+  // Each has its own number, and is listed once over and once under.
+  claim every a in result {
+    every b in result { (a.pass.crossing == b.pass.crossing) == (a.links == b.links) }
+  }
+
+  claim diagram.is_paired(result.map(it => it.pass))
+
+  // The list follows the cord link by link, and says "over" on the link that's nearer.
+  claim every i in 1..result.size {
+    result[i - 1].links.link(result[i - 1].pass.is_over)
+      <= result[i].links.link(result[i].pass.is_over)
+  }
+
+  beads = cord.beads
+  hits = hits_along(cord)
+  passes = numbered(hits)
+  sightings = List.filled_by(hits.size, i => {
+    (links, share) = (hits[i].links, hits[i].cut.share())
+    link = if passes[i].is_over { links.upper } else { links.lower }
+    Sighting {
+      pass: passes[i],
+      links,
+      along: F64(link) + share,
+      place: beads[link].place().mix(beads[link + 1].place(), share),
+    }
+  })
+
+  prove sightings.map(it => it.pass) == passes
+  prove every i, hit in hits { sightings[i].links == hit.links }
   sightings
 }
 
-data Hit { other: Int, cut: Cut }
+// A pass that has no number yet.
+data Hit { links: Overlap, cut: Cut }
+
+spec fn Hit.link(self) -> Int { @links.link(@cut.is_over) }
+
+spec fn has_hit(hits: [Hit], links: Overlap, is_over: Bool) -> Bool {
+  any hit in hits { hit.links == links and hit.cut.is_over == is_over }
+}
+
+spec fn has_no_repeats(hits: [Hit]) -> Bool {
+  hits.all_distinct(hit => (hit.links, hit.cut.is_over))
+}
+
+fn hits_along(cord: Cord) -> List<Hit> {
+  claim has_no_repeats(result)
+  claim every hit in result { is_crossing(cord, hit.links) }
+  claim every links: Overlap {
+    every is_over: Bool {
+      if is_crossing(cord, links) { has_hit(result, links, is_over) }
+    }
+  }
+
+  claim every i in 1..result.size { result[i - 1].link() <= result[i].link() }
+
+  var hits = List<Hit>()
+  for link in 0..cord.beads.size - 1 {
+    invariant has_no_repeats(hits)
+    invariant every hit in hits { is_crossing(cord, hit.links) and hit.link() < link }
+    invariant every links: Overlap {
+      every is_over: Bool {
+        if is_crossing(cord, links) and links.link(is_over) < link { has_hit(hits, links, is_over) }
+      }
+    }
+
+    invariant every i in 1..hits.size { hits[i - 1].link() <= hits[i].link() }
+
+    hits.append(hits_on(cord, link))
+  }
+
+  hits
+}
 
 fn hits_on(cord: Cord, link: Int) -> List<Hit> {
   require 0 <= link < cord.beads.size - 1
+  claim has_no_repeats(result)
+  claim every hit in result { is_crossing(cord, hit.links) and hit.link() == link }
+  claim every links: Overlap {
+    every is_over: Bool {
+      if is_crossing(cord, links) and links.link(is_over) == link {
+        has_hit(result, links, is_over)
+      }
+    }
+  }
 
   beads = cord.beads
   var hits = List<Hit>()
   (a, b) = (beads[link], beads[link + 1])
   for other in 0..beads.size - 1 {
-    proof are_links(cord, link, other)
-    if sight.cut(a, b, beads[other], beads[other + 1]) is some(cut) {
-      hits.push(Hit { other, cut })
+    invariant has_no_repeats(hits)
+    invariant every hit in hits {
+      is_crossing(cord, hit.links)
+        and hit.link() == link
+        and hit.links.link(not hit.cut.is_over) < other
     }
+
+    invariant every links: Overlap {
+      every is_over: Bool {
+        if is_crossing(cord, links)
+            and links.link(is_over) == link
+            and links.link(not is_over) < other {
+          has_hit(hits, links, is_over)
+        }
+      }
+    }
+
+    proof are_links(cord, link, other)
+    cut = sight.cut(a, b, beads[other], beads[other + 1]) else continue
+    (upper, lower) = if cut.is_over { (link, other) } else { (other, link) }
+    hits.push(Hit { links: Overlap { upper, lower }, cut })
   }
 
   hits.sort_with((p, q) => p.cut.precedes(q.cut))
@@ -56,4 +160,39 @@ proof fn are_links(cord: Cord, link: Int, other: Int) {
   if (link - other).abs() > 1 {
     clearance.links_are_apart(beads, min(link, other), max(link, other))
   }
+}
+
+fn numbered(hits: [Hit]) -> List<Pass> {
+  proved require has_no_repeats(hits)
+  proved require every hit in hits {
+    has_hit(hits, hit.links, true) and has_hit(hits, hit.links, false)
+  }
+
+  claim result.size == hits.size and diagram.is_paired(result)
+  claim every i, pass in result { pass.is_over == hits[i].cut.is_over }
+  claim every i, a in result {
+    every j, b in result {
+      (a.crossing == b.crossing) == (hits[i].links == hits[j].links)
+    }
+  }
+
+  met = Set.of(hits.map(hit => hit.links)).keys()
+  passes = hits.map(hit => {
+    place = met.find(hit.links) else panic("every crossing has been met")
+    Pass { crossing: place + 1, is_over: hit.cut.is_over }
+  })
+
+  prove every i, hit in hits {
+    1 <= passes[i].crossing <= met.size
+      and met[passes[i].crossing - 1] == hit.links
+      and passes[i].is_over == hit.cut.is_over
+  }
+
+  prove every i in 0..met.size { has_hit(hits, met[i], true) and has_hit(hits, met[i], false) }
+  prove every n in 1..met.size + 1 { diagram.has_both_passes(passes, n) } by {
+    prove has_hit(hits, met[n - 1], true) and has_hit(hits, met[n - 1], false)
+  }
+
+  proof diagram.pairs_fill_the_list(passes, met.size)
+  passes
 }

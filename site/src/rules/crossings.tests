@@ -1,5 +1,6 @@
 import random
 import vectors { vec3 }
+import ./space { Point }
 
 fn cord_of(places: [Vector]) -> Cord {
   Cord.through(places.map(Point.near)) else panic("the cord touches itself")
@@ -62,4 +63,43 @@ test "a tangle that's full of ties has one determinant from every side, and from
   }
 
   expect seen.size >= 8
+}
+
+// Solves for where each two links cross, in floats, and so it's only right if there are no ties.
+// Each pass comes with its place along the cord.
+fn plain_code(places: [Vector]) -> List<(Int, F64)> {
+  var found = List<(F64, Int, Bool)>()
+  for later in 0..places.size - 1 {
+    for earlier in 0..later - 1 {
+      (u, v) = (places[earlier + 1] - places[earlier], places[later + 1] - places[later])
+      offset = places[later] - places[earlier]
+      (s, t) = (offset.cross(v).z / u.cross(v).z, offset.cross(u).z / u.cross(v).z)
+      if not (0.0 < s < 1.0 and 0.0 < t < 1.0) { continue }
+      (pair, is_over) = (found.size, u.z * s > offset.z + v.z * t)
+      found.extend([(F64(earlier) + s, pair, is_over), (F64(later) + t, pair, not is_over)])
+    }
+  }
+
+  found.sort_with((a, b) => a.0 < b.0)
+  var numbers = Map<Int, Int>(), passes = List<(Int, F64)>()
+  for (along, pair, is_over) in found {
+    number = numbers.get(pair) else (numbers.size + 1)
+    numbers[pair] = number
+    passes.push((if is_over { number } else { -number }, along))
+  }
+
+  passes
+}
+
+test "a scribble across the whole grid has the list that plain geometry gives" (seed: Int) {
+  var rng = random.new(seed), places = List<Vector>()
+  for _ in 0..14 {
+    places.push((vec3(rng.float(), rng.float(), rng.float()) - 0.5) * 8192.0)
+    if places.size > 1 and Cord.through(places.map(Point.near)) is none { _ = places.pop() }
+  }
+
+  scribble = cord_of(places)
+  expected = plain_code(scribble.places())
+  expect code(places) == expected.map(it => it.0)
+  for i, sighting in record(scribble) { expect (sighting.along - expected[i].1).abs() < 1e-9 }
 }

@@ -10,6 +10,32 @@ import ./matrix
 // One of the two times that the cord goes through a crossing. Crossings are numbered from 1.
 pub data Pass { crossing: Int, is_over: Bool }
 
+// Each crossing is listed once over and once under, which leaves no room for anything else.
+pub spec fn is_paired(passes: [Pass]) -> Bool {
+  passes.size % 2 == 0
+    and every crossing in 1..passes.size / 2 + 1 { has_both_passes(passes, crossing) }
+}
+
+pub spec fn has_both_passes(passes: [Pass], crossing: Int) -> Bool {
+  (any pass in passes { pass.crossing == crossing and pass.is_over })
+    and any pass in passes { pass.crossing == crossing and not pass.is_over }
+}
+
+pub proof fn pairs_fill_the_list(passes: [Pass], count: Size) {
+  require passes.all_distinct(pass => pass) and every pass in passes { 1 <= pass.crossing <= count }
+  require every crossing in 1..count + 1 { has_both_passes(passes, crossing) }
+  claim is_paired(passes)
+
+  pigeonhole_in_range(passes, slot, 0, 2 * count)
+  prove every at in 0..2 * count { passes.map(slot).has(at) } by {
+    prove has_both_passes(passes, at / 2 + 1)
+  }
+
+  pigeonhole(range_list(0, 2 * count), at => at, passes.map(slot))
+}
+
+spec fn slot(pass: Pass) -> Int { 2 * (pass.crossing - 1) + Int(pass.is_over) }
+
 // Counts the arcs that have ended before a place in the list, which is the number of the arc there.
 spec fn arc_at(passes: [Pass], place: Int) -> Int {
   require 0 <= place <= passes.size

@@ -31,6 +31,8 @@ spec fn Sightline.joins(self, a: Point, b: Point, c: Point, d: Point) -> Bool {
 
 // Some spot on the link ab is straight in front of a spot on the link cd.
 pub spec fn hides(a: Point, b: Point, c: Point, d: Point) -> Bool {
+  opaque
+
   any line: Sightline { line.joins(a, b, c, d) and line.depth > 0 }
 }
 
