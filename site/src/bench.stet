@@ -4,9 +4,9 @@ import ./motion/threader { Route }
 import ./paint/arcs
 import ./paint/camera { Camera, Frame }
 import ./paint/picture { Picture }
+import ./rules/chart { Chart }
 import ./rules/cord { Cord }
 import ./rules/crossings { Sighting }
-import ./rules/diagram
 import ./rules/space { Vector }
 import ./rules/survey { Survey }
 import ./saved
@@ -27,11 +27,20 @@ pub var picked: Int? = none
 pub live phase = @current.phase()
 pub live is_fresh = @current.is_fresh
 live cord = @current.cable.cord
-live sightings = crossings.record(@cord)
-pub live passes = @sightings.map(it => it.pass)
+live charted = Chart(@cord)
+live sightings = @charted.sightings
+live list = @charted.list
+pub live passes = @list.passes
 
 // This is worked out afresh whenever the list changes, so it's seen to survive, and not made to.
-pub live determinant = if @phase == :taut { some(diagram.determinant(@passes)) } else { none }
+pub live determinant = if @phase == :taut { some(@list.determinant()) } else { none }
+
+// The logbook's number is never stale, and is the one that the board would hang this cord under.
+tested claim if @phase == :taut {
+  @determinant == chart.determinant_of(@current.cable.cord)
+} else {
+  @determinant is none
+}
 
 fn fresh_scene() -> Scene { Scene(Random.below(1_000_000_000)) }
 

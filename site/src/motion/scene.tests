@@ -1,7 +1,7 @@
 import random
 import vectors { vec3 }
 import ./specimens
-import ../rules/collection
+import ../rules/chart
 import ../rules/crossings
 
 fn Scene.run(edit self, frames: Int, route: Route = :weave) {
@@ -26,7 +26,7 @@ fn Scene.pulled(edit self) -> Text {
   }
 
   if @phase() != :taut { panic("the cable never came taut") }
-  "{collection.determinant_of(@cable.cord)}"
+  "{chart.determinant_of(@cable.cord)}"
 }
 
 test "an end passes each strand on the side that was chosen" {
@@ -71,7 +71,7 @@ test "a knot keeps its determinant in every frame, however it's teased" {
 
     for _ in 0..40 {
       scene.run(1)
-      expect collection.determinant_of(scene.cable.cord).to_int() == 3
+      expect chart.determinant_of(scene.cable.cord).to_int() == 3
       most_passes = max(most_passes, crossings.record(scene.cable.cord).size)
     }
   }

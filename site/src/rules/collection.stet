@@ -1,9 +1,8 @@
 // The results that hang on the board. Each determinant has one peg, which holds its latest cord.
 import big { Integer }
 import json { Json }
+import ./chart { determinant_of }
 import ./cord { Cord }
-import ./crossings
-import ./diagram
 import ./knots { Knot }
 import ./space { Point }
 
@@ -12,10 +11,6 @@ pub Find is Json
 
 pub data Collection { finds: List<Find> = [] }
 pub Collection is Json
-
-pub fn determinant_of(cord: Cord) -> Integer {
-  diagram.determinant(crossings.record(cord).map(it => it.pass))
-}
 
 pub fn Collection.hang(edit self, cord: Cord) {
   spec number = determinant_of(cord)

@@ -112,6 +112,7 @@ pub fn full_matrix(passes: [Pass]) -> List<List<Int>> {
 }
 
 pub fn determinant(passes: [Pass]) -> Integer {
+  proved require is_paired(passes)
   claim result.value() == cofactors.expansion(knot_matrix(passes), 0).abs()
   claim terminates
 

@@ -1,0 +1,31 @@
+// The way from a cord to its number, for both the logbook and the board. It has two stages, so that
+// the logbook needn't repeat the second while the cord moves and its list stays the same.
+import big { Integer }
+import ./cofactors
+import ./cord { Cord }
+import ./crossings { Sighting }
+import ./diagram { Pass }
+
+// Other modules can only get one of these by reading a cord.
+pub type CrossingList { pub readonly passes: List<Pass> }
+  claim diagram.is_paired(@passes)
+
+pub data Chart { sightings: List<Sighting>, list: CrossingList }
+
+pub fn Chart.new(cord: Cord) -> Chart {
+  claim identical(result.sightings, crossings.record(cord))
+  claim result.list.passes == result.sightings.map(it => it.pass)
+
+  sightings = crossings.record(cord)
+  Chart { list: CrossingList { passes: sightings.map(it => it.pass) }, sightings }
+}
+
+pub fn CrossingList.determinant(self) -> Integer { diagram.determinant(@passes) }
+
+pub fn determinant_of(cord: Cord) -> Integer {
+  spec passes = crossings.record(cord).map(it => it.pass)
+  claim result.value() == cofactors.expansion(diagram.knot_matrix(passes), 0).abs()
+  claim terminates
+
+  Chart(cord).list.determinant()
+}
