@@ -2,7 +2,7 @@
 import widgets/dialog
 import ./bench
 import ./exhibit { Specimen, Trophy }
-import ./rules/collection { Panel }
+import ./rules/display { Panel }
 import ./saved
 
 pub view Board() {

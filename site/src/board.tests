@@ -1,7 +1,8 @@
+import big { Integer }
 import json
 import test_tabs { BrowserTab, css, wait }
 import ./motion/specimens
-import ./rules/collection { Collection }
+import ./rules/collection { Collection, Find }
 import ./helpers { crossing_list, follow_lesson, open_page, pull, stock_board }
 
 with test_tabs
@@ -55,6 +56,23 @@ test "a result still hangs if what was saved is damaged" {
   tab.store(:local, "board", `{"finds": 7`)
   pull(tab)
   expect tab.texts(css("#number-1 .tag")) == ["Yours"]
+}
+
+test "a cord that was saved under the wrong number isn't shown, and its peg can still be filled" {
+  set_time_limit(3m)
+  tab = open_page()
+  beads = specimens.plaited([[3], [3], [3]]).beads
+  forged = Collection { finds: [Find { determinant: Integer.from_int(3), times: 1, beads }] }
+  tab.store(:local, "board", json.encode(forged))
+  expect tab.texts(css("#number-3 .exhibit, .tag")) == ["Overhand 3₁"]
+  tab.reload()
+  expect tab.texts(css("#number-3 .exhibit, .tag")) == ["Overhand 3₁"]
+  expect tab.texts(css("#tally")) == ["0 of 11 numbers found in 0 pulls"]
+
+  follow_lesson(tab)
+  pull(tab)
+  tab.click("Examine your cable with determinant 3")
+  expect tab.texts(css("#determinant")) == ["3"]
 }
 
 test "examining knots hangs nothing, and gives the person's own cord back untouched" {

@@ -4,8 +4,8 @@ import ./bench
 import ./motion/specimens
 import ./paint/portrait
 import ./paint/strand { Look }
-import ./rules/collection { Find }
 import ./rules/cord { Cord }
+import ./rules/display { HungCord }
 import ./rules/knots { Knot }
 
 pub view Specimen(knot: Knot) {
@@ -24,22 +24,18 @@ pub view Specimen(knot: Knot) {
   </button>
 }
 
-pub view Trophy(find: Find, label: Str) {
-  live saved_cord = Cord.through(find.beads)
-
-  cord = @saved_cord else return
-
+pub view Trophy(find: HungCord, label: Str) {
   <button
     class="exhibit plain"
     aria-label="Examine your cable with determinant {find.determinant}"
-    on.click={bench.borrow("your cable", cord)}
+    on.click={bench.borrow("your cable", find.cord)}
   >
     <canvas
       key="{find.determinant} {find.times}"
       width="440"
       height="240"
       aria-hidden="true"
-      on.mount={paint(element, cord, strand.earphone)}
+      on.mount={paint(element, find.cord, strand.earphone)}
     ></canvas>
     <span class="tag">
       {label} if find.times > 1 { " ×{find.times}" }

@@ -2,9 +2,10 @@
 import storage
 import ./rules/collection { Collection }
 import ./rules/cord { Cord }
+import ./rules/display { Display }
 
 live slot = storage.slot("board", Collection {})
-pub live board = @slot.value
+pub live board = Display(@slot.value)
 
 pub fn hang(cord: Cord) { @slot.change(it => it.hang(cord)) }
 pub fn clear() { @slot.set(Collection {}) }

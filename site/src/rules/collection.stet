@@ -3,7 +3,6 @@ import big { Integer }
 import json { Json }
 import ./chart { determinant_of }
 import ./cord { Cord }
-import ./knots { Knot }
 import ./space { Point }
 
 pub data Find { determinant: Integer, times: Int, beads: List<Point> }
@@ -27,35 +26,4 @@ pub fn Collection.hang(edit self, cord: Cord) {
   } else {
     @finds.push(Find { determinant, times: 1, beads: cord.beads })
   }
-}
-
-// One number's part of the board.
-pub data Panel { key number: Int, matches: List<Knot>, find: Find? }
-
-const table_numbers: List<Int> = Set.of(Knot.all.map(knot => knot.determinant)).keys().sorted()
-
-pub fn Collection.panels(self) -> List<Panel> { table_numbers.map(number => @panel(number)) }
-
-fn Collection.panel(self, number: Int) -> Panel {
-  // A cord hangs beside all the knots that share its number, and no others.
-  claim if result.find is some(find) {
-    every knot: Knot {
-      result.matches.has(knot) == (knot.determinant == find.determinant.value())
-    }
-  }
-
-  determinant = Integer.from_int(number)
-  find = copy @finds.first_where(it => it.determinant == determinant)
-  Panel { number, matches: knots.possible_matches(determinant), find }
-}
-
-pub fn Collection.unnamed(self) -> List<Find> {
-  claim is_permutation(
-    result,
-    @finds.filter(it => knots.possible_matches(it.determinant).is_empty()),
-  )
-
-  var found = @finds.filter(it => knots.possible_matches(it.determinant).is_empty())
-  found.sort_with((a, b) => a.determinant.compare(b.determinant) < 0)
-  found
 }

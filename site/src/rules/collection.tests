@@ -1,19 +1,21 @@
 import ../motion/specimens
+import ./display { Display }
+import ./knots { Knot }
 
 test "knots that share a number share a peg, which holds the latest" {
   var board = Collection {}
   for knot in [Knot.figure_eight, :overhand, :double_overhand] { board.hang(specimens.tie(knot)) }
-  panels = board.panels()
+  panels = Display(board).panels()
   expect panels.map(it => it.number) == [1, 3, 5, 7, 9, 11, 13, 15, 17, 19, 21]
   expect panels.map(it => it.find?.times else 0) == [0, 1, 2, 0, 0, 0, 0, 0, 0, 0, 0]
-  expect panels[2].find?.beads == specimens.tie(:double_overhand).beads
-  expect board.unnamed().is_empty()
+  expect panels[2].find?.cord.beads == specimens.tie(:double_overhand).beads
+  expect Display(board).unnamed().is_empty()
 }
 
 test "tangles beyond the table go on no panel, and are listed in order" {
   var board = Collection {}
   board.hang(specimens.plaited([[3], [3], [3]]))
   board.hang(specimens.plaited([[5], [5]]))
-  expect board.panels().all(it => it.find is none)
-  expect board.unnamed().map(it => "{it.determinant}") == ["25", "27"]
+  expect Display(board).panels().all(it => it.find is none)
+  expect Display(board).unnamed().map(it => "{it.determinant}") == ["25", "27"]
 }
