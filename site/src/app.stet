@@ -4,7 +4,11 @@ import ./bench
 import ./board { Board }
 import ./logbook { Logbook }
 import ./motion/threader { Route }
+import ./saved
 import ./stage { Stage }
+
+// The board is only ever cleared once someone has said yes to it.
+claim before saved.clear() { dialog.confirm returned true }
 
 // These keys change the route in the middle of a drag, when the pointer can't reach the buttons.
 const route_keys: List<Command<Route>> = [

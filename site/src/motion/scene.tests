@@ -1,8 +1,13 @@
+import json
 import random
 import vectors { vec3 }
 import ./specimens
 import ../rules/chart
+import ../rules/collection { Collection }
 import ../rules/crossings
+import ../rules/display { Display }
+import ../rules/jones
+import ../rules/knots { Knot }
 
 fn Scene.run(edit self, frames: Int, route: Route = :weave) {
   for _ in 0..frames { @advance(1.0 / 60.0, route) }
@@ -103,4 +108,36 @@ test "a tug moves the knot, and a drag beside it turns it over" {
   scene.drag(vec3(0, 375, 0))
   scene.run(240)
   expect not crossings.record(scene.cable.cord)[0].pass.is_over
+}
+
+test "a specimen that's taken down is still the same knot" {
+  for knot in Knot.all {
+    specimen = specimens.tie(knot)
+    scene = Scene.holding(specimen) else panic("its ends aren't clear")
+    expect scene.phase() == :taut
+    expect jones.polynomial_of(scene.cable.cord) == jones.polynomial_of(specimen)
+  }
+}
+
+test "a shaken tangle keeps one number from when it's held, to the board and back" {
+  set_time_limit(3m)
+  var scene = Scene(each(0..4)), numbers = Set<Text>(), board = Collection {}
+  scene.shake()
+  scene.run(300)
+  scene.draw_apart()
+  for _ in 0..240 {
+    if scene.phase() == :taut { break }
+    scene.run(2)
+    if scene.cable.cord.is_held { numbers.add("{chart.determinant_of(scene.cable.cord)}") }
+  }
+
+  expect scene.phase() == :taut
+  board.hang(scene.cable.cord)
+  shown = Display(json.decode<Collection>(json.encode(board))).finds
+  expect shown.map(it => "{it.determinant}") == numbers.keys()
+
+  var examined = Scene.holding(shown[0].cord) else panic("it can't be taken down")
+  examined.play.wiggle()
+  examined.run(60)
+  expect chart.determinant_of(examined.cable.cord) == shown[0].determinant
 }
