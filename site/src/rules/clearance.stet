@@ -107,12 +107,6 @@ fn near_misses(sweeps: [Sweep]) -> List<(Size, Size)> {
   boxes = sweeps.map(box_around)
   var found = List<(Size, Size)>()
   for later in 0..sweeps.size {
-    invariant if found.is_empty() {
-      every j in 0..later {
-        every i in 0..j - 1 { stay_apart(sweeps[i], sweeps[j]) }
-      }
-    }
-
     for earlier in 0..later - 1 {
       invariant if found.is_empty() {
         (every j in 0..later {

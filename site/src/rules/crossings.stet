@@ -60,7 +60,6 @@ pub fn record(cord: Cord) -> List<Sighting> {
     }
   })
 
-  prove sightings.map(it => it.pass) == passes
   prove every i, hit in hits { sightings[i].links == hit.links }
   sightings
 }
@@ -91,15 +90,12 @@ fn hits_along(cord: Cord) -> List<Hit> {
 
   var hits = List<Hit>()
   for link in 0..cord.beads.size - 1 {
-    invariant has_no_repeats(hits)
     invariant every hit in hits { is_crossing(cord, hit.links) and hit.link() < link }
     invariant every links: Overlap {
       every is_over: Bool {
         if is_crossing(cord, links) and links.link(is_over) < link { has_hit(hits, links, is_over) }
       }
     }
-
-    invariant every i in 1..hits.size { hits[i - 1].link() <= hits[i].link() }
 
     hits.append(hits_on(cord, link))
   }
@@ -123,7 +119,6 @@ fn hits_on(cord: Cord, link: Int) -> List<Hit> {
   var hits = List<Hit>()
   (a, b) = (beads[link], beads[link + 1])
   for other in 0..beads.size - 1 {
-    invariant has_no_repeats(hits)
     invariant every hit in hits {
       is_crossing(cord, hit.links)
         and hit.link() == link
@@ -182,13 +177,6 @@ fn numbered(hits: [Hit]) -> List<Pass> {
     Pass { crossing: place + 1, is_over: hit.cut.is_over }
   })
 
-  prove every i, hit in hits {
-    1 <= passes[i].crossing <= met.size
-      and met[passes[i].crossing - 1] == hit.links
-      and passes[i].is_over == hit.cut.is_over
-  }
-
-  prove every i in 0..met.size { has_hit(hits, met[i], true) and has_hit(hits, met[i], false) }
   prove every n in 1..met.size + 1 { diagram.has_both_passes(passes, n) } by {
     prove has_hit(hits, met[n - 1], true) and has_hit(hits, met[n - 1], false)
   }

@@ -56,8 +56,10 @@ proof fn straddling_decides(a: Point, b: Point, c: Point, d: Point) {
 
   one_way(a, b, c, d)
   one_way(c, d, a, b)
+
+  // Swapping the links keeps the volume and flips the area's sign, so just one of them is over.
   prove volume(c, d, a, b) == volume(a, b, c, d)
-  prove seen(c, d, a) - seen(c, d, b) == seen(a, b, d) - seen(a, b, c)
+    and seen(c, d, a) - seen(c, d, b) == seen(a, b, d) - seen(a, b, c)
   if straddle(a, b, c, d) { has_depth(a, b, c, d) }
 }
 
@@ -142,8 +144,10 @@ proof fn hiding_overlaps(line: Sightline, a: Point, b: Point, c: Point, d: Point
   require line.joins(a, b, c, d) and line.depth > 0
   claim overlap(a.x, b.x, c.x, d.x) and overlap(a.y, b.y, c.y, d.y)
 
+  // The grid is only so deep, which limits how far the line of sight can drift sideways.
   gap_is_bounded(line, a.z, b.z, c.z, d.z)
   prove line.depth * far < line.a + line.b
+
   gap_is_bounded(line, a.x, b.x, c.x, d.x)
   gap_is_bounded(line, a.y, b.y, c.y, d.y)
 }
@@ -157,20 +161,11 @@ proof fn hiding_straddles(line: Sightline, a: Point, b: Point, c: Point, d: Poin
   if a != b { ends_are_opposite(line, a, b, c, d) }
   if c != d { ends_are_opposite(line.reversed(), c, d, a, b) }
   depth_is_volume(line, a, b, c, d)
-  balanced(line.c, volume(a, b, c, d), line.depth, seen(a, b, d))
 }
 
 proof fn depth_is_volume(line: Sightline, a: Point, b: Point, c: Point, d: Point) {
   require line.joins(a, b, c, d)
   claim line.c * volume(a, b, c, d) + line.depth * seen(a, b, d) == 0
-
-  z = (b.x - a.x) * (d.y - a.y) - (b.y - a.y) * (d.x - a.x)
-  x = (b.y - a.y) * (d.z - a.z) - (b.z - a.z) * (d.y - a.y)
-  y = (b.z - a.z) * (d.x - a.x) - (b.x - a.x) * (d.z - a.z)
-  scaled(line.a * a.x + line.b * b.x - line.c * c.x - line.d * d.x, line.depth * far, x)
-  scaled(line.a * a.y + line.b * b.y - line.c * c.y - line.d * d.y, line.depth, y)
-  scaled(line.a * a.z + line.b * b.z - line.c * c.z - line.d * d.z, line.depth * far * far, z)
-  scaled(line.a + line.b, line.c + line.d, a.x * x + a.y * y + a.z * z)
 }
 
 proof fn scaled(left: Int, right: Int, factor: Int) {
@@ -198,7 +193,6 @@ proof fn ends_are_opposite(line: Sightline, a: Point, b: Point, c: Point, d: Poi
   prove line.c * r.x + line.d * s.x == line.depth * ((b.z - a.z) - (b.y - a.y) * far * far)
   prove (b.y - a.y) * far != b.x - a.x or b.z - a.z != (b.y - a.y) * far * far
   prove line.c * r.z + line.d * s.z != 0 or line.c * r.x + line.d * s.x != 0
-  prove (line.c > 0 and seen(a, b, c) != 0) or (line.d > 0 and seen(a, b, d) != 0)
   prove line.c * seen(a, b, c) + line.d * seen(a, b, d) == 0
   balanced(line.c, seen(a, b, c), line.d, seen(a, b, d))
 }
