@@ -22,34 +22,57 @@ tried in Chromium.
 
 ## Its rules
 
+A proof is about calls that return, and none says what a view draws. Indexes and 64-bit sums that
+aren't proved safe are checked at run time, so a slip there panics, and doesn't give a wrong answer.
+
 **The cord never passes through itself, however hard it's pulled.** The cord is a chain of straight
 links on a fine grid of whole numbers. The physics only proposes each move, and `Cord.move_to`
 checks it and holds back what might touch.
 
-- Proved: in every move, any two links that don't share a bead stay apart along some direction, and
-  so never meet at any fraction of the move. Once the ends are held, the rest of the cord stays
-  between them, so no loop slips off. A loose cord's move is made in full if the check objects to
-  nothing.
-- Only tested: that the check lets ordinary moves through, that a pull finishes, that the ends stay
-  held from then on, and that the canvas paints the right strand on top. The canvas rounds off the
-  links' corners, and the plug and the earbud are only painted on.
+- Proved: at any fraction of a move, no two links meet, except that neighbors share their one bead.
+  Once the ends are held they stay held, and the rest of the cord stays between them, so no loop
+  slips off. A taut cord is held.
+- Proved: whatever a person or the physics does to a scene, its cord has come from its first shape
+  by a chain of such moves. That stops at bench.stet, which swaps the whole scene for a fresh cord
+  or one from the board.
+- Proved: a move is made in full if the search for clashes finds none, and any held ends stay
+  outermost on their own sides.
+- Only tested: that the search lets ordinary moves through, that a pull finishes, that the bench
+  gives your own cord back, and that the canvas paints the right strand on top. The canvas rounds
+  off the links' corners, and the plug and the earbud are only painted on.
 
 **The determinant is computed exactly from the crossing list.**
 
-- Proved: any answer is the textbook determinant, without its sign, of the list's matrix of
-  crossings and arcs with one row and one column struck out. Nothing is rounded or overflows.
-- Only tested: that the calculation ends, that the crossing list is read rightly from the cord (in
-  whole numbers, with ties broken exactly), that the matrix on show is the one that was used, and
-  that the number survives wiggling and turning.
+- Proved: the list has a crossing just where one link hides another, in a view that's tilted very
+  slightly to break ties. Each has its own number, and is listed once as over, on the nearer link,
+  and once as under. The list follows the cord link by link, and no determinant is taken of a list
+  that isn't paired in that way.
+- Proved: the calculation ends, and a cord's number is the textbook determinant, without its sign,
+  of its list's matrix of crossings and arcs with one row and one column struck out. Nothing is
+  rounded or wraps around. The matrix that's made for *Show the working* is that same one.
+- Only tested: the order of several crossings on one link, that crossings are numbered as they're
+  first met, and that the page prints the list and the matrix rightly. In every page test, the
+  logbook's number is compared with its cord's each time that the page settles.
+- Only tested: that the number survives wiggling and turning. That's a theorem of knot theory, which
+  isn't proved again here.
 
 **A name is only a possible match, and a tangle with no match stays unnamed.**
 
 - Proved: the matches for a number are just the table's knots that have it, so there are none above
-  twenty-one. A panel of the board only holds a cord beside those matches, and the unnamed cords are just
-  those with none. Hanging a cord leaves the other numbers' cords alone.
-- Only tested: the page's words, that each number has a panel, and the table itself. That has the 18
-  knots of up to seven crossings, with mirror images counted as one. A test ties each, and gets the
-  table's determinant from its beads.
+  twenty-one. Each of the table's numbers has one panel. Hanging a cord saves it under its own
+  number, and leaves the other numbers' cords alone.
+- Checked each time that the board is read from storage: a saved cord is only shown if it's clear of
+  itself, its ends can be held and its beads give its number. It's proved that every cord on the
+  board passes that check. How often a number was tied is taken on trust.
+- Proved of the cords that pass: a panel only holds a cord beside the matches for its own beads, and
+  is only empty if no cord has its number. The unnamed cords are just those with no match.
+- Only tested: that a cord which you hang is still found clear when it's read back, and keeps its
+  number when it's taken down and given longer tails.
+- Only tested: the verdict, word for word, and the table itself. That has the 18 knots of up to
+  seven crossings, with mirror images counted as one. A test ties each, and gets both the table's
+  determinant and the named knot's Jones polynomial from its beads, which tells a Reef from a Granny.
+
+It's also proved that the page only calls `saved.clear` after a yes to its question.
 
 ## Choices where the brief is silent
 
@@ -57,14 +80,16 @@ checks it and holds back what might touch.
   The pull lifts both ends toward you, and then takes each to the side that it's nearer.
 - Each number has one peg, which holds your latest cord and counts how often you've tied it. The
   board is kept in this browser. The cord in the pocket is lost at a reload.
+- A saved cord that doesn't give its number is left off the board and out of the tally, and the
+  others stay. It isn't moved to its true number, and the next cord for that peg replaces it.
 - The shaking is tuned to tie a knot in a few seconds, more often than not. It doesn't measure the
   odds in a real pocket.
 
 ## The code
 
-In site/src, rules/ has the cord, the crossings, the determinant and the table, with their proofs.
-motion/ has the physics, and paint/ draws on the canvas. bench.stet, input.stet and saved.stet hold
-the state, and the other files are views.
+In site/src, rules/ has the cord, the crossings, the determinant, the table and the board, with
+their proofs. motion/ has the physics and the claims about a scene, and paint/ draws on the canvas.
+bench.stet, input.stet and saved.stet hold the state, and the other files are views.
 
 The page uses Stet's look, icons, dialog, tabs and shortcuts. It leaves two parts:
 
