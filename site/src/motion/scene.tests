@@ -1,4 +1,5 @@
 import json
+import math { tau }
 import random
 import vectors { vec3 }
 import ./specimens
@@ -140,4 +141,18 @@ test "a shaken tangle keeps one number from when it's held, to the board and bac
   examined.play.wiggle()
   examined.run(60)
   expect chart.determinant_of(examined.cable.cord) == shown[0].determinant
+}
+
+test "a cord that's woven round and round a small circle can still be pulled taut" {
+  set_time_limit(3m)
+  var scene = Scene(1)
+  scene.press(scene.cable.place(scene.cable.last()), 5.0)
+  for frame in 0..600 {
+    angle = F64(frame) / 60.0 * tau
+    scene.drag(vec3(angle.cos(), angle.sin(), 0) * 40.0)
+    scene.run(1)
+  }
+
+  scene.release()
+  expect scene.pulled() != "1"
 }
