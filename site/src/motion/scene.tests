@@ -156,3 +156,30 @@ test "a cord that's woven round and round a small circle can still be pulled tau
   scene.release()
   expect scene.pulled() != "1"
 }
+
+// Threads an end at random through one small patch, which makes a far denser tangle than a shake.
+fn Scene.scribble(edit self, edit rng: random.Rng) {
+  @press(@cable.place(rng.below(2) * @cable.last()), 5.0)
+  spread = 20.0 + rng.float() * 30.0
+  for _ in 0..40 {
+    @drag(vec3(rng.normal(), rng.normal(), 0) * spread)
+    @run(15)
+  }
+
+  @release()
+}
+
+test "a dense tangle comes taut, and no part of it is stuck, even after a yank" {
+  set_time_limit(10m)
+  var scene = Scene(1), rng = random.new(each(0..10))
+  for _ in 0..2 { scene.scribble(edit rng) }
+  number = scene.pulled()
+  scene.play.yank()
+  scene.run(200)
+
+  yanked = copy scene.cable.cord
+  scene.play.wiggle()
+  scene.run(30)
+  for i, bead in scene.cable.cord.beads { expect bead != yanked.beads[i] }
+  expect "{chart.determinant_of(scene.cable.cord)}" == number
+}
