@@ -3,12 +3,10 @@
 import vectors { vec3 }
 import ../rules/cord { Cord, is_move }
 import ../rules/space { Point, Vector }
+import ./contacts
 
 pub const link_length = 16.0
 pub const step_seconds = 1.0 / 480.0
-
-// Strands push each other this far apart. They're drawn thinner, so a tight knot can still be read.
-pub const thickness = 15.0
 
 const longest_move = 4.0
 const solver_rounds = 3
@@ -57,10 +55,11 @@ pub fn Cable.step(edit self, stiffness: F64, confine: fn(edit List<Vector>)) {
   before = @cord.places()
   var places = List.filled_by(before.size, i => before[i] + @velocities[i] * step_seconds)
   straighten(edit places, stiffness)
-  pairs = near_pairs(before)
+  near = contacts.among(before, link_length)
   for _ in 0..solver_rounds {
     keep_lengths(edit places)
-    for (a, b) in pairs { push_apart(edit places, a, b) }
+    for contact in near { contact.push_apart(edit places) }
+    if @cord.is_held { contacts.push_on_hands(before, edit places) }
   }
 
   for i in 0..places.size {
@@ -68,6 +67,8 @@ pub fn Cable.step(edit self, stiffness: F64, confine: fn(edit List<Vector>)) {
   }
 
   confine(edit places)
+  contacts.protect_cores(near, edit places)
+  if @cord.is_held { contacts.push_on_hands(before, edit places) }
   wanted = places.map(Point.near)
   @cord.move_to(wanted)
   @history = proof_only(@history + [@cord])
@@ -96,37 +97,6 @@ fn keep_lengths(edit places: List<Vector>) {
       places[i + 1] -= excess
     }
   }
-}
-
-// Finds the links that could press on each other in this step. From a link that's far away, the
-// cable needs several more to come near, so those are skipped.
-fn near_pairs(places: [Vector]) -> List<(Int, Int)> {
-  middles = List.filled_by(places.size - 1, i => places[i].mix(places[i + 1], 0.5))
-  var pairs = List<(Int, Int)>()
-  for a in 0..middles.size {
-    var b = a + 2
-    while b < middles.size {
-      room = (middles[b] - middles[a]).length() - link_length - thickness
-      if room < 0.0 { pairs.push((a, b)) }
-      b += (room / link_length).to_int_clamped(1, 1000)
-    }
-  }
-
-  pairs
-}
-
-fn push_apart(edit places: List<Vector>, a: Int, b: Int) {
-  (s, t) = space.closest_shares(places[a], places[a + 1], places[b], places[b + 1])
-  gap = places[b].mix(places[b + 1], t) - places[a].mix(places[a + 1], s)
-  distance = max(gap.length(), 0.001)
-  if distance >= thickness { return }
-
-  leverage = (1.0 - s) * (1.0 - s) + s * s + (1.0 - t) * (1.0 - t) + t * t
-  push = gap * ((thickness - distance) / distance / leverage)
-  places[a] -= push * (1.0 - s)
-  places[a + 1] -= push * s
-  places[b] += push * (1.0 - t)
-  places[b + 1] += push * t
 }
 
 // Lays a cord along a finely sampled path, which mustn't touch itself.

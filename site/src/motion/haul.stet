@@ -1,12 +1,19 @@
 // Two hands that draw the cable's ends apart, and then hold it taut.
 import vectors { vec3 }
-import ../rules/space { Vector }
 import ./cable { Cable, step_seconds }
+import ./contacts
 
 const full_pull = 80_000.0
 
 // A hand that's dragged this near the middle braces itself, so the cable can't be crushed flat.
 const bracing_distance = 450.0
+
+// A dense tangle is too short to reach that far, so bracing adds at most this many full pulls.
+const most_bracing = 1.5
+
+// An end's tail may be too short to clear the tangle. After this long, the hands tuck in any loops
+// that still stick out past them.
+const tucking_after_seconds = 2.0
 
 // Once the cable will go no further, the hands ease off, and the knot opens enough to be read.
 const easing_seconds = 1.6
@@ -45,28 +52,38 @@ pub fn Haul.step(edit self, edit cable: Cable, strength: F64 = 1.0, roll: F64 = 
 
   @seconds += step_seconds
   steady(edit cable, roll)
-  @pull(edit cable, 0, -@side * strength)
-  @pull(edit cable, cable.last(), @side * strength)
+  @pull(edit cable, 0, -@side, strength)
+  @pull(edit cable, cable.last(), @side, strength)
 
   cable.hold()
-  is_held = cable.cord.is_held
   stiffness = min(0.02 + 0.08 * @seconds, 0.22)
-  cable.step(stiffness, (edit places) => if is_held { keep_between_ends(edit places) })
+  is_tucking = not cable.cord.is_held and @seconds > tucking_after_seconds
+  before = cable.cord.places()
+  cable.step(stiffness, (edit places) => if is_tucking {
+    contacts.push_on_hands(before, edit places)
+  })
 
   span = (cable.place(cable.last()).x - cable.place(0).x).abs()
   @seconds_stalled += step_seconds
   if span > @widest + 4.0 { (@widest, @seconds_stalled) = (span, 0.0) }
-  if @is_easing() or (is_held and @seconds_stalled > 0.5) { @seconds_eased += step_seconds }
+  if @is_easing() or (cable.cord.is_held and @seconds_stalled > 0.5) {
+    @seconds_eased += step_seconds
+  }
 }
 
 // An end is first lifted off the tangle, so that it isn't dragged through a loop on its way out.
-fn Haul.pull(self, edit cable: Cable, end: Int, strength: F64) {
+fn Haul.pull(self, edit cable: Cable, end: Int, side: F64, strength: F64) {
   (place, velocity) = (cable.place(end), cable.velocities[end])
   lift = 130.0 * (2.0 - @seconds).clamp(0.0, 1.0)
   guide = vec3(0, -place.y, lift - place.z) * 900.0 - vec3(0, velocity.y, velocity.z) * 60.0
-  bracing = max(bracing_distance - place.x.abs(), 0.0) / 30.0
-  share = if @is_easing() { eased_share + bracing } else { min(@seconds / 0.4, 1.0) }
-  outward = full_pull * strength * share - velocity.x * 60.0
+  bracing = ((bracing_distance - place.x * side) / 30.0).clamp(0.0, most_bracing)
+  share = if @is_easing() {
+    strength * eased_share + bracing
+  } else {
+    strength * min(@seconds / 0.4, 1.0)
+  }
+
+  outward = full_pull * side * share - velocity.x * 60.0
   cable.velocities[end] += (vec3(outward, guide.y * min(@seconds, 1.0), guide.z)) * step_seconds
 }
 
@@ -80,13 +97,5 @@ fn steady(edit cable: Cable, roll: F64) {
     flatten = facing * (-50.0 * place.dot(facing))
     gather = vec3(-12.0 * place.x * (1.0 - tangent.x.abs()), 0, 0)
     cable.velocities[i] += (flatten + gather - sideways * 6.0 - velocity * 0.8) * step_seconds
-  }
-}
-
-// The cord would refuse a move that took a loop past a hand, so this stops the loop there.
-fn keep_between_ends(edit places: List<Vector>) {
-  (first, last) = (places[0].x, places[places.size - 1].x)
-  for i in 1..places.size - 1 {
-    places[i].x = min(max(places[i].x, min(first, last) + 2.0), max(first, last) - 2.0)
   }
 }

@@ -177,6 +177,10 @@ test "a dense tangle comes taut, and no part of it is stuck, even after a yank" 
   scene.play.yank()
   scene.run(200)
 
+  for i in 0..scene.cable.last() {
+    expect (scene.cable.place(i + 1) - scene.cable.place(i)).length() < 2.0 * cable.link_length
+  }
+
   yanked = copy scene.cable.cord
   scene.play.wiggle()
   scene.run(30)
