@@ -1,0 +1,31 @@
+import test_tabs { css, wait }
+import ./helpers { crossing_list, follow_lesson, open_page }
+
+with test_tabs
+
+test "pressing Enter twice on the way back doesn't throw the person's cord away" {
+  set_time_limit(3m)
+  tab = open_page()
+  follow_lesson(tab)
+  tab.click("Examine Reef")
+  tab.focus("Back to my cord")
+  for key in ["enter", "enter", "escape"] { tab.press(key) }
+  expect crossing_list(tab) == "under 1, over 2, over 1, under 2"
+}
+
+test "on a phone, a second tap where the pull's button was doesn't throw the cord away" {
+  set_time_limit(3m)
+  tab = open_page()
+  tab.resize(390, 700)
+  follow_lesson(tab)
+  (button, bar) = (tab.bounding_box("Pull the ends apart"), tab.bounding_box(css("#controls")))
+  for _ in 0..2 {
+    tab.finger_down(css("#controls"), button.x - bar.x + 40.0, button.y - bar.y + 20.0)
+    tab.finger_up()
+    wait(1s)
+  }
+
+  tab.press("escape")
+  wait(6s)
+  expect tab.texts(css("#determinant, .tag")) == ["3", "Yours"]
+}
