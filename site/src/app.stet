@@ -10,6 +10,11 @@ import ./stage { Stage }
 // The board is only ever cleared once someone has said yes to it.
 claim before saved.clear() { dialog.confirm returned true }
 
+// Nor is a tangle that hasn't reached the board ever thrown away without a yes.
+claim before bench.start_over() {
+  dialog.confirm returned true or bench.has_unhung_tangle returned false
+}
+
 // These keys change the route in the middle of a drag, when the pointer can't reach the buttons.
 const route_keys: List<Command<Route>> = [
   Command { id: Route.weave, label: "Weave", keys: "w" },

@@ -44,6 +44,8 @@ tested claim if @phase == :taut {
 
 fn fresh_scene() -> Scene { Scene(Random.below(1_000_000_000)) }
 
+pub fn has_unhung_tangle() -> Bool { @phase != :taut and not @passes.is_empty() }
+
 pub fn start_over() {
   @current = fresh_scene()
   @lists_seen = Survey()
