@@ -21,9 +21,11 @@ test "a pull hangs once, and is still there after a reload" {
 test "a pull that's abandoned hangs nothing" {
   set_time_limit(3m)
   tab = open_page()
+  follow_lesson(tab)
   tab.click("Pull the ends apart")
   wait(1s)
   tab.click("Fresh cord")
+  tab.click("Throw it away")
   wait(6s)
   expect tab.texts(css("#tally")) == ["0 of 11 numbers found in 0 pulls"]
 }

@@ -1,5 +1,6 @@
 // The buttons under the canvas.
 import icons { Icon }
+import widgets/dialog
 import ./bench
 import ./motion/threader { Route }
 
@@ -15,7 +16,7 @@ pub view Controls() {
     }
     <button
       class={if bench.phase == :taut { "primary end" } else { "ghost end" }}
-      on.click={if is_single(event) { leave_cord() }}
+      on.click={if is_single(event) { await leave_cord() }}
     >
       <Icon name={icons.rotate_ccw}/>
       if bench.borrowed is none { "Fresh cord" } else { "Back to my cord" }
@@ -27,7 +28,20 @@ pub view Controls() {
 fn is_single(event: PointerEvent) -> Bool { event.click_count < 2 }
 
 fn leave_cord() {
-  if bench.borrowed is none { bench.start_over() } else { bench.put_back() }
+  if bench.borrowed is not none {
+    bench.put_back()
+  } else if not bench.has_unhung_tangle() or await may_discard() {
+    bench.start_over()
+  }
+}
+
+fn may_discard() -> Bool {
+  await dialog.confirm(
+    "Throw this tangle away?",
+    detail: "It only hangs on the board once its ends have been pulled apart.",
+    accept: "Throw it away",
+    is_destructive: true,
+  )
 }
 
 fn toggle_shaking() {

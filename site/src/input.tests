@@ -23,6 +23,7 @@ test "the route can be chosen by its button or its key" {
   follow_lesson(tab)
   expect crossing_list(tab) == "under 1, under 2, over 1, over 2"
   tab.click("Fresh cord")
+  tab.click("Throw it away")
   tab.press("u")
   follow_lesson(tab)
   expect crossing_list(tab) == "over 1, over 2, under 1, under 2"
