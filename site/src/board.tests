@@ -3,6 +3,7 @@ import json
 import test_tabs { BrowserTab, css, wait }
 import ./motion/specimens
 import ./rules/collection { Collection, Find }
+import ./rules/knots { Knot }
 import ./helpers { crossing_list, follow_lesson, open_page, pull, stock_board }
 
 with test_tabs
@@ -134,4 +135,32 @@ test "even the last specimen is soon painted" {
   wait(500ms)
   picture = css("#number-15 .exhibit:last-of-type canvas")
   expect List.filled_by(30, i => tab.color_at(picture, F64(i) * 5.0, 45).a).has(255)
+}
+
+fn store_under_one(tab: BrowserTab, knot: Knot, times: Int) {
+  find = Find { determinant: Integer.from_int(1), times, beads: specimens.tie(knot).beads }
+  tab.store(:local, "board", json.encode(Collection { finds: [find] }))
+}
+
+test "a cord that was left out of the tally stays out of it when its peg is filled" {
+  set_time_limit(3m)
+  tab = open_page()
+  store_under_one(tab, :overhand, 40)
+  pull(tab)
+  expect tab.texts(css(".tag, #tally")) == ["Yours", "1 of 11 numbers found in 1 pull"]
+}
+
+test "a board whose saved count is zero can still be cleared" {
+  set_time_limit(3m)
+  tab = open_page()
+  store_under_one(tab, :unknot, 0)
+  expect tab.is_enabled("Clear the board")
+}
+
+test "a huge saved count doesn't stop the page" {
+  set_time_limit(3m)
+  tab = open_page()
+  store_under_one(tab, :unknot, Int.max_value())
+  pull(tab)
+  expect tab.texts(css("#determinant")) == ["1"]
 }
