@@ -19,3 +19,23 @@ test "tangles beyond the table go on no panel, and are listed in order" {
   expect Display(board).panels().all(it => it.find is none)
   expect Display(board).unnamed().map(it => "{it.determinant}") == ["25", "27"]
 }
+
+fn tally(board: Collection) -> Int { Display(board).finds.sum(it => it.times) }
+
+test "whatever was saved, each cord on show counts, and a pull adds one" (
+  saved: [(Bool, i8); 2],
+  is_knotted: Bool,
+) {
+  set_time_limit(2m)
+  cords = [specimens.tie(:unknot), specimens.tie(:overhand)]
+  var board = Collection {}
+  for peg, (has_knot, times) in saved {
+    determinant = determinant_of(cords[peg])
+    board.finds.push(Find { determinant, times, beads: cords[Int(has_knot)].beads })
+  }
+
+  before = tally(board)
+  expect before >= Display(board).finds.size
+  board.hang(cords[Int(is_knotted)])
+  expect tally(board) == before + 1
+}

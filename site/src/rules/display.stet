@@ -6,10 +6,15 @@ import ./collection { Collection, Find }
 import ./cord { Cord }
 import ./knots { Knot }
 
+// Nobody could pull this often, and the limit keeps the tally from overflowing.
+const most_ties = 1_000_000_000
+
+pub type TieCount = Int where 1 <= it <= most_ties
+
 pub type HungCord {
   pub readonly cord: Cord,
   pub readonly determinant: Integer,
-  pub readonly times: Int,
+  pub readonly times: TieCount,
 }
   claim @cord.is_held and @determinant == determinant_of(@cord)
 
