@@ -3,6 +3,7 @@ import big { Integer }
 import json { Json }
 import ./chart { determinant_of }
 import ./cord { Cord }
+import ./display { confirmed }
 import ./space { Point }
 
 pub data Find { determinant: Integer, times: Int, beads: List<Point> }
@@ -14,7 +15,12 @@ pub Collection is Json
 pub fn Collection.hang(edit self, cord: Cord) {
   spec number = determinant_of(cord)
   claim any find in @finds { find.determinant == number and find.beads == cord.beads }
-  claim @finds.sum(it => it.times) == (old @finds).sum(it => it.times) + 1
+
+  // If the board shows all that was saved, the saved counts go up by just one.
+  spec is_sound = every find in old @finds { confirmed(find)?.times == find.times }
+  claim if is_sound {
+    @finds.sum(it => it.times) == (old @finds).sum(it => it.times) + 1
+  }
 
   // Hanging a cord never disturbs one that has another number.
   claim @finds.size >= (old @finds).size
@@ -22,7 +28,8 @@ pub fn Collection.hang(edit self, cord: Cord) {
 
   determinant = determinant_of(cord)
   if @finds.find_where(it => it.determinant == determinant) is some(peg) {
-    @finds[peg] = Find { determinant, times: @finds[peg].times + 1, beads: cord.beads }
+    times = if confirmed(@finds[peg]) is some(hung) { hung.times + 1 } else { 1 }
+    @finds[peg] = Find { determinant, times, beads: cord.beads }
   } else {
     @finds.push(Find { determinant, times: 1, beads: cord.beads })
   }

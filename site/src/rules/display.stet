@@ -18,11 +18,11 @@ pub type HungCord {
 }
   claim @cord.is_held and @determinant == determinant_of(@cord)
 
-fn confirmed(find: Find) -> HungCord? {
+pub fn confirmed(find: Find) -> HungCord? {
   claim if result is some(hung) {
     hung.cord.beads == find.beads
       and hung.determinant == find.determinant
-      and hung.times == find.times
+      and if 1 <= find.times <= most_ties { hung.times == find.times }
   }
 
   // A held cord that was hung under its own number is kept, as long as its beads read back.
@@ -38,7 +38,9 @@ fn confirmed(find: Find) -> HungCord? {
   var cord = try Cord.through(find.beads)
   cord.hold()
   if not cord.is_held or determinant_of(cord) != find.determinant { return none }
-  HungCord { cord, determinant: find.determinant, times: find.times }
+
+  // A count that can't be right is no reason to lose a good cord.
+  HungCord { cord, determinant: find.determinant, times: find.times.clamp(1, most_ties) }
 }
 
 pub data Display { finds: List<HungCord> }
