@@ -68,3 +68,28 @@ test "waggling the pocket by hand tangles the cable" {
   tab.pointer_up()
   expect tab.count(css(".passes li")) >= 4
 }
+
+test "an arrow key doesn't take the earbud from the pointer" {
+  set_time_limit(3m)
+  tab = open_page()
+  point(tab, earbud())
+  tab.pointer_down()
+  tab.press("left")
+  wait(300ms)
+  point(tab, vec3(-40, -120, 0))
+  wait(1s)
+  expect crossing_list(tab) == "under 1, over 1"
+}
+
+test "a pocket that was held when its cord was set aside has been let go when it comes back" {
+  set_time_limit(3m)
+  tab = open_page()
+  tab.finger_down(canvas(), 600, 400)
+  tab.finger_move(canvas(), 600, 570)
+  tab.press_in("Examine Reef", "enter")
+  tab.finger_up()
+  tab.click("Back to my cord")
+  wait(3s)
+  top_seam = on_canvas(tab, vec3(0, -215, 0))
+  expect tab.color_at(canvas(), top_seam.x, top_seam.y).a == 255
+}
