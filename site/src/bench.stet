@@ -26,6 +26,7 @@ pub var picked: Int? = none
 
 pub live phase = @current.phase()
 pub live is_fresh = @current.is_fresh
+pub live is_in_hand = @current.is_in_hand()
 live cord = @current.cable.cord
 live charted = Chart(@cord)
 live sightings = @charted.sightings

@@ -6,6 +6,10 @@ import ./bench
 pub var pointer: Int? = none
 var held_keys = Set<Text>()
 
+// The pointer and the keys never share the cable, and it's never held when neither has it.
+tested claim @pointer is none or @held_keys.is_empty()
+tested claim if bench.is_in_hand { @pointer is not none or not @held_keys.is_empty() }
+
 pub fn press(event: PointerEvent) {
   if event.button != 0 or (@pointer is some(other) and other != event.id) { return }
   @pointer = event.id

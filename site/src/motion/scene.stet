@@ -79,6 +79,9 @@ fn Scene.is_busy(self) -> Bool {
 
 pub fn Scene.is_gripped(self) -> Bool { @grip is not :nothing }
 
+// An end that has been let go is still gripped while it finishes its trail, but it isn't in hand.
+pub fn Scene.is_in_hand(self) -> Bool { @is_gripped() and @grace_left is none }
+
 pub fn Scene.threader(self) -> Threader? {
   if @grip is :end(hand) { hand } else { none }
 }
