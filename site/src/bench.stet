@@ -54,6 +54,7 @@ pub fn start_over() {
 
 pub fn borrow(title: Str, exhibit: Cord) {
   held = Scene.holding(exhibit) else return
+  @current.release()
   if @set_aside is none { @set_aside = (@current, @lists_seen) }
   (@current, @lists_seen) = (held, Survey())
   @borrowed = title

@@ -13,6 +13,7 @@ tested claim if bench.is_in_hand { @pointer is not none or not @held_keys.is_emp
 pub fn press(event: PointerEvent) {
   if event.button != 0 or (@pointer is some(other) and other != event.id) { return }
   @pointer = event.id
+  @held_keys.clear()
   lens = bench.camera_for(event.width, event.height)
   bench.press(lens.to_world(event.x, event.y), 14.0 + 24.0 / lens.zoom())
 }
@@ -35,6 +36,7 @@ pub fn let_go() {
 pub fn hold_key(event: KeyEvent) {
   if not event.key.starts_with("Arrow") or event.alt or event.meta { return }
   event.prevent_default()
+  if @pointer is not none { return }
   @held_keys.add(event.key)
   steer()
 }
