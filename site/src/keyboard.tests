@@ -1,0 +1,42 @@
+import test_tabs { css, wait }
+import ./helpers { canvas, crossing_list, follow_lesson, open_page }
+
+with test_tabs
+
+test "Shift and an arrow lead the plug, even if Shift is let go first" {
+  set_time_limit(3m)
+  tab = open_page()
+  tab.press_in(canvas(), "u")
+  tab.key_down("shift")
+  tab.key_down("right")
+  tab.key_up("shift")
+  tab.key_down("down")
+  wait(400ms)
+  for key in ["right", "down"] { tab.key_up(key) }
+  expect crossing_list(tab) == "under 1, over 1"
+}
+
+test "the up and down arrows turn a taut knot over and back" {
+  set_time_limit(3m)
+  tab = open_page()
+  tab.press_in("Examine Overhand", "enter")
+  for (key, first_pass) in [("up", "under 1"), ("down", "over 1")] {
+    for _ in 0..12 { tab.press_in(canvas(), key) }
+    wait(4s)
+    expect tab.texts(css(".passes li:first-child")) == [first_pass]
+  }
+}
+
+test "the arrows pick each crossing in the list, until the focus leaves it" {
+  set_time_limit(3m)
+  tab = open_page()
+  follow_lesson(tab)
+  tab.press_in("Fresh cord", "tab")
+  expect tab.texts(css(".picked")) == ["under 1", "over 1"]
+  tab.press("right")
+  expect tab.texts(css(".picked")) == ["over 2", "under 2"]
+  tab.press("left")
+  expect tab.texts(css(".picked")) == ["under 1", "over 1"]
+  tab.press("tab")
+  expect tab.count(css(".picked")) == 0
+}
