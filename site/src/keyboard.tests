@@ -40,3 +40,23 @@ test "the arrows pick each crossing in the list, until the focus leaves it" {
   tab.press("tab")
   expect tab.count(css(".picked")) == 0
 }
+
+test "the keys can pick just what the pointer can" {
+  set_time_limit(3m)
+  tab = open_page()
+  tab.click("Examine {each("Overhand", "Reef", "Seven-seven")}")
+  var by_pointer = Set<List<Text>>(), by_keys = Set<List<Text>>()
+  count = tab.count(css(".passes li"))
+  for place in 1..=count {
+    tab.hover(css(".passes li:nth-child({place})"))
+    by_pointer.add(tab.texts(css(".picked")))
+  }
+
+  tab.hover(canvas())
+  for _ in 0..count {
+    tab.press_in(css(".passes"), "right")
+    by_keys.add(tab.texts(css(".picked")))
+  }
+
+  expect by_keys == by_pointer and by_keys.size == count / 2
+}
