@@ -1,5 +1,5 @@
 // The cable that's being worked on.
-import ./motion/scene { Scene }
+import ./motion/scene { End, Scene }
 import ./motion/threader { Route }
 import ./paint/arcs
 import ./paint/camera { Camera, Frame }
@@ -21,7 +21,7 @@ pub var shows_working = false
 var set_aside: (Scene, Survey)? = none
 pub var borrowed: Text? = none
 
-// The crossing that's being pointed at in the list.
+// The crossing that the pointer or the keys have chosen in the logbook.
 pub var picked: Int? = none
 
 pub live phase = @current.phase()
@@ -74,10 +74,11 @@ pub fn stop_shaking() { @current.stop_shaking() }
 pub fn draw_apart() { @current.draw_apart() }
 pub fn wiggle() { @current.play.wiggle() }
 pub fn yank() { @current.play.yank() }
+pub fn turn(angle: F64) { @current.play.turn(angle) }
 pub fn choose_route(chosen: Route) { @route = chosen }
 pub fn press(place: Vector, reach: F64) { @current.press(place, reach) }
 pub fn drag(place: Vector) { @current.drag(place) }
-pub fn steer(direction: Vector) { @current.steer(direction) }
+pub fn steer(end: End, direction: Vector) { @current.steer(end, direction) }
 pub fn release() { @current.release() }
 
 pub fn advance(seconds: F64) {

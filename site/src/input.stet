@@ -1,10 +1,17 @@
 // Turns the pointer and the arrow keys into things done to the cable.
+import math { pi }
 import vectors { vec3 }
 import ./bench
+import ./motion/scene { End }
+
+const turn_per_key = pi / 12.0
 
 // Only the first finger counts, so that a second can't snatch the cable or drop it.
 pub var pointer: Int? = none
 var held_keys = Set<Text>()
+
+// The first arrow chooses the end, so that letting go of Shift early doesn't move the other.
+var steered = End.earbud
 
 // The pointer and the keys never share the cable, and it's never held when neither has it.
 tested claim @pointer is none or @held_keys.is_empty()
@@ -37,6 +44,13 @@ pub fn hold_key(event: KeyEvent) {
   if not event.key.starts_with("Arrow") or event.alt or event.meta { return }
   event.prevent_default()
   if @pointer is not none { return }
+  if bench.phase == :taut {
+    if event.key == "ArrowUp" { bench.turn(turn_per_key) }
+    if event.key == "ArrowDown" { bench.turn(-turn_per_key) }
+    return
+  }
+
+  if @held_keys.is_empty() { @steered = if event.shift { :plug } else { :earbud } }
   @held_keys.add(event.key)
   steer()
 }
@@ -48,7 +62,7 @@ pub fn lift_key(event: KeyEvent) {
 }
 
 fn steer() {
-  bench.steer(vec3(axis("ArrowLeft", "ArrowRight"), axis("ArrowUp", "ArrowDown"), 0))
+  bench.steer(@steered, vec3(axis("ArrowLeft", "ArrowRight"), axis("ArrowUp", "ArrowDown"), 0))
 }
 
 fn axis(backward: Str, forward: Str) -> F64 { weight(forward) - weight(backward) }

@@ -11,7 +11,7 @@ test "Shift and an arrow lead the plug, even if Shift is let go first" {
   tab.key_down("right")
   tab.key_up("shift")
   tab.key_down("down")
-  wait(400ms)
+  wait(650ms)
   for key in ["right", "down"] { tab.key_up(key) }
   expect crossing_list(tab) == "under 1, over 1"
 }
@@ -32,6 +32,7 @@ test "the arrows pick each crossing in the list, until the focus leaves it" {
   tab = open_page()
   follow_lesson(tab)
   tab.press_in("Fresh cord", "tab")
+  tab.press("right")
   expect tab.texts(css(".picked")) == ["under 1", "over 1"]
   tab.press("right")
   expect tab.texts(css(".picked")) == ["over 2", "under 2"]

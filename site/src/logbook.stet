@@ -1,5 +1,6 @@
 // The sheet beside the canvas, which says what has been found.
 import big { Integer }
+import widgets/list_keys
 import widgets/tabs
 import ./bench
 import ./exhibit { Specimen }
@@ -51,7 +52,7 @@ view Instructions() {
       <kbd>"W"</kbd> " "
       <kbd>"O"</kbd> " "
       <kbd>"U"</kbd>
-      " choose how to thread. Tab to the pocket, and the arrows lead the earbud."
+      " choose how to thread. Tab to the pocket, and the arrows lead the earbud, or with Shift the plug. They also turn a taut knot, and pick a crossing in the list."
     </p>
   </section>
 }
@@ -126,7 +127,14 @@ view CrossingList() {
     } else {
       <p>"From the plug to the earbud, the cord goes:"</p>
     }
-    <ol class="passes" on.pointerleave={bench.pick(none)}>
+    <ol
+      class="passes"
+      aria-label="The crossing list. The left and right arrows pick a crossing."
+      tabindex={if bench.passes.is_empty() { -1 } else { 0 }}
+      on.keydown={pick_by_key(event)}
+      on.blur={bench.pick(none)}
+      on.pointerleave={bench.pick(none)}
+    >
       for i, pass in bench.passes key i {
         <li
           class.over={pass.is_over}
@@ -139,4 +147,13 @@ view CrossingList() {
       }
     </ol>
   </section>
+}
+
+fn pick_by_key(event: KeyEvent) {
+  if event.alt or event.meta { return }
+  move = list_keys.move_for(event.key, :row) else return
+  event.prevent_default()
+  numbers = List.filled_by(bench.passes.size / 2, i => i + 1)
+  current = numbers.find_where(number => bench.picked == number)
+  bench.pick(list_keys.item_after(move, current, numbers.size, :wrap, _ => true).map(i => numbers[i]))
 }

@@ -10,7 +10,7 @@ pub view Stage() {
     <canvas
       id="cable"
       role="application"
-      aria-label="An earphone cable. In the pocket, the arrow keys lead its earbud."
+      aria-label="An earphone cable. In the pocket, the arrow keys lead its earbud, or with Shift its plug. Once it’s taut, up and down turn it."
       tabindex="0"
       class.held={input.pointer is not none}
       on.pointerdown={input.press(event)}

@@ -13,6 +13,7 @@ const shake_seconds = 6.0
 const settling_seconds = 4.0
 
 pub type Phase = pocketed | shaking | drawing | taut
+pub type End = plug | earbud
 
 // What a person has hold of.
 type Grip =
@@ -128,12 +129,12 @@ pub fn Scene.drag(edit self, place: Vector) {
   }
 }
 
-// Leads the earbud in a direction, until it's released.
-pub fn Scene.steer(edit self, direction: Vector) {
+// Leads an end in a direction, until it's released.
+pub fn Scene.steer(edit self, end: End, direction: Vector) {
   if @phase() != :pocketed { return }
   @grace_left = none
   is_over = @threader()?.is_over else true
-  @grip = :end(Threader { end: @cable.last(), direction, is_over })
+  @grip = :end(Threader { end: if end == :plug { 0 } else { @cable.last() }, direction, is_over })
 }
 
 pub fn Scene.release(edit self) {
