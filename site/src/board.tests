@@ -164,3 +164,20 @@ test "a huge saved count doesn't stop the page" {
   pull(tab)
   expect tab.texts(css("#determinant")) == ["1"]
 }
+
+fn store_only(tab: BrowserTab, twists: [List<Int>]) {
+  var hung = Collection {}
+  hung.hang(specimens.plaited(twists))
+  tab.store(:local, "board", json.encode(hung))
+}
+
+// A tab in the background may be frozen while another clears the board and fills the peg again.
+test "a cord that takes another's peg and count gets its own picture" {
+  set_time_limit(3m)
+  tab = open_page()
+  store_only(tab, [[5], [5]])
+  store_only(tab, [[2, 2], [2, 2]])
+  shown = first_unnamed_pixels(tab)
+  tab.reload()
+  expect first_unnamed_pixels(tab) == shown and shown.has(255)
+}

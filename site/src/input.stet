@@ -50,7 +50,10 @@ pub fn hold_key(event: KeyEvent) {
     return
   }
 
-  if @held_keys.is_empty() { @steered = if event.shift { :plug } else { :earbud } }
+  if @held_keys.is_empty() {
+    @steered = if event.shift { :plug } else { :earbud }
+  }
+
   @held_keys.add(event.key)
   steer()
 }

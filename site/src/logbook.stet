@@ -155,5 +155,7 @@ fn pick_by_key(event: KeyEvent) {
   event.prevent_default()
   numbers = List.filled_by(bench.passes.size / 2, i => i + 1)
   current = numbers.find_where(number => bench.picked == number)
-  bench.pick(list_keys.item_after(move, current, numbers.size, :wrap, _ => true).map(i => numbers[i]))
+  bench.pick(
+    list_keys.item_after(move, current, numbers.size, :wrap, _ => true).map(i => numbers[i])
+  )
 }

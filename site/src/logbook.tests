@@ -1,5 +1,5 @@
 import test_tabs { BrowserTab, css }
-import ./helpers { open_page, stock_board }
+import ./helpers { follow_lesson, open_page, stock_board }
 
 with test_tabs
 
@@ -63,4 +63,16 @@ test "the words around the verdict promise no more than it does" {
     "Show the working",
     "Every knot of up to seven crossings, in rope, under its determinant. Your cable hangs beside its possible matches. Choose any to examine it.",
   ]
+}
+
+test "a crossing that was picked in a specimen's matrix isn't picked on the person's own cord" {
+  set_time_limit(3m)
+  tab = open_page()
+  follow_lesson(tab)
+  tab.click("Examine Reef")
+  tab.click("Show the working")
+  tab.hover(css("#working tbody tr:first-child"))
+  expect tab.count(css(".picked")) == 2
+  tab.press_in("Back to my cord", "enter")
+  expect tab.count(css(".picked")) == 0
 }

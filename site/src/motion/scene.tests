@@ -187,3 +187,9 @@ test "a dense tangle comes taut, and no part of it is stuck, even after a yank" 
   for i, bead in scene.cable.cord.beads { expect bead != yanked.beads[i] }
   expect "{chart.determinant_of(scene.cable.cord)}" == number
 }
+
+test "a threaded cord isn't fresh, though its earbud is back where it began" {
+  var scene = Scene(1)
+  scene.lead_earbud(:weave, pocket.first_lesson[..5] + [vec3(-20.0, -40, 0)])
+  expect not scene.is_fresh
+}
