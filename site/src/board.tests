@@ -181,3 +181,14 @@ test "a cord that takes another's peg and count gets its own picture" {
   tab.reload()
   expect first_unnamed_pixels(tab) == shown and shown.has(255)
 }
+
+test "a picture doesn't depend on what hung there before" {
+  set_time_limit(5m)
+  tangles: List<List<List<Int>>> = [[[5], [5]], [[2, 2], [5]], [[5], [7]]]
+  tab = open_page()
+  store_only(tab, tangles[each(0..3)])
+  store_only(tab, tangles[each(0..3)])
+  shown = first_unnamed_pixels(tab)
+  tab.reload()
+  expect first_unnamed_pixels(tab) == shown
+}

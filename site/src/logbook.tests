@@ -1,5 +1,5 @@
 import test_tabs { BrowserTab, css }
-import ./helpers { follow_lesson, open_page, stock_board }
+import ./helpers { follow_lesson, open_page, pull, stock_board }
 
 with test_tabs
 
@@ -75,4 +75,22 @@ test "a crossing that was picked in a specimen's matrix isn't picked on the pers
   expect tab.count(css(".picked")) == 2
   tab.press_in("Back to my cord", "enter")
   expect tab.count(css(".picked")) == 0
+}
+
+test "nothing stays picked, however the matrix goes from under the pointer" {
+  set_time_limit(5m)
+  tab = open_page()
+  follow_lesson(tab)
+  pull(tab)
+  tab.click("Show the working")
+  tab.hover(css("#working tbody tr:first-child"))
+  expect tab.count(css(".picked")) == 2
+  if each(true, false) {
+    tab.press_in("Show the working", "left")
+  } else {
+    tab.press_in("Fresh cord", "enter")
+    follow_lesson(tab)
+  }
+
+  expect tab.count(css("#working, .picked")) == 0 and tab.count(css(".passes li")) > 0
 }

@@ -193,3 +193,11 @@ test "a threaded cord isn't fresh, though its earbud is back where it began" {
   scene.lead_earbud(:weave, pocket.first_lesson[..5] + [vec3(-20.0, -40, 0)])
   expect not scene.is_fresh
 }
+
+test "a cord that's left with a crossing isn't fresh, wherever it was led" {
+  set_time_limit(2m)
+  var scene = Scene(1), rng = random.new(each(0..6))
+  angle = rng.float() * tau
+  scene.lead_earbud(:weave, [vec3(angle.cos(), angle.sin(), 0) * 150.0, pocket.first_lesson[0]])
+  expect crossings.record(scene.cable.cord).is_empty() or not scene.is_fresh
+}
