@@ -47,28 +47,36 @@ fn fresh_scene() -> Scene { Scene(Random.below(1_000_000_000)) }
 
 pub fn has_unhung_tangle() -> Bool { @phase != :taut and not @passes.is_empty() }
 
-pub fn start_over() {
-  @current = fresh_scene()
-  @lists_seen = Survey()
+fn lay_out(take scene: Scene, take lists: Survey) {
+  (@current, @lists_seen) = (scene, lists)
+  @picked = none
 }
+
+pub fn start_over() { lay_out(fresh_scene(), Survey()) }
 
 pub fn borrow(title: Str, exhibit: Cord) {
   held = Scene.holding(exhibit) else return
   @current.release()
   if @set_aside is none { @set_aside = (@current, @lists_seen) }
-  (@current, @lists_seen) = (held, Survey())
+  lay_out(held, Survey())
   @borrowed = title
   Window.scroll("html", 0, 0)
   Window.focus("controls")
 }
 
 pub fn put_back() {
-  (@current, @lists_seen) = @set_aside.take() else return
+  (own, lists) = @set_aside.take() else return
+  lay_out(own, lists)
   @borrowed = none
 }
 
+// A matrix that goes from under the pointer doesn't hear it leave.
+pub fn show_working(is_shown: Bool) {
+  @shows_working = is_shown
+  @picked = none
+}
+
 pub fn pick(crossing: Int?) { @picked = crossing }
-pub fn show_working(is_shown: Bool) { @shows_working = is_shown }
 pub fn shake() { @current.shake() }
 pub fn stop_shaking() { @current.stop_shaking() }
 pub fn draw_apart() { @current.draw_apart() }

@@ -31,7 +31,7 @@ pub view Trophy(find: HungCord, label: Str) {
     on.click={bench.borrow("your cable", find.cord)}
   >
     <canvas
-      key="{find.determinant} {find.times}"
+      key={find.cord.beads}
       width="440"
       height="240"
       aria-hidden="true"

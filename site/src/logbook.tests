@@ -1,4 +1,4 @@
-import test_tabs { BrowserTab, css }
+import test_tabs { BrowserTab, css, wait }
 import ./helpers { follow_lesson, open_page, pull, stock_board }
 
 with test_tabs
@@ -89,6 +89,7 @@ test "nothing stays picked, however the matrix goes from under the pointer" {
     tab.press_in("Show the working", "left")
   } else {
     tab.press_in("Fresh cord", "enter")
+    wait(3s)  // The camera has to get back to the pocket.
     follow_lesson(tab)
   }
 

@@ -1,5 +1,6 @@
 // Everything that moves, and the things that a person can do to it.
 import ../rules/cord { Cord }
+import ../rules/crossings
 import ../rules/space { Vector }
 import ./cable { Cable, step_seconds }
 import ./haul { Haul }
@@ -144,7 +145,7 @@ pub fn Scene.release(edit self) {
 pub fn Scene.advance(edit self, seconds: F64, route: Route) {
   @seconds_idle = if @is_busy() { 0.0 } else { @seconds_idle + seconds }
   @guide_hand(seconds, route)
-  if @is_disturbed() { @is_fresh = false }
+  if @is_fresh and @is_disturbed() { @is_fresh = false }
 
   @seconds_owed += seconds
   while @seconds_owed >= step_seconds {
@@ -166,7 +167,8 @@ fn Scene.guide_hand(edit self, seconds: F64, route: Route) {
 // A coil counts as fresh until the end of its first threading, so that the lesson stays in view.
 fn Scene.is_disturbed(self) -> Bool {
   has_left = @nearest([@cable.last()], pocket.first_lesson[0], 60.0) is none
-  @pocket.agitation > 0.1 or @haul is not none or (has_left and @grip is :nothing)
+  is_threaded = not @is_gripped() and (has_left or not crossings.record(@cable.cord).is_empty())
+  @pocket.agitation > 0.1 or @haul is not none or is_threaded
 }
 
 fn Scene.step_in_pocket(edit self) {
