@@ -192,3 +192,14 @@ test "a picture doesn't depend on what hung there before" {
   tab.reload()
   expect first_unnamed_pixels(tab) == shown
 }
+
+test "a knot that's taken down comes into view, even on a phone that's held sideways" {
+  set_time_limit(3m)
+  (width, height) = each((800, 360), (390, 700), (1280, 800))
+  tab = open_page()
+  tab.resize(width, height)
+  tab.click("Examine Reef")
+  stage = tab.bounding_box(css("#cable"))
+  expect 0.0 <= stage.y and stage.y + stage.height * 0.75 <= F64(height)
+  expect tab.is_focused(css("#controls"))
+}
