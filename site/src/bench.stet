@@ -60,8 +60,8 @@ pub fn borrow(title: Str, exhibit: Cord) {
   if @set_aside is none { @set_aside = (@current, @lists_seen) }
   lay_out(held, Survey())
   @borrowed = title
-  Window.scroll("html", 0, 0)
   Window.focus("controls")
+  Window.scroll("html", 0, 0)
 }
 
 pub fn put_back() {
