@@ -2,7 +2,7 @@
 import big { Integer }
 import json { Json }
 import ./chart { determinant_of }
-import ./cord { Cord }
+import ./cord { Cord, has_clear_ends }
 import ./display { confirmed }
 import ./space { Point }
 
@@ -13,6 +13,8 @@ pub data Collection { finds: List<Find> = [] }
 pub Collection is Json
 
 pub fn Collection.hang(edit self, cord: Cord) {
+  // The board wouldn't show a loose cord, so it mustn't take a good one's peg.
+  require cord.beads.size >= 2 and has_clear_ends(cord.beads)
   spec number = determinant_of(cord)
   claim any find in @finds { find.determinant == number and find.beads == cord.beads }
 
