@@ -203,3 +203,14 @@ test "a knot that's taken down comes into view, even on a phone that's held side
   expect 0.0 <= stage.y and stage.y + stage.height * 0.75 <= F64(height)
   expect tab.is_focused(css("#controls"))
 }
+
+test "two tabs that pull at once both hang their cords" {
+  set_time_limit(4m)
+  (one, other) = (open_page(), open_page())
+  follow_lesson(one)
+  one.click("Pull the ends apart")
+  pull(other)
+  for tab in [one, other] {
+    expect tab.texts(css("#tally")) == ["2 of 11 numbers found in 2 pulls"]
+  }
+}
