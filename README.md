@@ -8,15 +8,29 @@ tried in Chromium.
     stet prove          # proves the claims
     stet test           # runs the tests, some of them in Chromium
 
+## Questions for the owner
+
+The brief is silent on these. The first three are ways that a person's work can still be lost.
+
+- Should the cord in the pocket be kept? Today a reload loses it, with no warning.
+- Should a peg hold several cords? Today a new one replaces the last with its number, though they
+  may be different knots, such as a Reef tied by hand and a shaken Granny.
+- Should a damaged board be salvaged? If one saved cord can't be parsed, the whole board shows as
+  empty, and the next pull starts it afresh. The old text stays in storage, under `board.unread`.
+- Should a cord that's saved under the wrong number move to its true one? Today it's hidden.
+- Does tugging one strand need a key? Today the keyboard only wiggles, yanks and turns a knot.
+
 ## Using it
 
 1. **Tangle the cord.** Press *Shake the pocket*, or grab the pocket and waggle it. Or drag either
    end, which goes over, under or by turns, as you choose (keys O, U and W). When the canvas has the
-   focus, the arrow keys lead the earbud. The dotted line on a fresh cord ties an overhand knot.
+   focus, the arrow keys lead the earbud, or with Shift the plug. Weaving along the dotted line on a
+   fresh cord ties an overhand knot.
 2. **Pull the ends apart.** The logbook gives the crossing list, the determinant and the possible
-   matches. *Show the working* colors the cord's arcs, and sets out their matrix.
+   matches. *Show the working* colors the cord's arcs, and sets out their matrix. To find a listed
+   crossing on the canvas, point at it, or Tab to the list and use the left and right arrows.
 3. **Try to change the number.** Wiggle, yank, tug or turn the knot. The determinant is worked out
-   again from each new crossing list.
+   again from each new crossing list. On the canvas, the up and down arrows turn it.
 4. **Fill the board.** Your cable hangs beside the knots that share its number. Choose anything on
    the board to examine it, and your own cord waits until you come back.
 
@@ -37,9 +51,11 @@ checks it and holds back what might touch.
   or one from the board.
 - Proved: a move is made in full if the search for clashes finds none, and any held ends stay
   outermost on their own sides.
-- Only tested: that the search lets ordinary moves through, that a pull finishes, that the bench
-  gives your own cord back, and that the canvas paints the right strand on top. The canvas rounds
-  off the links' corners, and the plug and the earbud are only painted on.
+- A cord that never moved would meet the claims about a scene. So it's only tested that the search
+  lets ordinary moves through, that a pull finishes, and that a dense tangle doesn't jam.
+- Only tested: that the bench gives your own cord back, that the pointer and the keys never hold it
+  at once, and that the canvas paints the right strand on top. The canvas rounds off the links'
+  corners, and the plug and the earbud are only painted on.
 
 **The determinant is computed exactly from the crossing list.**
 
@@ -63,7 +79,8 @@ checks it and holds back what might touch.
   number, and leaves the other numbers' cords alone.
 - Checked each time that the board is read from storage: a saved cord is only shown if it's clear of
   itself, its ends can be held and its beads give its number. It's proved that every cord on the
-  board passes that check. How often a number was tied is taken on trust.
+  board passes that check. How often a number was tied can't be checked, but it's brought into the
+  range from one to a billion. That a pull adds one to the tally on show is only tested.
 - Proved of the cords that pass: a panel only holds a cord beside the matches for its own beads, and
   is only empty if no cord has its number. The unnamed cords are just those with no match.
 - Only tested: that a cord which you hang is still found clear when it's read back, and keeps its
@@ -72,14 +89,19 @@ checks it and holds back what might touch.
   seven crossings, with mirror images counted as one. A test ties each, and gets both the table's
   determinant and the named knot's Jones polynomial from its beads, which tells a Reef from a Granny.
 
-It's also proved that the page only calls `saved.clear` after a yes to its question.
+**The page asks before it clears the board, or swaps an unhung tangle for a fresh cord.**
+
+- Proved: the board is only cleared, by `saved.clear`, after a yes. A fresh cord only comes after a
+  yes, or once the bench has said that it has no unhung tangle.
+- Only tested: that the bench's answer is right. It counts any cord that has a crossing and hasn't
+  been pulled taut.
 
 ## Choices where the brief is silent
 
 - A cord with loose ends isn't any one knot, so there's no determinant until it has been pulled.
   The pull lifts both ends toward you, and then takes each to the side that it's nearer.
 - Each number has one peg, which holds your latest cord and counts how often you've tied it. The
-  board is kept in this browser. The cord in the pocket is lost at a reload.
+  board is kept in this browser.
 - A saved cord that doesn't give its number is left off the board and out of the tally, and the
   others stay. It isn't moved to its true number, and the next cord for that peg replaces it.
 - The shaking is tuned to tie a knot in a few seconds, more often than not. It doesn't measure the
@@ -91,7 +113,7 @@ In site/src, rules/ has the cord, the crossings, the determinant, the table and 
 their proofs. motion/ has the physics and the claims about a scene, and paint/ draws on the canvas.
 bench.stet, input.stet and saved.stet hold the state, and the other files are views.
 
-The page uses Stet's look, icons, dialog, tabs and shortcuts. It leaves two parts:
+The page uses Stet's look, icons, dialog, tabs, shortcuts and list keys. It leaves two parts:
 
 - extra/data_table, because the only table is a matrix, which mustn't be sorted, paged or turned
   into cards, and whose columns change as the knot moves.
