@@ -214,3 +214,31 @@ test "two tabs that pull at once both hang their cords" {
     expect tab.texts(css("#tally")) == ["2 of 11 numbers found in 2 pulls"]
   }
 }
+
+const oops = `{"determinant":7,"times":1,"beads":"oops"}`
+
+// Saves an Overhand, a Figure-eight and a Reef, with a damaged entry among them, and gives the
+// text.
+fn store_with_damage(tab: BrowserTab, position: Int, damaged: Str) -> Text {
+  var good = Collection {}
+  for knot in [Knot.overhand, :figure_eight, :reef] { good.hang(specimens.tie(knot)) }
+  var entries = good.finds.map(it => json.encode(it))
+  entries.insert(position, damaged)
+  text = "\{\"finds\":[{entries.join(",")}]}"
+  tab.store(:local, "board", text)
+  text
+}
+
+test "a damaged entry costs only itself, and stays in storage" {
+  set_time_limit(5m)
+  tab = open_page()
+  text = store_with_damage(tab, each(0, 2, 3), oops)
+  tab.reload()
+  expect tab.texts(css("#number-3 .tag, #number-5 .tag, #number-7 .vacant, #number-9 .tag"))
+    == ["Yours", "Yours", "Not tied yet", "Yours"]
+  expect tab.texts(css("#tally")) == ["3 of 11 numbers found in 3 pulls"]
+  pull(tab)
+  tab.reload()
+  expect tab.texts(css("#tally")) == ["4 of 11 numbers found in 4 pulls"]
+  expect tab.stored(:local, "board.unread") == text
+}
