@@ -1,5 +1,6 @@
 import big { Integer }
 import json
+import random
 import test_tabs { BrowserTab, css, wait }
 import ./motion/specimens
 import ./rules/collection { Collection, Find }
@@ -217,6 +218,8 @@ test "two tabs that pull at once both hang their cords" {
 
 const oops = `{"determinant":7,"times":1,"beads":"oops"}`
 
+fn board_text(entries: [Text]) -> Text { `{"finds":[` + entries.join(",") + `]}` }
+
 // Saves an Overhand, a Figure-eight and a Reef, with a damaged entry among them, and gives the
 // text.
 fn store_with_damage(tab: BrowserTab, position: Int, damaged: Str) -> Text {
@@ -224,7 +227,7 @@ fn store_with_damage(tab: BrowserTab, position: Int, damaged: Str) -> Text {
   for knot in [Knot.overhand, :figure_eight, :reef] { good.hang(specimens.tie(knot)) }
   var entries = good.finds.map(it => json.encode(it))
   entries.insert(position, damaged)
-  text = "\{\"finds\":[{entries.join(",")}]}"
+  text = board_text(entries)
   tab.store(:local, "board", text)
   text
 }
@@ -241,4 +244,41 @@ test "a damaged entry costs only itself, and stays in storage" {
   tab.reload()
   expect tab.texts(css("#tally")) == ["4 of 11 numbers found in 4 pulls"]
   expect tab.stored(:local, "board.unread") == text
+}
+
+// Each of these has a hole where some part of an entry should be.
+const holed_entries: List<Text> = [
+  `?`,
+  `{"determinant":?,"times":1,"beads":[]}`,
+  `{"determinant":3,"times":?,"beads":[]}`,
+  `{"determinant":5,"times":1,"beads":?}`,
+  `{"determinant":7,"times":1,"beads":[?]}`,
+  `{"determinant":9,"times":1,"beads":[{"x":0,"y":0,"z":0},{"x":?,"y":0,"z":0}]}`,
+]
+
+const odd_values: List<Text> = [
+  `null`, `true`, `-1.5`, `1e999`, `99999999999999999999`, `"]},"`, `"\ud800"`, `[]`, `{}`,
+  `{"times":1,"times":2}`, "[".repeat(300) + "]".repeat(300),
+]
+
+test "whatever is wrong with some entries, and wherever they are, the others all show" {
+  set_time_limit(5m)
+  var rng = random.new(1), good = Collection {}
+  for knot in [Knot.overhand, :figure_eight, :reef] { good.hang(specimens.tie(knot)) }
+  damaged = holed_entries.flat_map(entry => odd_values.map(it => entry.replace("?", it)))
+  tab = open_page()
+  for entry in damaged {
+    // The count changes each time, so a board that was left as it was wouldn't pass.
+    good.finds[0].times += 1
+    var entries = good.finds.map(it => json.encode(it)) + [entry]
+    for _ in 0..rng.below(3) { entries.push(damaged[rng.below(damaged.size)]) }
+    rng.shuffle(edit entries)
+    tab.store(:local, "board", board_text(entries))
+    expect tab.texts(css(".tag, #tally")) == [
+      "Yours ×{good.finds[0].times}",
+      "Yours",
+      "Yours",
+      "3 of 11 numbers found in {good.finds[0].times + 2} pulls",
+    ]
+  }
 }
