@@ -60,6 +60,7 @@ test "a result still hangs if what was saved is damaged" {
   tab.store(:local, "board", `{"finds": 7`)
   pull(tab)
   expect tab.texts(css("#number-1 .tag")) == ["Yours"]
+  expect tab.stored(:local, "board.unread") == `{"finds": 7`
 }
 
 test "a cord that was saved under the wrong number isn't shown, and its peg can still be filled" {
@@ -216,17 +217,18 @@ test "two tabs that pull at once both hang their cords" {
   }
 }
 
-const oops = `{"determinant":7,"times":1,"beads":"oops"}`
-
 fn board_text(entries: [Text]) -> Text { `{"finds":[` + entries.join(",") + `]}` }
 
-// Saves an Overhand, a Figure-eight and a Reef, with a damaged entry among them, and gives the
-// text.
-fn store_with_damage(tab: BrowserTab, position: Int, damaged: Str) -> Text {
-  var good = Collection {}
-  for knot in [Knot.overhand, :figure_eight, :reef] { good.hang(specimens.tie(knot)) }
-  var entries = good.finds.map(it => json.encode(it))
-  entries.insert(position, damaged)
+fn three_knots() -> Collection {
+  var board = Collection {}
+  for knot in [Knot.overhand, :figure_eight, :reef] { board.hang(specimens.tie(knot)) }
+  board
+}
+
+// Returns the text that it saved.
+fn store_with_damage(tab: BrowserTab, position: Int) -> Text {
+  var entries = three_knots().finds.map(it => json.encode(it))
+  entries.insert(position, `{"determinant":7,"times":1,"beads":"oops"}`)
   text = board_text(entries)
   tab.store(:local, "board", text)
   text
@@ -235,7 +237,7 @@ fn store_with_damage(tab: BrowserTab, position: Int, damaged: Str) -> Text {
 test "a damaged entry costs only itself, and stays in storage" {
   set_time_limit(5m)
   tab = open_page()
-  text = store_with_damage(tab, each(0, 2, 3), oops)
+  text = store_with_damage(tab, each(0, 2, 3))
   tab.reload()
   expect tab.texts(css("#number-3 .tag, #number-5 .tag, #number-7 .vacant, #number-9 .tag"))
     == ["Yours", "Yours", "Not tied yet", "Yours"]
@@ -244,6 +246,16 @@ test "a damaged entry costs only itself, and stays in storage" {
   tab.reload()
   expect tab.texts(css("#tally")) == ["4 of 11 numbers found in 4 pulls"]
   expect tab.stored(:local, "board.unread") == text
+}
+
+test "a damaged entry stays in storage when the board is cleared" {
+  set_time_limit(3m)
+  tab = open_page()
+  text = store_with_damage(tab, 1)
+  tab.click("Clear the board")
+  tab.click("Take them off")
+  tab.reload()
+  expect tab.count(css(".tag")) == 0 and tab.stored(:local, "board.unread") == text
 }
 
 // Each of these has a hole where some part of an entry should be.
@@ -263,8 +275,7 @@ const odd_values: List<Text> = [
 
 test "whatever is wrong with some entries, and wherever they are, the others all show" {
   set_time_limit(5m)
-  var rng = random.new(1), good = Collection {}
-  for knot in [Knot.overhand, :figure_eight, :reef] { good.hang(specimens.tie(knot)) }
+  var rng = random.new(1), good = three_knots()
   damaged = holed_entries.flat_map(entry => odd_values.map(it => entry.replace("?", it)))
   tab = open_page()
   for entry in damaged {

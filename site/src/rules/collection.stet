@@ -12,6 +12,17 @@ pub Find is Json
 pub data Collection { finds: List<Find> = [] }
 pub Collection is Json
 
+// A saved collection, before any of its entries has been read.
+data Entries { finds: List<json.RawJson> = [] }
+Entries is Json
+
+// Leaves out each entry that can't be read. Returns none if the text has no list of entries at all.
+pub fn salvage(text: Str) -> Collection? {
+  if json.try_decode<Collection>(text) is some(whole) { return whole }
+  entries = try json.try_decode<Entries>(text)
+  Collection { finds: entries.finds.filter_map(entry => json.try_decode<Find>(entry.text())) }
+}
+
 pub fn Collection.hang(edit self, cord: Cord) {
   // The board wouldn't show a loose cord, so it mustn't take a good one's peg.
   require cord.beads.size >= 2 and has_clear_ends(cord.beads)
