@@ -29,7 +29,7 @@ pub fn Picture.paint(self, pen: Pen) {
   places = @cord.places()
   through(pen, @camera, () => {
     props.paint_pocket(pen, @pocket_offset, @pocket_opacity)
-    @paint_cable(pen, places, @camera)
+    @paint_cable(pen, places, enlargement(@camera))
     if @shows_lesson { hints.paint_lesson(pen) }
   })
 
@@ -42,15 +42,19 @@ pub fn Picture.paint(self, pen: Pen) {
   if @pocket_opacity == 0.0 and @camera.zoom() > 0.8 { @paint_overview(pen, places) }
 }
 
+// From far away, the plug and the earbud are painted this many times too large, so that they show.
+fn enlargement(lens: Camera) -> F64 { max(1.0, 0.6 / lens.zoom()) }
+
+// Gives the strip's camera, and the scale of the plug and the earbud in it.
+fn fit_strip(places: [Vector], width: F64) -> (Camera, F64) {
+  frame = camera.Frame { ..camera.around(places, 150), height: 1 }
+  strip = Camera { frame, width, height: width / 14.0 }
+  (strip, enlargement(strip))
+}
+
 // In a close-up the ends are out of sight, so the whole cable is shown small along the bottom.
 fn Picture.paint_overview(self, pen: Pen, places: [Vector]) {
-  whole = camera.around(places, 150)
-  strip = Camera {
-    frame: camera.Frame { ..whole, height: 1 },
-    width: @camera.width,
-    height: @camera.width / 14.0,
-  }
-
+  (strip, end_scale) = fit_strip(places, @camera.width)
   pen.save()
   pen.translate(0, @camera.height - strip.height)
   pen.begin_path()
@@ -58,14 +62,13 @@ fn Picture.paint_overview(self, pen: Pen, places: [Vector]) {
   pen.clip()
   pen.fill_style = "rgb(10 20 38 / 0.7)"
   pen.fill()
-  through(pen, strip, () => @paint_cable(pen, places, strip))
+  through(pen, strip, () => @paint_cable(pen, places, end_scale))
   pen.restore()
 }
 
-fn Picture.paint_cable(self, pen: Pen, places: [Vector], lens: Camera) {
+fn Picture.paint_cable(self, pen: Pen, places: [Vector], end_scale: F64) {
   look = strand.Look { ..strand.earphone, dyed: @dyed }
-  scale = max(1.0, 0.6 / lens.zoom())
-  strand.paint(pen, places, look, end => props.paint_end(pen, places, end, scale))
+  strand.paint(pen, places, look, end => props.paint_end(pen, places, end, end_scale))
 }
 
 pub fn through(pen: Pen, lens: Camera, paint: fn()) {

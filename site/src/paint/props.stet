@@ -5,6 +5,9 @@ import ../motion/pocket
 import ../rules/space { Vector }
 import ./strand { Pen }
 
+// No part of the plug or the earbud is this far from its bead, at a scale of 1.
+pub const end_reach = 26.0
+
 pub fn disc(pen: Pen, x: F64, y: F64, radius: F64, color: Str) {
   pen.begin_path()
   pen.arc(x, y, radius, 0, tau)
