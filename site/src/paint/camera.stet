@@ -45,6 +45,12 @@ pub fn Camera.to_world(self, x: F64, y: F64) -> Vector {
   space.flat(@frame.center) + vec3(x - @width / 2.0, y - @height / 2.0, 0) / @zoom()
 }
 
+// How far a place is from the canvas's nearest edge, in the world's units.
+pub fn Camera.room_around(self, place: Vector) -> F64 {
+  spot = @to_screen(place)
+  min(min(spot.x, @width - spot.x), min(spot.y, @height - spot.y)) / @zoom()
+}
+
 test "a frame is centered on its canvas, and fills the tighter dimension" {
   camera = Camera { frame: around([vec3(0, 0, 0), vec3(80, 30, 0)], 10), width: 400, height: 100 }
   expect camera.to_screen(vec3(0, 0, 0)) == vec3(120.0, 20, 0)

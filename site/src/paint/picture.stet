@@ -45,11 +45,18 @@ pub fn Picture.paint(self, pen: Pen) {
 // From far away, the plug and the earbud are painted this many times too large, so that they show.
 fn enlargement(lens: Camera) -> F64 { max(1.0, 0.6 / lens.zoom()) }
 
-// Gives the strip's camera, and the scale of the plug and the earbud in it.
+// Gives a camera that fits the whole cable in the strip, and a scale for the plug and the earbud,
+// which are only enlarged as far as there's room.
 fn fit_strip(places: [Vector], width: F64) -> (Camera, F64) {
-  frame = camera.Frame { ..camera.around(places, 150), height: 1 }
+  margin = props.end_reach + 4.0
+  frame = camera.Frame {
+    ..camera.around(places, 150),
+    height: camera.around(places, margin).height,
+  }
+
   strip = Camera { frame, width, height: width / 14.0 }
-  (strip, enlargement(strip))
+  room = min(strip.room_around(places[0]), strip.room_around(places[places.size - 1]))
+  (strip, (room / margin).clamp(1.0, enlargement(strip)))
 }
 
 // In a close-up the ends are out of sight, so the whole cable is shown small along the bottom.
