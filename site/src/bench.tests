@@ -1,7 +1,9 @@
+import random
 import test_tabs { BrowserTab, css, wait }
 import vectors { vec3 }
 import ./motion/pocket
-import ./helpers { canvas, crossing_list, follow_lesson, on_canvas, open_page, pull }
+import ./rules/space { Vector }
+import ./helpers { canvas, crossing_list, follow_lesson, on_canvas, open_page, point, pull }
 
 with test_tabs
 
@@ -72,4 +74,89 @@ test "each tab keeps its own cord" {
   }
 
   expect crossing_list(one) == woven and has_fresh_coil(other)
+}
+
+// Every way that a cord can be while it's not yet on the board.
+type Activity = resting | settling | led_by_key | led_by_pointer | waggled | shaken | being_pulled
+
+// Starts an activity on a cord that has just been woven along the dotted line.
+fn begin(tab: BrowserTab, activity: Activity) {
+  match activity {
+    :resting => wait(5s)
+    :settling => {}
+    :led_by_key => {
+      tab.focus(canvas())
+      tab.key_down("down")
+    }
+    :led_by_pointer => start_drag(tab, pocket.first_lesson[pocket.first_lesson.size - 1])
+    :waggled => start_drag(tab, vec3(-150, -100, 0))
+    :shaken => tab.click("Shake the pocket")
+    :being_pulled => tab.click("Pull the ends apart")
+  }
+}
+
+fn start_drag(tab: BrowserTab, from: Vector) {
+  point(tab, from)
+  tab.pointer_down()
+  point(tab, vec3(200, 130, 0))
+}
+
+fn let_go(tab: BrowserTab, activity: Activity) {
+  if activity == :led_by_key { tab.key_up("down") }
+  if activity is :led_by_pointer | :waggled { tab.pointer_up() }
+}
+
+// Gives the crossing list of each frame in the next second.
+fn watch(tab: BrowserTab) -> List<Text> {
+  var lists: List<Text> = [crossing_list(tab)]
+  for _ in 0..20 {
+    wait(50ms)
+    lists.push(crossing_list(tab))
+  }
+
+  lists
+}
+
+type Detour = straight | examining | back_again | thrown_away
+
+test "whatever a person was doing, a reload gives back their own cord, loose and unhung" {
+  set_time_limit(10m)
+  (activity, tab) = (each(Activity.all), open_page())
+  var rng = random.new(Int(activity)), detours: List<Detour> = copy Detour.all
+  rng.shuffle(edit detours)
+  for detour in detours {
+    follow_lesson(tab)
+    begin(tab, activity)
+    wait(50ms * rng.below(12))
+    lately = watch(tab)
+    if detour is :examining | :back_again {
+      tab.press_in("Examine Reef", "enter")
+      wait(100ms)
+    }
+
+    let_go(tab, activity)
+    if detour == :back_again { tab.click("Back to my cord") }
+    if detour == :thrown_away { throw_away(tab) }
+    tab.reload()
+
+    restored = crossing_list(tab)
+    allowed: List<Text> = if detour == :thrown_away {
+      [""]
+    } else if activity == :being_pulled {
+      [woven]
+    } else {
+      lately
+    }
+
+    expect allowed.has(restored) and watch(tab).all(it => it == restored)
+    expect shows_lesson(tab) == (detour == :thrown_away) and tab.is_visible("Shake the pocket")
+    expect tab.texts(css("#determinant, #tally")) == ["?", "0 of 11 numbers found in 0 pulls"]
+    throw_away(tab)
+  }
+}
+
+fn throw_away(tab: BrowserTab) {
+  is_tangled = crossing_list(tab) != ""
+  tab.click("Fresh cord")
+  if is_tangled { tab.click("Throw it away") }
 }
