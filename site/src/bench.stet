@@ -11,7 +11,7 @@ import ./rules/space { Vector }
 import ./rules/survey { Survey }
 import ./saved
 
-var current = fresh_scene()
+var current = kept_scene() else fresh_scene()
 var frame = camera.on_pocket
 pub var lists_seen = Survey()
 pub var route = Route.weave
@@ -43,7 +43,9 @@ tested claim if @phase == :taut {
   @determinant is none
 }
 
-fn fresh_scene() -> Scene { Scene(Random.below(1_000_000_000)) }
+fn new_seed() -> Int { Random.below(1_000_000_000) }
+fn fresh_scene() -> Scene { Scene(new_seed()) }
+fn kept_scene() -> Scene? { Scene.resumed(try saved.kept_cord(), new_seed()) }
 
 pub fn has_unhung_tangle() -> Bool { @phase != :taut and not @passes.is_empty() }
 
@@ -52,7 +54,10 @@ fn lay_out(take scene: Scene, take lists: Survey) {
   @picked = none
 }
 
-pub fn start_over() { lay_out(fresh_scene(), Survey()) }
+pub fn start_over() {
+  lay_out(fresh_scene(), Survey())
+  saved.forget_cord()
+}
 
 pub fn borrow(title: Str, exhibit: Cord) {
   held = Scene.holding(exhibit) else return
@@ -100,7 +105,15 @@ pub fn advance(seconds: F64) {
 fn move_cable(seconds: F64) {
   was_drawing = @phase == :drawing
   @current.advance(seconds, @route)
-  if was_drawing and @phase == :taut { saved.hang(@cord) }
+
+  // A cord is only kept while it's in the pocket, so a pull leaves it as it lay when that began. A
+  // knot from the board is taut all along, and leaves it alone.
+  if @phase is :pocketed | :shaking { saved.keep_cord(@current.snapshot()) }
+  if was_drawing and @phase == :taut {
+    saved.hang(@cord)
+    saved.forget_cord()
+  }
+
   if @determinant is some(number) { @lists_seen.note(@passes, number) }
 }
 

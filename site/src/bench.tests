@@ -1,9 +1,13 @@
+import json
 import random
-import test_tabs { BrowserTab, css, wait }
+import test_tabs { BrowserTab, becomes_true, css, wait }
 import vectors { vec3 }
 import ./motion/pocket
+import ./motion/scene { Snapshot }
 import ./rules/space { Vector }
-import ./helpers { canvas, crossing_list, follow_lesson, on_canvas, open_page, point, pull }
+import ./helpers {
+  canvas, crossing_list, follow_lesson, on_canvas, open_page, point, pull, stock_board,
+}
 
 with test_tabs
 
@@ -74,6 +78,38 @@ test "each tab keeps its own cord" {
   }
 
   expect crossing_list(one) == woven and has_fresh_coil(other)
+}
+
+test "a kept cord that's no good gives a fresh coil that works, and leaves the board alone" {
+  set_time_limit(5m)
+  tab = open_page()
+  stock_board(tab)
+  board = tab.stored(:local, "board")
+  coil = pocket.fresh_coil().beads
+  var touching = copy coil
+  touching[2] = coil[0]
+  damaged = [coil[..2], touching[..]].map(beads => json.encode(Snapshot { beads, is_fresh: false }))
+  tab.store(:session, "pocket", each(damaged + ["nonsense"]))
+  tab.reload()
+  expect has_fresh_coil(tab) and tab.stored(:local, "board") == board
+  tab.click("Shake the pocket")
+  expect becomes_true(3s, () => crossing_list(tab) != "")
+  pull(tab)
+  expect tab.has_text(css("#tally"), "found in 4 pulls")
+}
+
+test "the page works when nothing can be stored, and a cord that was given up still stays away" {
+  set_time_limit(4m)
+  tab = open_page()
+  follow_lesson(tab)
+  tab.set_storage_full(true)
+  if each(true, false) { throw_away(tab) } else { pull(tab) }
+  tab.reload()
+  expect has_fresh_coil(tab)
+  follow_lesson(tab)
+  expect crossing_list(tab) == woven and tab.stored(:session, "pocket") is none
+  pull(tab)
+  expect tab.texts(css("#determinant")) == ["3"]
 }
 
 // Every way that a cord can be while it's not yet on the board.

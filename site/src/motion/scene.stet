@@ -1,7 +1,8 @@
 // Everything that moves, and the things that a person can do to it.
+import json { Json }
 import ../rules/cord { Cord }
 import ../rules/crossings
-import ../rules/space { Vector }
+import ../rules/space { Point, Vector }
 import ./cable { Cable, step_seconds }
 import ./haul { Haul }
 import ./play { Play }
@@ -58,6 +59,33 @@ pub fn Scene.holding(exhibit: Cord) -> Scene? {
     seconds_idle: 0.0,
     is_fresh: false,
   }
+}
+
+// All that a reload keeps of a scene.
+pub data Snapshot { beads: List<Point>, is_fresh: Bool }
+pub Snapshot is Json { is_saved = true }
+
+// The pocket comes back to the middle, so the cord does too. It goes by whole steps of the grid,
+// which changes neither its shape nor its crossings.
+pub fn Scene.snapshot(self) -> Snapshot {
+  offset = Point.near(@pocket.offset).place()
+  Snapshot {
+    beads: @cable.cord.beads.map(bead => Point.near(bead.place() - offset)),
+    is_fresh: @is_fresh,
+  }
+}
+
+// Returns none if the beads touch, or couldn't be this pocket's cord.
+pub fn Scene.resumed(snapshot: Snapshot, seed: Int) -> Scene? {
+  // The cord lies just as it was kept, loose in the pocket, and nothing is moving it.
+  claim if result is some(scene) {
+    scene.cable.cord.beads == snapshot.beads and scene.phase() == :pocketed and scene.is_still()
+  }
+
+  if not pocket.could_hold(snapshot.beads) { return none }
+  var scene = Scene { cable: Cable(try Cord.through(snapshot.beads)), pocket: Pocket(seed) }
+  scene.is_fresh = snapshot.is_fresh and not scene.is_disturbed()
+  scene
 }
 
 pub fn Scene.phase(self) -> Phase {

@@ -6,6 +6,7 @@ import ./specimens
 import ../rules/chart
 import ../rules/collection { Collection }
 import ../rules/crossings
+import ../rules/diagram { Pass }
 import ../rules/display { Display }
 import ../rules/jones
 import ../rules/knots { Knot }
@@ -200,4 +201,64 @@ test "a cord that's left with a crossing isn't fresh, wherever it was led" {
   angle = rng.float() * tau
   scene.lead_earbud(:weave, [vec3(angle.cos(), angle.sin(), 0) * 150.0, pocket.first_lesson[0]])
   expect crossings.record(scene.cable.cord).is_empty() or not scene.is_fresh
+}
+
+fn Scene.reloaded(self) -> Scene {
+  Scene.resumed(json.decode<Snapshot>(json.encode(@snapshot())), 1) else panic("it was refused")
+}
+
+fn Scene.passes(self) -> List<Pass> { chart.Chart(@cable.cord).list.passes }
+
+fn Scene.drag_with_reloads(edit self, edit rng: random.Rng, spread: F64) {
+  for _ in 0..40 {
+    @drag(vec3(rng.normal(), rng.normal(), 0) * spread)
+    @run(10)
+    expect @reloaded().passes() == @passes()
+  }
+}
+
+// It's shaken, then waggled by the cloth, and then threaded through one small patch.
+test "however roughly a cord is handled, it comes back with its crossings, and at rest its shape" {
+  set_time_limit(5m)
+  seed = each(0..3)
+  var scene = Scene(seed), rng = random.new(seed)
+  scene.shake()
+  scene.drag_with_reloads(edit rng, 0.0)
+  scene.press(vec3(0, 0, 0), 0.0)
+  scene.drag_with_reloads(edit rng, 900.0)
+  scene.press(scene.cable.place(scene.cable.last()), 5.0)
+  scene.drag_with_reloads(edit rng, 25.0)
+  scene.release()
+  while not scene.is_still() { scene.run(1) }
+  expect scene.reloaded().cable.cord == scene.cable.cord and not scene.reloaded().is_fresh
+}
+
+test "the dotted line only comes back on a coil that's still fresh" {
+  var scene = Scene(1)
+  expect scene.reloaded().is_fresh
+  scene.press(scene.cable.place(scene.cable.last()), 5.0)
+  scene.drag(pocket.first_lesson[1])
+  scene.run(40)
+  expect scene.is_fresh and not scene.reloaded().is_fresh
+
+  var shaken = Scene(1)
+  shaken.shake()
+  shaken.run(3)
+  expect shaken.passes().is_empty() and not shaken.is_fresh and not shaken.reloaded().is_fresh
+}
+
+test "a cord that's clear of itself is still refused if it couldn't be this pocket's" {
+  coil = pocket.fresh_coil().places()
+  places = each(
+    coil[1..].map(it => it),
+    coil + [coil[coil.size - 1] + vec3(0.0, 0, 16)],
+    coil.map(it => it + vec3(150.0, 0, 0)),
+    coil.map(it => it + vec3(0.0, 0, 150)),
+    coil.map(it => it * 0.8),
+    List.filled_by(coil.size, i => coil[i] + vec3(0, 0, F64(i % 2) * 20.0)),
+    [vec3(0.0, 0, 40)] + coil[1..],
+  )
+  beads = places.map(Point.near)
+  expect Cord.through(beads) is not none
+  expect Scene.resumed(Snapshot { beads, is_fresh: false }, 1) is none
 }
