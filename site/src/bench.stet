@@ -47,7 +47,12 @@ fn new_seed() -> Int { Random.below(1_000_000_000) }
 fn fresh_scene() -> Scene { Scene(new_seed()) }
 fn kept_scene() -> Scene? { Scene.resumed(try saved.kept_cord(), new_seed()) }
 
-pub fn has_unhung_tangle() -> Bool { @phase != :taut and not @passes.is_empty() }
+pub fn has_unhung_tangle() -> Bool {
+  // Whatever is being done to a cord that has a crossing, it counts until it's taut.
+  claim result == (@current.phase() != :taut and crossings.record(@current.cable.cord).size > 0)
+
+  @phase != :taut and not @passes.is_empty()
+}
 
 fn lay_out(take scene: Scene, take lists: Survey) {
   (@current, @lists_seen) = (scene, lists)

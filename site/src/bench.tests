@@ -196,3 +196,18 @@ fn throw_away(tab: BrowserTab) {
   tab.click("Fresh cord")
   if is_tangled { tab.click("Throw it away") }
 }
+
+test "a fresh cord asks first, whatever is being done to a tangle, and a no keeps it" {
+  set_time_limit(5m)
+  (activity, tab) = (each(Activity.all), open_page())
+  follow_lesson(tab)
+  begin(tab, activity)
+  wait(200ms)
+  expect crossing_list(tab) != ""
+  tab.press_in("Fresh cord", "enter")
+  expect tab.is_visible("Throw this tangle away?")
+  let_go(tab, activity)
+  tab.click("Cancel")
+  expect crossing_list(tab) != "" and not shows_lesson(tab)
+  expect tab.is_visible("Stop shaking") == (activity == :shaken)
+}
