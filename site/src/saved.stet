@@ -9,28 +9,24 @@ import ./rules/display { Display }
 live slot = storage.slot("board", Collection {}, from_text: collection.salvage)
 pub live board = Display(@slot.value)
 
-pub fn hang(cord: Cord) {
-  copy_if_damaged()
-  @slot.change(it => it.hang(cord))
-}
+pub fn hang(cord: Cord) { keeping_unread(() => @slot.change(it => it.hang(cord))) }
+pub fn clear() { keeping_unread(() => @slot.set(Collection {})) }
 
-pub fn clear() {
-  copy_if_damaged()
-  @slot.set(Collection {})
-}
-
-// A save drops the entries that couldn't be read. The slot only makes this copy by itself if it
-// could read none of the text. If there's no room for the copy, a new cord still hangs.
-fn copy_if_damaged() {
-  text = Storage.get(:local, "board") else return
-  if json.try_decode<Collection>(text) is none { _ = Storage.set(:local, "board.unread", text) }
+// A save drops the entries that couldn't be read, and the slot only keeps a copy under this key if
+// it could read none of the text. The copy comes last, so that it can't take a good cord's room.
+fn keeping_unread(save: fn()) {
+  before = Storage.get(:local, "board")
+  save()
+  if before is some(text) and json.try_decode<Collection>(text) is none {
+    _ = Storage.set(:local, "board.unread", text)
+  }
 }
 
 pub fn kept_cord() -> Snapshot? {
   json.try_decode<Snapshot>(try Storage.get(:session, "pocket"))
 }
 
-// If the browser refuses, the page carries on, and a reload finds the last shape that it took.
+// If the browser refuses, the page carries on, and a reload finds the last shape it stored.
 pub fn keep_cord(snapshot: Snapshot) { _ = Storage.set(:session, "pocket", json.encode(snapshot)) }
 
 // This removes the key, which works even when storage is full.
