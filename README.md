@@ -8,18 +8,6 @@ tried in Chromium.
     stet prove          # proves the claims
     stet test           # runs the tests, some of them in Chromium
 
-## Questions for the owner
-
-The brief is silent on these. The first three are ways that a person's work can still be lost.
-
-- Should the cord in the pocket be kept? Today a reload loses it, with no warning.
-- Should a peg hold several cords? Today a new one replaces the last with its number, though they
-  may be different knots, such as a Reef tied by hand and a shaken Granny.
-- Should a damaged board be salvaged? If one saved cord can't be parsed, the whole board shows as
-  empty, and the next pull starts it afresh. The old text stays in storage, under `board.unread`.
-- Should a cord that's saved under the wrong number move to its true one? Today it's hidden.
-- Does tugging one strand need a key? Today the keyboard only wiggles, yanks and turns a knot.
-
 ## Using it
 
 1. **Tangle the cord.** Press *Shake the pocket*, or grab the pocket and waggle it. Or drag either
@@ -30,9 +18,13 @@ The brief is silent on these. The first three are ways that a person's work can 
    matches. *Show the working* colors the cord's arcs, and sets out their matrix. To find a listed
    crossing on the canvas, point at it, or Tab to the list and use the left and right arrows.
 3. **Try to change the number.** Wiggle, yank, tug or turn the knot. The determinant is worked out
-   again from each new crossing list. On the canvas, the up and down arrows turn it.
+   again from each new crossing list. On the canvas, the up and down arrows turn it. A strip under
+   the close-up shows the whole cable.
 4. **Fill the board.** Your cable hangs beside the knots that share its number. Choose anything on
    the board to examine it, and your own cord waits until you come back.
+
+A very dense tangle moves slowly. Frames start to drop at about 40 crossings, and by about 70 a
+wiggle runs in slow motion, at under ten frames a second. That was measured with no GPU.
 
 ## Its rules
 
@@ -47,8 +39,8 @@ checks it and holds back what might touch.
   Once the ends are held they stay held, and the rest of the cord stays between them, so no loop
   slips off. A taut cord is held.
 - Proved: whatever a person or the physics does to a scene, its cord has come from its first shape
-  by a chain of such moves. That stops at bench.stet, which swaps the whole scene for a fresh cord
-  or one from the board.
+  by a chain of such moves. That stops at bench.stet, which swaps the whole scene for a fresh cord,
+  a kept one or one from the board. Whatever is in storage, each of those starts clear of itself.
 - Proved: a move is made in full if the search for clashes finds none, and any held ends stay
   outermost on their own sides.
 - A cord that never moved would meet the claims about a scene. So it's only tested that the search
@@ -91,19 +83,44 @@ checks it and holds back what might touch.
 
 **The page asks before it clears the board, or swaps an unhung tangle for a fresh cord.**
 
-- Proved: the board is only cleared, by `saved.clear`, after a yes. A fresh cord only comes after a
-  yes, or once the bench has said that it has no unhung tangle.
-- Only tested: that the bench's answer is right. It counts any cord that has a crossing and hasn't
-  been pulled taut.
+- Proved: the board is only cleared, by `saved.clear`, after a yes. *Fresh cord* only replaces the
+  cord after a yes, or once the bench has said that it has no unhung tangle. The bench says so just
+  when its cord is taut or has no crossing, whatever is being done to it.
+- Only tested: that a cord is hung as it comes taut.
+
+**A reload never loses or changes an unhung tangle that had come to rest, and never hangs or counts
+one.** Each tab keeps its own cord until it's taut or thrown away, even while you examine another.
+It comes back as it last lay in the pocket, which for a pull is as it lay when that began.
+
+- Proved: a cord that comes back has just the beads that were read, and lies loose in the pocket,
+  with nothing shaking, holding or pulling it.
+- Checked on each load: a kept cord gives way to a fresh coil if it can't be read, touches itself or
+  couldn't be this pocket's. It has to have a fresh coil's number of beads and roughly its length,
+  and lie roughly within the pocket.
+- Only tested: that the right cord is kept and forgotten at the right times, that a real tangle
+  passes that check, and that a reload leaves the board alone.
+
+**A damaged entry on the board never costs a good cord.**
+
+- Only tested: that an entry which can't be read is left out, and the others stay. A text that has
+  no list of entries gives an empty board. Either way, the next save copies the old text to
+  `board.unread`, if there's room.
 
 ## Choices where the brief is silent
 
 - A cord with loose ends isn't any one knot, so there's no determinant until it has been pulled.
   The pull lifts both ends toward you, and then takes each to the side that it's nearer.
-- Each number has one peg, which holds your latest cord and counts how often you've tied it. The
+- Each number has one peg, which holds your latest cord and counts how often you've tied it. A
+  new cord replaces the last even if they're different knots, such as a Reef and a Granny. The
   board is kept in this browser.
 - A saved cord that doesn't give its number is left off the board and out of the tally, and the
   others stay. It isn't moved to its true number, and the next cord for that peg replaces it.
+- Tugging a strand has no key. The keyboard wiggles, yanks and turns a knot.
+- A cord that's reloaded while the pocket is off center comes back to the middle with the pocket.
+  The dotted line only comes back if it was showing, and the coil hadn't been threaded.
+- If the browser won't store the pocket's cord, the page says nothing, and a reload gives the last
+  shape that it did store, or a fresh coil. A taut cord is forgotten even if the board couldn't be
+  saved, which the page does say. A closed tab's cord isn't kept.
 - The shaking is tuned to tie a knot in a few seconds, more often than not. It doesn't measure the
   odds in a real pocket.
 
