@@ -106,13 +106,32 @@ It comes back as it last lay in the pocket, which for a pull is as it lay when t
   no list of entries gives an empty board. Either way, the next save copies the old text to
   `board.unread`, if there's room.
 
+## The second check
+
+Knots can share a determinant, so a cord gets a second check, the Jones polynomial. That differs for
+all 18 knots on the board.
+
+- A cord is checked once, as it comes taut or as it was saved, from its crossing list and each
+  crossing's hand. Follow both strands toward the earbud. A crossing is + if, on the canvas, the
+  lower passes from the upper's right to its left, and else −. The result then stays, however the
+  knot is wiggled or turned.
+- A name is ruled out just when neither that knot nor its mirror image has the cord's polynomial.
+  The name that's left is still only a possible match.
+- **A cord with more than 60 crossings at that moment isn't checked,** even if some fall out later.
+  Every name with its number stays possible.
+- Each knot has its own peg, which holds its latest cord and its own count. A panel has two more,
+  which show once they're used: *Unnamed*, for a cord with all its names ruled out, and *Not
+  checked*. Numbers beyond the table have one peg each, in the Unnamed panel.
+- Only the knots' own pegs count as matched, and every peg's pulls count.
+- **Old counts are carried over whole.** A board from before the second check has one cord for each
+  number. That cord goes to the peg that its shape earns, with all of its count, though the count
+  may have included other knots with the same number.
+
 ## Choices where the brief is silent
 
 - A cord with loose ends isn't any one knot, so there's no determinant until it has been pulled.
   The pull lifts both ends toward you, and then takes each to the side that it's nearer.
-- Each number has one peg, which holds your latest cord and counts how often you've tied it. A
-  new cord replaces the last even if they're different knots, such as a Reef and a Granny. The
-  board is kept in this browser.
+- The board is kept in this browser.
 - A saved cord that doesn't give its number is left off the board and out of the tally, and the
   others stay. It isn't moved to its true number, and the next cord for that peg replaces it.
 - Tugging a strand has no key. The keyboard wiggles, yanks and turns a knot.
