@@ -32,6 +32,7 @@ live charted = Chart(@cord)
 live sightings = @charted.sightings
 live list = @charted.list
 pub live passes = @list.passes
+pub live hands = crossings.hands(@cord, @sightings)
 
 // This is worked out afresh whenever the list changes, so it's seen to survive, and not made to.
 pub live determinant = if @phase == :taut { some(@list.determinant()) } else { none }

@@ -65,6 +65,17 @@ test "the words around the verdict promise no more than it does" {
   ]
 }
 
+test "the working gives each crossing's hand, and says why both ends are arc A" {
+  set_time_limit(3m)
+  tab = open_page()
+  tab.click("Examine Reef")
+  tab.click("Show the working")
+  expect tab.texts(css(".hands li")) == ["1 +", "2 +", "3 +", "4 −", "5 −", "6 −"]
+  expect tab.has_text(css("#ends"), "Both ends of the cord are arc A.")
+  tab.hover(css(".hands li:last-child"))
+  expect tab.texts(css(".picked b")) == ["6", "6"]
+}
+
 test "a crossing that was picked in a specimen's matrix isn't picked on the person's own cord" {
   set_time_limit(3m)
   tab = open_page()

@@ -21,7 +21,23 @@ pub view Working(determinant: Integer) {
         ", ignoring its sign."
       </p>
     }
+    <p id="ends">
+      "Both ends of the cord are arc A. A knot is worked out as if its ends were joined round the outside, and the cord goes under nothing on the way, so they make one arc."
+    </p>
+    <h3>"The second check"</h3>
+    if not bench.hands.is_empty() { <Hands/> }
   </section>
+}
+
+view Hands() {
+  <p>
+    "Each crossing also has a hand. Follow both strands toward the earbud: it’s + if the lower passes from the upper’s right to its left, and − if it goes the other way."
+  </p>
+  <ol class="hands" aria-label="Each crossing’s hand" on.pointerleave={bench.pick(none)}>
+    for i, hand in bench.hands key i {
+      <li on.pointerenter={bench.pick(i + 1)}><span>"{i + 1}"</span> " {hand.symbol}"</li>
+    }
+  </ol>
 }
 
 view Matrix(rows: List<List<Int>>) {

@@ -1,7 +1,7 @@
 // Records where a cord passes over and under itself, as it's seen from the front.
 import ./clearance
 import ./cord { Cord }
-import ./diagram { Pass }
+import ./diagram { Hand, Pass }
 import ./sight { Cut }
 import ./space { Vector }
 
@@ -62,6 +62,21 @@ pub fn record(cord: Cord) -> List<Sighting> {
 
   prove every i, hit in hits { sightings[i].links == hit.links }
   sightings
+}
+
+// Gives the hand of each crossing that was recorded, in the order of their numbers.
+pub fn hands(cord: Cord, sightings: [Sighting]) -> List<Hand> {
+  List.filled_by(sightings.size / 2, i => {
+    sighting =
+      sightings.first_where(it => it.pass.crossing == i + 1) else panic("every crossing is listed")
+    hand_of(cord, sighting.links)
+  })
+}
+
+fn hand_of(cord: Cord, links: Overlap) -> Hand {
+  (beads, upper, lower) = (cord.beads, links.upper, links.lower)
+  is_plus = sight.passes_leftward(beads[upper], beads[upper + 1], beads[lower], beads[lower + 1])
+  if is_plus { :plus } else { :minus }
 }
 
 // A pass that has no number yet.

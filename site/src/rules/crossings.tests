@@ -33,6 +33,22 @@ test "a crossing that falls exactly on a bead is recorded once" {
   expect code(places) == [-1, 1]
 }
 
+fn hands_of(places: [Vector]) -> List<Hand> { hands(cord_of(places), record(cord_of(places))) }
+
+// The first link runs right, so its right is down the canvas. The last runs up the canvas.
+test "a crossing is + if the lower strand passes from the upper's right to its left" {
+  expect hands_of(curl(-5)) == [:plus] and hands_of(curl(5)) == [:minus]
+  expect hands_of(curl(-5).reversed()) == [:plus]
+}
+
+test "a crossing that falls exactly on a bead keeps its hand" {
+  (height, hand) = each((-5.0, Hand.plus), (5.0, Hand.minus))
+  var places = curl(height)
+  places.insert(3, vec3(0, 0, height))
+  places.insert(1, vec3(0, 0, 0))
+  expect hands_of(places) == [hand]
+}
+
 // A tangle on so coarse a lattice is full of ties, when it's seen along an axis.
 fn lattice_tangle(seed: Int, size: Int) -> List<Vector> {
   var rng = random.new(seed), places: List<Vector> = [vec3(-900, 0, 0), vec3(-100, 0, 0)]

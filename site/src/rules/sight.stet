@@ -60,6 +60,11 @@ pub fn cut(a: Point, b: Point, c: Point, d: Point) -> Cut? {
   Cut { is_over, before: before.abs(), after: after.abs() }
 }
 
+// Whether the link cd, which the link ab hides, passes from ab's right to its left.
+pub fn passes_leftward(a: Point, b: Point, c: Point, d: Point) -> Bool {
+  area(a, b, c).sign() > area(a, b, d).sign()
+}
+
 pub fn Cut.precedes(self, other: Cut) -> Bool {
   @before.times(other.after) < other.before.times(@after)
 }
