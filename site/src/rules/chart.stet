@@ -1,10 +1,14 @@
 // The way from a cord to its number, for both the logbook and the board. It has two stages, so that
 // the logbook needn't repeat the second while the cord moves and its list stays the same.
 import big { Integer }
+import ./bracket
 import ./cofactors
 import ./cord { Cord }
 import ./crossings { Sighting }
 import ./diagram { Pass }
+import ./polynomial { Polynomial }
+
+pub const most_crossings_checked = 60
 
 // Other modules can only get one of these by reading a cord.
 pub type CrossingList { pub readonly passes: List<Pass> }
@@ -28,4 +32,13 @@ pub fn determinant_of(cord: Cord) -> Integer {
   claim terminates
 
   Chart(cord).list.determinant()
+}
+
+// The second check, which gives the Jones polynomial, or none if the cord is too tangled for it.
+pub fn polynomial_of(cord: Cord) -> Polynomial? {
+  claim (result is none) == (crossings.record(cord).size / 2 > 60)
+
+  charted = Chart(cord)
+  if charted.sightings.size / 2 > most_crossings_checked { return none }
+  bracket.jones(charted.list.passes, crossings.hands(cord, charted.sightings))
 }

@@ -1,5 +1,6 @@
-// The Jones polynomial, for tests. It tells apart all the table's knots, even those that share a
-// determinant.
+// A slow, plain Jones polynomial, for tests. It shares nothing with bracket.stet, and works out its
+// own hands.
+import vectors { vec3 }
 import ./cord { Cord }
 import ./crossings { Sighting }
 
@@ -22,11 +23,10 @@ fn crossings_of(cord: Cord) -> List<Crossing> {
 
   List.filled_by(sightings.size / 2, i => {
     (over, under) = (place_of(sightings, i + 1, true), place_of(sightings, i + 1, false))
-    Crossing {
-      over,
-      under,
-      hand: if headings[over].cross(headings[under]).z > 0.0 { 1 } else { -1 },
-    }
+
+    // y points down the canvas, so a strand that runs along x has -y on its left.
+    leftward = vec3(headings[over].y, -headings[over].x, 0)
+    Crossing { over, under, hand: if headings[under].dot(leftward) > 0.0 { 1 } else { -1 } }
   })
 }
 
