@@ -7,6 +7,7 @@ import ./paint/picture { Picture }
 import ./rules/chart { Chart }
 import ./rules/cord { Cord }
 import ./rules/crossings { Sighting }
+import ./rules/polynomial { Polynomial }
 import ./rules/space { Vector }
 import ./rules/survey { Survey }
 import ./saved
@@ -17,8 +18,12 @@ pub var lists_seen = Survey()
 pub var route = Route.weave
 pub var shows_working = false
 
+// The second check is made once, as the cord comes taut or as it was saved. This is none until then,
+// and stays none if the cord was too tangled.
+pub var jones: Polynomial? = none
+
 // While something from the board is on the bench, the person's own cord waits here.
-var set_aside: (Scene, Survey)? = none
+var set_aside: (Scene, Survey, Polynomial?)? = none
 pub var borrowed: Text? = none
 
 // The crossing that the pointer or the keys have chosen in the logbook.
@@ -55,29 +60,29 @@ pub fn has_unhung_tangle() -> Bool {
   @phase != :taut and not @passes.is_empty()
 }
 
-fn lay_out(take scene: Scene, take lists: Survey) {
-  (@current, @lists_seen) = (scene, lists)
+fn lay_out(take scene: Scene, take lists: Survey, take found: Polynomial?) {
+  (@current, @lists_seen, @jones) = (scene, lists, found)
   @picked = none
 }
 
 pub fn start_over() {
-  lay_out(fresh_scene(), Survey())
+  lay_out(fresh_scene(), Survey(), none)
   saved.forget_cord()
 }
 
 pub fn borrow(title: Str, exhibit: Cord) {
   held = Scene.holding(exhibit) else return
   @current.release()
-  if @set_aside is none { @set_aside = (@current, @lists_seen) }
-  lay_out(held, Survey())
+  if @set_aside is none { @set_aside = (@current, @lists_seen, @jones) }
+  lay_out(held, Survey(), chart.polynomial_of(exhibit))
   @borrowed = title
   Window.focus("controls")
   Window.scroll("html", 0, 0)
 }
 
 pub fn put_back() {
-  (own, lists) = @set_aside.take() else return
-  lay_out(own, lists)
+  (own, lists, found) = @set_aside.take() else return
+  lay_out(own, lists, found)
   @borrowed = none
 }
 
@@ -116,6 +121,7 @@ fn move_cable(seconds: F64) {
   // knot from the board is taut all along, and leaves it alone.
   if @phase is :pocketed | :shaking { saved.keep_cord(@current.snapshot()) }
   if was_drawing and @phase == :taut {
+    @jones = chart.polynomial_of(@cord)
     saved.hang(@cord)
     saved.forget_cord()
   }

@@ -89,7 +89,7 @@ test "examining knots hangs nothing, and gives the person's own cord back untouc
   tab.click("Examine Reef")
   wait(500ms)
   expect tab.texts(css("#matches h2, #matches .name"))
-    == ["Possible matches", "Stevedore 6₁", "Granny 3₁#3₁", "Reef 3₁#3₁*"]
+    == ["Possible match", "Stevedore 6₁", "Granny 3₁#3₁", "Reef 3₁#3₁*"]
   tab.click("Back to my cord")
   expect crossing_list(tab) == "under 1, over 2, over 1, under 2"
   expect tab.texts(css("#determinant, #tally")) == ["?", "0 of 11 numbers found in 0 pulls"]

@@ -5,6 +5,10 @@ canvas { width: 100%; height: auto }
 .name { color: #f0e4c6; font: 0.95rem / 1.2 var(--font-heading); text-align: center }
 .name small { color: #c9b98e; font-size: 0.85em; white-space: nowrap }
 
+.dimmed canvas { opacity: 0.3 }
+.dimmed .name, .dimmed small { color: #a3b5ab }
+.stamp { padding: 0 0.35rem; border: 1px solid; border-radius: 3px; color: #ffab98; font-size: 0.75rem; font-weight: bold; white-space: nowrap }
+
 /* A paper luggage tag. */
 .tag {
   padding: 0.1rem 0.6rem 0.1rem 1.15rem;

@@ -8,10 +8,11 @@ import ./rules/cord { Cord }
 import ./rules/display { HungCord }
 import ./rules/knots { Knot }
 
-pub view Specimen(knot: Knot) {
+pub view Specimen(knot: Knot, is_ruled_out: Bool = false) {
   <button
     class="exhibit plain"
-    aria-label="Examine {knot.title}"
+    class.dimmed={is_ruled_out}
+    aria-label={if is_ruled_out { "Examine {knot.title}, ruled out" } else { "Examine {knot.title}" }}
     on.click={bench.borrow(knot.title, specimens.tie(knot))}
   >
     <canvas
@@ -21,6 +22,7 @@ pub view Specimen(knot: Knot) {
       on.mount={await paint_specimen(element, knot)}
     ></canvas>
     <span class="name">"{knot.title} " <small>{knot.symbol}</small></span>
+    if is_ruled_out { <span class="stamp">"Ruled out"</span> }
   </button>
 }
 

@@ -5,6 +5,7 @@ import ./motion/specimens
 import ./paint/camera
 import ./rules/space { Vector }
 import ./rules/collection { Collection }
+import ./rules/cord { Cord }
 
 pub fn open_page() -> BrowserTab {
   tab = open_tab("/")
@@ -23,6 +24,13 @@ pub fn stock_board(tab: BrowserTab) {
   board.hang(specimens.tie(:figure_eight))
   board.hang(specimens.tie(:figure_eight))
   board.hang(specimens.plaited([[3], [3], [3]]))
+  tab.store(:local, "board", json.encode(board))
+}
+
+// Hangs each cord in turn on the board that's saved, as a pull in another tab would.
+pub fn hang(tab: BrowserTab, cords: [Cord]) {
+  var board = json.decode<Collection>(tab.stored(:local, "board") else "\{}")
+  for cord in cords { board.hang(cord) }
   tab.store(:local, "board", json.encode(board))
 }
 

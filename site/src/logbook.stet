@@ -80,28 +80,43 @@ view Verdict(determinant: Integer) {
 
 view Matches(determinant: Integer) {
   live matches = knots.possible_matches(determinant)
+  live verdict = knots.verdict_on(determinant, bench.jones)
 
   <section id="matches">
-    if @matches.is_empty() {
-      <h2>"An unnamed tangle"</h2>
-      <p>
-        "It’s truly knotted, but no knot of seven crossings or fewer has determinant {determinant}, so it gets no name here."
-      </p>
-    } else {
-      <h2>
-        if @matches.size == 1 { "Possible match" } else { "Possible matches" }
-      </h2>
+    <h2>
+      match @verdict {
+        :all_ruled_out | :beyond_table => "An unnamed tangle"
+        :not_checked if @matches.size > 1 => "Possible matches"
+        :not_checked | :possible(_) => "Possible match"
+      }
+    </h2>
+    if not @matches.is_empty() {
       <div class="felt">
-        for knot in @matches { <Specimen knot={knot}/> }
-      </div>
-      <p>
-        if @matches.has(:unknot) {
-          "It seems not to be knotted, though some intricate knots have determinant 1 too."
-        } else {
-          "It’s truly knotted, but a name is only a guess: different knots can share a number."
+        for knot in @matches {
+          <Specimen knot={knot} is_ruled_out={knots.is_ruled_out(knot, bench.jones)}/>
         }
-      </p>
+      </div>
     }
+    <p>
+      match @verdict {
+        :possible(
+          :unknot
+        ) => "It seems not to be knotted, though a bigger knot could pass both checks."
+        :possible(
+          _
+        ) => "It’s truly knotted, but the name is only a guess: a bigger knot could pass both checks."
+        :all_ruled_out => "It’s truly knotted, but the second check rules out every name with determinant {determinant}, so it gets no name here."
+        :beyond_table => "It’s truly knotted, but no knot of seven crossings or fewer has determinant {determinant}, so it gets no name here."
+        :not_checked => {
+          if @matches.has(:unknot) {
+            "It seems not to be knotted, though some intricate knots have determinant 1 too."
+          } else {
+            "It’s truly knotted, but a name is only a guess: different knots can share a number."
+          }
+          " The cord is too tangled for the second check, so no name is ruled out."
+        }
+      }
+    </p>
     <button
       class="link"
       on.click={Window.scroll_to(

@@ -13,3 +13,5 @@ tbody th span, .hands span { border-radius: 50%; background: var(--brass) }
 
 .hands { display: grid; grid-template-columns: repeat(auto-fill, 3rem); gap: 0.25rem; margin: 0.5rem 0; padding: 0; list-style: none }
 .hands li { display: flex; align-items: center; gap: 0.25rem; margin: 0; font-weight: bold; cursor: default }
+
+#polynomial { color: var(--ink); font-size: 1.15rem; text-align: center }

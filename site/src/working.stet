@@ -1,7 +1,8 @@
-// Shows how the determinant comes from the crossing list.
+// Shows how the determinant and the Jones polynomial come from the crossing list.
 import big { Integer }
 import ./bench
 import ./paint/arcs
+import ./rules/chart { most_crossings_checked }
 import ./rules/diagram
 
 pub view Working(determinant: Integer) {
@@ -26,6 +27,19 @@ pub view Working(determinant: Integer) {
     </p>
     <h3>"The second check"</h3>
     if not bench.hands.is_empty() { <Hands/> }
+    if bench.jones is some(jones) {
+      <p>
+        "Picture cutting each crossing and rejoining it, in either of two ways, until only loops are left. Each set of choices gets a score, from the hands and the number of loops. The scores add up to the Jones polynomial:"
+      </p>
+      <p id="polynomial">{jones.text()}</p>
+      <p>
+        "The t stands for nothing: what counts is the pattern, which no wiggling changes. A mirror image only flips the sign of each power. A name is ruled out if neither that knot nor its mirror image has this pattern."
+      </p>
+    } else {
+      <p id="unchecked">
+        "The cord is too tangled for the second check, the Jones polynomial. It had more than {most_crossings_checked} crossings as it came taut."
+      </p>
+    }
   </section>
 }
 

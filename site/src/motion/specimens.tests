@@ -1,6 +1,9 @@
+import ../rules/chart
 import ../rules/crossings
 import ../rules/diagram
 import ../rules/jones { Polynomial }
+import ../rules/knots
+import ../rules/samples
 
 // The table's numbers are the published ones, so this tries the whole way from beads to an answer.
 test "each specimen has the determinant that the table gives it" {
@@ -51,4 +54,16 @@ fn names_of(cord: Cord) -> List<Text> {
 test "each specimen is the knot on its label, and not just one with the same number" {
   expect Knot.all.map(knot => "{knot.title} {knot.symbol}") == published.map(it => it.0)
   for knot in Knot.all { expect names_of(tie(knot)) == ["{knot.title} {knot.symbol}"] }
+}
+
+test "each specimen leaves just its own name, in either mirror image and from any side" {
+  set_time_limit(2m)
+  knot = each(Knot.all)
+  for cord in [tie(knot), samples.mirrored(tie(knot))] {
+    for turn in 0..12 {
+      turned = samples.rolled(cord, F64(turn) / 2.0)
+      verdict = knots.verdict_on(chart.determinant_of(turned), chart.polynomial_of(turned))
+      expect verdict == :possible(knot)
+    }
+  }
 }

@@ -1,6 +1,7 @@
 // Every knot that can be drawn with seven crossings or fewer. A knot and its mirror image count as
 // one. `twists` is Conway's notation, with a list for each knot that's tied in the cord.
 import big { Integer }
+import ./polynomial { Polynomial }
 
 pub table Knot       | title: Str         | symbol: Str | determinant: Int | twists: List<List<Int>> {
   unknot             | "No knot"          | "0₁"        | 1                | []
@@ -23,7 +24,29 @@ pub table Knot       | title: Str         | symbol: Str | determinant: Int | twi
   overhand_and_eight | "Overhand + eight" | "3₁#4₁"     | 15               | [[3], [2, 2]]
 }
 
-// A determinant can rule a knot out, but never in, so there's no function that gives just one name.
+// The Jones polynomial of each knot, in one of its two mirror images.
+table jones_of(knot: Knot) -> Polynomial {
+  :unknot             => Polynomial { lowest: 0, coefficients: [1] }
+  :overhand           => Polynomial { lowest: 1, coefficients: [1, 0, 1, -1] }
+  :figure_eight       => Polynomial { lowest: -2, coefficients: [1, -1, 1, -1, 1] }
+  :double_overhand    => Polynomial { lowest: 2, coefficients: [1, 0, 1, -1, 1, -1] }
+  :three_twist        => Polynomial { lowest: 1, coefficients: [1, -1, 2, -1, 1, -1] }
+  :stevedore          => Polynomial { lowest: -2, coefficients: [1, -1, 2, -2, 1, -1, 1] }
+  :miller             => Polynomial { lowest: -1, coefficients: [1, -1, 2, -2, 2, -2, 1] }
+  :six_three          => Polynomial { lowest: -3, coefficients: [-1, 2, -2, 3, -2, 2, -1] }
+  :granny             => Polynomial { lowest: 2, coefficients: [1, 0, 2, -2, 1, -2, 1] }
+  :reef               => Polynomial { lowest: -3, coefficients: [-1, 1, -1, 3, -1, 1, -1] }
+  :triple_overhand    => Polynomial { lowest: 3, coefficients: [1, 0, 1, -1, 1, -1, 1, -1] }
+  :five_twist         => Polynomial { lowest: 1, coefficients: [1, -1, 2, -2, 2, -1, 1, -1] }
+  :seven_three        => Polynomial { lowest: 2, coefficients: [1, -1, 2, -2, 3, -2, 1, -1] }
+  :endless            => Polynomial { lowest: 1, coefficients: [1, -2, 3, -2, 3, -2, 1, -1] }
+  :seven_five         => Polynomial { lowest: 2, coefficients: [1, -1, 3, -3, 3, -3, 2, -1] }
+  :seven_six          => Polynomial { lowest: -1, coefficients: [1, -2, 3, -3, 4, -3, 2, -1] }
+  :seven_seven        => Polynomial { lowest: -3, coefficients: [-1, 3, -3, 4, -4, 3, -2, 1] }
+  :overhand_and_eight => Polynomial { lowest: -1, coefficients: [1, -1, 2, -3, 3, -2, 2, -1] }
+}
+
+// A determinant can rule a knot out, but never in.
 pub fn possible_matches(determinant: Integer) -> List<Knot> {
   claim every knot: Knot {
     result.has(knot) == (knot.determinant == determinant.value())
@@ -36,8 +59,31 @@ pub fn possible_matches(determinant: Integer) -> List<Knot> {
   Knot.all.filter(knot => knot.determinant == number)
 }
 
+// `found` is a cord's polynomial, or none if it wasn't checked.
+pub fn is_ruled_out(knot: Knot, found: Polynomial?) -> Bool {
+  found is some(own) and own != jones_of(knot) and own != jones_of(knot).mirrored()
+}
+
+// What the two checks make of a cord. The logbook words it, and the board gives each its own peg.
+pub type Verdict = possible(Knot) | all_ruled_out | not_checked | beyond_table
+
+pub fn verdict_on(determinant: Integer, found: Polynomial?) -> Verdict {
+  matches = possible_matches(determinant)
+  if matches.is_empty() { return :beyond_table }
+  if found is none { return :not_checked }
+  left = matches.first_where(knot => not is_ruled_out(knot, found)) else return :all_ruled_out
+  :possible(left)
+}
+
 test "all the knots that share a number are offered, and no others" {
   expect possible_matches(Integer.from_int(9)) == [:stevedore, :granny, :reef]
   expect possible_matches(Integer.from_int(23)).is_empty()
   expect possible_matches(Integer.from_int(2).pow(64).add_int(3)).is_empty()
+}
+
+test "a knot's polynomial, in either mirror image, rules out every other knot" {
+  knot = each(Knot.all)
+  for found in [jones_of(knot), jones_of(knot).mirrored()] {
+    expect Knot.all.filter(it => not is_ruled_out(it, found)) == [knot]
+  }
 }

@@ -43,3 +43,22 @@ pub fn scribble(seed: Int, corners: Int) -> Cord {
 
   through(places + tail)
 }
+
+// Adds plain curls beyond the last end of a cord that runs to the right, and centers it. Each adds
+// one crossing, and leaves the knot as it was.
+pub fn with_curls(cord: Cord, count: Int) -> Cord {
+  var path = cord.places()
+  for _ in 0..count {
+    start = path[path.size - 1]
+    path.extend(curl.map(it => start + it))
+  }
+
+  path.push(path[path.size - 1] + vec3(60.0, 0, 0))
+  middle = path[0].mix(path[path.size - 1], 0.5)
+  through(path.map(it => it - middle))
+}
+
+const curl: List<Vector> = [
+  vec3(15, 0, -6), vec3(30, -6, -6), vec3(35, -20, -2), vec3(22, -29, 0), vec3(10, -20, 2),
+  vec3(15, -7, 6), vec3(28, 2, 6), vec3(42, 0, 0),
+]
