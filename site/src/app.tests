@@ -61,7 +61,7 @@ test "a wiggle and a yank change the list but not the determinant, and hang noth
   }
 
   expect longest > 6 and tab.has_text(css("#survey"), "Every one gave 3.")
-  expect tab.texts(css("#tally")) == ["1 of 11 numbers found in 1 pull"]
+  expect tab.texts(css("#tally")) == ["1 of 18 knots matched in 1 pull"]
   tab.click("Fresh cord")
   expect tab.count(css("#survey")) == 0
 }

@@ -31,13 +31,13 @@ test "a tangle outlasts reloads until it's pulled taut" {
   for _ in 0..2 {
     tab.reload()
     expect crossing_list(tab) == woven and not shows_lesson(tab)
-    expect tab.texts(css("#determinant, #tally")) == ["?", "0 of 11 numbers found in 0 pulls"]
+    expect tab.texts(css("#determinant, #tally")) == ["?", "0 of 18 knots matched in 0 pulls"]
   }
 
   pull(tab)
-  expect tab.texts(css("#determinant, #tally")) == ["3", "1 of 11 numbers found in 1 pull"]
+  expect tab.texts(css("#determinant, #tally")) == ["3", "1 of 18 knots matched in 1 pull"]
   tab.reload()
-  expect has_fresh_coil(tab) and tab.texts(css("#tally")) == ["1 of 11 numbers found in 1 pull"]
+  expect has_fresh_coil(tab) and tab.texts(css("#tally")) == ["1 of 18 knots matched in 1 pull"]
 }
 
 test "a reload in the middle of a pull puts the cord back, and hangs nothing" {
@@ -50,7 +50,7 @@ test "a reload in the middle of a pull puts the cord back, and hangs nothing" {
   expect crossing_list(tab) == woven and tab.is_visible("Shake the pocket")
   wait(10s)
   expect crossing_list(tab) == woven
-  expect tab.texts(css("#tally")) == ["0 of 11 numbers found in 0 pulls"]
+  expect tab.texts(css("#tally")) == ["0 of 18 knots matched in 0 pulls"]
 }
 
 test "a reload keeps the cord that was waiting, but not one that was thrown away" {
@@ -74,7 +74,7 @@ test "each tab keeps its own cord" {
   pull(other)
   for tab in [one, other] {
     tab.reload()
-    expect tab.texts(css("#tally")) == ["1 of 11 numbers found in 1 pull"]
+    expect tab.texts(css("#tally")) == ["1 of 18 knots matched in 1 pull"]
   }
 
   expect crossing_list(one) == woven and has_fresh_coil(other)
@@ -95,7 +95,7 @@ test "a kept cord that's no good gives a fresh coil that works, and leaves the b
   tab.click("Shake the pocket")
   expect becomes_true(3s, () => crossing_list(tab) != "")
   pull(tab)
-  expect tab.has_text(css("#tally"), "found in 4 pulls")
+  expect tab.has_text(css("#tally"), "matched in 4 pulls")
 }
 
 test "the page works when nothing can be stored, and a cord that was given up still stays away" {
@@ -186,7 +186,7 @@ test "whatever a person was doing, a reload gives back their own cord, loose and
 
     expect allowed.has(restored) and watch(tab).all(it => it == restored)
     expect shows_lesson(tab) == (detour == :thrown_away) and tab.is_visible("Shake the pocket")
-    expect tab.texts(css("#determinant, #tally")) == ["?", "0 of 11 numbers found in 0 pulls"]
+    expect tab.texts(css("#determinant, #tally")) == ["?", "0 of 18 knots matched in 0 pulls"]
     throw_away(tab)
   }
 }

@@ -31,9 +31,18 @@ footer { display: flex; flex-wrap: wrap; justify-content: space-between; align-i
 .current { border-color: var(--brass); background: rgb(255 226 150 / 0.09); box-shadow: 0 0 24px rgb(255 210 110 / 0.25) }
 .tarnished { filter: saturate(0.45) brightness(0.8) }
 
-.pegs { display: flex; justify-content: space-evenly; width: 100%; padding: 0.25rem }
-.wrapping { flex-wrap: wrap }
+.pegs { flex: auto; display: flex; flex-wrap: wrap; justify-content: space-evenly; gap: 0.3rem; width: 100%; padding: 0.3rem }
+
+/* A knot and its peg share one strip of darker felt. */
+.peg { display: grid; grid-template-columns: minmax(0, 1fr); align-content: end; width: 9.5rem }
+.paired { grid-template-rows: 1fr auto; border-radius: 6px; background: rgb(0 0 0 / 0.18) }
 
 /* An empty peg. */
-.vacant { display: grid; place-content: center; justify-items: center; gap: 0.6rem; width: 9.5rem; min-height: 6.5rem; color: #9db3a8; font-size: 0.9rem; text-align: center }
+.vacant { display: grid; place-content: center; justify-items: center; gap: 0.6rem; width: 9.5rem; max-width: 100%; min-height: 6.5rem; padding: 0 0.25rem; color: #9db3a8; font-size: 0.9rem; text-align: center }
 .vacant::before { content: ""; width: 11px; height: 11px; border-radius: 50%; background: radial-gradient(circle at 35% 30%, #f9e3a1, #96701f); box-shadow: 1px 3px 3px #0009 }
+
+/* Three knots fit across a phone. */
+@media (max-width: 40rem) {
+  .peg { flex: auto; width: 5.75rem; max-width: 9.5rem }
+  .peg .vacant { min-height: 4.5rem }
+}

@@ -2,19 +2,20 @@
 import widgets/dialog
 import ./bench
 import ./exhibit { Specimen, Trophy }
-import ./rules/display { Panel }
+import ./rules/display { Panel, Peg }
+import ./rules/knots { Knot }
 import ./saved
 
 pub view Board() {
   live panels = saved.board.panels()
-  live found = @panels.count(panel => panel.find is not none)
+  live matched = saved.board.knots_matched()
   live pulls = saved.board.finds.sum(find => find.times)
 
   <section class="board felt" id="board" aria-label="The knot board" tabindex="-1">
     <header>
       <h2 class="plate">"The Knot Board"</h2>
       <p>
-        "Every knot of up to seven crossings, in rope, under its determinant. Your cable hangs beside its possible matches. Choose any to examine it."
+        "Every knot of up to seven crossings, in rope, under its determinant. Your cable hangs under its possible match. Choose any to examine it."
       </p>
     </header>
     <div class="panels">
@@ -23,7 +24,7 @@ pub view Board() {
     </div>
     <footer>
       <p id="tally">
-        "{@found} of {@panels.size} numbers found in {@pulls.with_noun("pull", "pulls")}"
+        "{@matched} of {Knot.all.size} knots matched in {@pulls.with_noun("pull", "pulls")}"
       </p>
       <button class="ghost" disabled={@pulls == 0} on.click={await ask_to_clear()}>
         "Clear the board"
@@ -43,15 +44,29 @@ view NumberPanel(panel: Panel) {
     id="number-{panel.number}"
     class.current={bench.determinant?.to_int() == panel.number}
   >
-    <h3 class="plate" class.tarnished={panel.find is none}>"{panel.number}"</h3>
+    <h3 class="plate" class.tarnished={panel.pegs.all(peg => peg.find is none)}>
+      "{panel.number}"
+    </h3>
     <div class="pegs">
-      for knot in panel.matches { <Specimen knot={knot}/> }
-      if panel.find is some(find) {
-        <Trophy find={find} label="Yours"/>
-      } else {
-        <p class="vacant">"Not tied yet"</p>
-      }
+      for peg in panel.pegs { <PegPlace peg={peg} number={panel.number}/> }
     </div>
+  </div>
+}
+
+view PegPlace(peg: Peg, number: Int) {
+  (label, description) = match peg.verdict {
+    :possible(knot) => ("Yours", "cable on the {knot.title} peg")
+    :not_checked => ("Not checked", "unchecked cable with determinant {number}")
+    :all_ruled_out | :beyond_table => ("Unnamed", "unnamed cable with determinant {number}")
+  }
+
+  <div class="peg" class.paired={peg.verdict is :possible(_)}>
+    if peg.verdict is :possible(knot) { <Specimen knot={knot}/> }
+    if peg.find is some(find) {
+      <Trophy cord={find.cord} times={peg.times} label={label} description={description}/>
+    } else {
+      <p class="vacant">"Not tied yet"</p>
+    }
   </div>
 }
 
@@ -64,9 +79,14 @@ view UnnamedPanel() {
     class.current={@finds.any(it => bench.determinant == it.determinant)}
   >
     <h3 class="plate" class.tarnished={@finds.is_empty()}>"Unnamed"</h3>
-    <div class="pegs wrapping">
+    <div class="pegs">
       for i, find in @finds key i {
-        <Trophy find={find} label="Determinant {find.determinant}"/>
+        <Trophy
+          cord={find.cord}
+          times={find.times}
+          label="Determinant {find.determinant}"
+          description="cable with determinant {find.determinant}"
+        />
       }
       if @finds.is_empty() { <p class="vacant">"For tangles with no match"</p> }
     </div>

@@ -12,12 +12,12 @@ with test_tabs
 test "a pull hangs once, and is still there after a reload" {
   set_time_limit(3m)
   tab = open_page()
-  expect tab.texts(css("#tally")) == ["0 of 11 numbers found in 0 pulls"]
+  expect tab.texts(css("#tally")) == ["0 of 18 knots matched in 0 pulls"]
   pull(tab)
   expect tab.texts(css(".current h3, .current .tag")) == ["1", "Yours"]
   tab.reload()
   expect tab.texts(css("#number-1 .tag")) == ["Yours"] and tab.count(css(".current")) == 0
-  expect tab.texts(css("#tally")) == ["1 of 11 numbers found in 1 pull"]
+  expect tab.texts(css("#tally")) == ["1 of 18 knots matched in 1 pull"]
 }
 
 test "a pull that's abandoned hangs nothing" {
@@ -29,17 +29,17 @@ test "a pull that's abandoned hangs nothing" {
   tab.click("Fresh cord")
   tab.click("Throw it away")
   wait(6s)
-  expect tab.texts(css("#tally")) == ["0 of 11 numbers found in 0 pulls"]
+  expect tab.texts(css("#tally")) == ["0 of 18 knots matched in 0 pulls"]
 }
 
-test "each cable hangs beside its matches, and one with no match has no name" {
+test "each cable hangs under its match, and one with no match has no name" {
   set_time_limit(3m)
   tab = open_page()
   stock_board(tab)
-  expect tab.texts(css("#number-5 .exhibit"))
-    == ["Figure-eight 4₁", "Double overhand 5₁", "Yours ×2"]
+  expect tab.texts(css("#number-5 .peg"))
+    == ["Figure-eight 4₁ Yours ×2", "Double overhand 5₁ Not tied yet"]
   expect tab.texts(css("#unnamed .exhibit")) == ["Determinant 27"]
-  expect tab.texts(css("#tally")) == ["1 of 11 numbers found in 3 pulls"]
+  expect tab.texts(css("#tally")) == ["1 of 18 knots matched in 3 pulls"]
 }
 
 test "clearing the board asks first" {
@@ -72,11 +72,11 @@ test "a cord that was saved under the wrong number isn't shown, and its peg can 
   expect tab.texts(css("#number-3 .exhibit, .tag")) == ["Overhand 3₁"]
   tab.reload()
   expect tab.texts(css("#number-3 .exhibit, .tag")) == ["Overhand 3₁"]
-  expect tab.texts(css("#tally")) == ["0 of 11 numbers found in 0 pulls"]
+  expect tab.texts(css("#tally")) == ["0 of 18 knots matched in 0 pulls"]
 
   follow_lesson(tab)
   pull(tab)
-  tab.click("Examine your cable with determinant 3")
+  tab.click("Examine your cable on the Overhand peg")
   expect tab.texts(css("#determinant")) == ["3"]
 }
 
@@ -92,7 +92,7 @@ test "examining knots hangs nothing, and gives the person's own cord back untouc
     == ["Possible match", "Stevedore 6₁", "Granny 3₁#3₁", "Reef 3₁#3₁*"]
   tab.click("Back to my cord")
   expect crossing_list(tab) == "under 1, over 2, over 1, under 2"
-  expect tab.texts(css("#determinant, #tally")) == ["?", "0 of 11 numbers found in 0 pulls"]
+  expect tab.texts(css("#determinant, #tally")) == ["?", "0 of 18 knots matched in 0 pulls"]
 }
 
 test "a tangle that's beyond the table is offered no name" {
@@ -135,7 +135,7 @@ test "even the last specimen is soon painted" {
   set_time_limit(3m)
   tab = open_page()
   wait(500ms)
-  picture = css("#number-15 .exhibit:last-of-type canvas")
+  picture = css("#number-15 .peg:last-child canvas")
   expect List.filled_by(30, i => tab.color_at(picture, F64(i) * 5.0, 45).a).has(255)
 }
 
@@ -149,7 +149,7 @@ test "a cord that was left out of the tally stays out of it when its peg is fill
   tab = open_page()
   store_under_one(tab, :overhand, 40)
   pull(tab)
-  expect tab.texts(css(".tag, #tally")) == ["Yours", "1 of 11 numbers found in 1 pull"]
+  expect tab.texts(css(".tag, #tally")) == ["Yours", "1 of 18 knots matched in 1 pull"]
 }
 
 test "a board whose saved count is zero can still be cleared" {
@@ -213,7 +213,7 @@ test "two tabs that pull at once both hang their cords" {
   one.click("Pull the ends apart")
   pull(other)
   for tab in [one, other] {
-    expect tab.texts(css("#tally")) == ["2 of 11 numbers found in 2 pulls"]
+    expect tab.texts(css("#tally")) == ["2 of 18 knots matched in 2 pulls"]
   }
 }
 
@@ -240,11 +240,11 @@ test "a damaged entry costs only itself, and stays in storage" {
   text = store_with_damage(tab, each(0, 2, 3))
   tab.reload()
   expect tab.texts(css("#number-3 .tag, #number-5 .tag, #number-7 .vacant, #number-9 .tag"))
-    == ["Yours", "Yours", "Not tied yet", "Yours"]
-  expect tab.texts(css("#tally")) == ["3 of 11 numbers found in 3 pulls"]
+    == ["Yours", "Yours", "Not tied yet", "Not tied yet", "Yours"]
+  expect tab.texts(css("#tally")) == ["3 of 18 knots matched in 3 pulls"]
   pull(tab)
   tab.reload()
-  expect tab.texts(css("#tally")) == ["4 of 11 numbers found in 4 pulls"]
+  expect tab.texts(css("#tally")) == ["4 of 18 knots matched in 4 pulls"]
   expect tab.stored(:local, "board.unread") == text
 }
 
@@ -289,7 +289,7 @@ test "whatever is wrong with some entries, and wherever they are, the others all
       "Yours ×{good.finds[0].times}",
       "Yours",
       "Yours",
-      "3 of 11 numbers found in {good.finds[0].times + 2} pulls",
+      "3 of 18 knots matched in {good.finds[0].times + 2} pulls",
     ]
   }
 }

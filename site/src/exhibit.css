@@ -1,7 +1,8 @@
-.exhibit { display: flex; flex: 0 1 auto; width: 9.5rem; flex-direction: column; align-items: center; justify-content: start; gap: 0.15rem; min-width: 0; height: auto; padding: 0 0 0.5rem; border-radius: 6px; white-space: normal }
+.exhibit { display: flex; flex: 0 1 auto; width: 9.5rem; max-width: 100%; flex-direction: column; align-items: center; justify-content: start; gap: 0.15rem; min-width: 0; height: auto; padding: 0 0 0.5rem; border-radius: 6px; white-space: normal }
 .exhibit:hover { background: rgb(255 255 255 / 0.07) }
 canvas { width: 100%; height: auto }
 
+.name, .tag { max-width: calc(100% - 0.5rem); overflow-wrap: anywhere }
 .name { color: #f0e4c6; font: 0.95rem / 1.2 var(--font-heading); text-align: center }
 .name small { color: #c9b98e; font-size: 0.85em; white-space: nowrap }
 

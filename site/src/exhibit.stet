@@ -5,7 +5,6 @@ import ./motion/specimens
 import ./paint/portrait
 import ./paint/strand { Look }
 import ./rules/cord { Cord }
-import ./rules/display { HungCord }
 import ./rules/knots { Knot }
 
 pub view Specimen(knot: Knot, is_ruled_out: Bool = false) {
@@ -26,21 +25,21 @@ pub view Specimen(knot: Knot, is_ruled_out: Bool = false) {
   </button>
 }
 
-pub view Trophy(find: HungCord, label: Str) {
+pub view Trophy(cord: Cord, times: Int, label: Str, description: Str) {
   <button
     class="exhibit plain"
-    aria-label="Examine your cable with determinant {find.determinant}"
-    on.click={bench.borrow("your cable", find.cord)}
+    aria-label="Examine your {description}"
+    on.click={bench.borrow("your cable", cord)}
   >
     <canvas
-      key={find.cord.beads}
+      key={cord.beads}
       width="440"
       height="240"
       aria-hidden="true"
-      on.mount={paint(element, find.cord, strand.earphone)}
+      on.mount={paint(element, cord, strand.earphone)}
     ></canvas>
     <span class="tag">
-      {label} if find.times > 1 { " ×{find.times}" }
+      {label} if times > 1 { " ×{times}" }
     </span>
   </button>
 }

@@ -83,6 +83,7 @@ test "an overhand and its mirror image keep their own polynomials, however they'
   pull(tab)
   expect tab.texts(css("#determinant, #matches h2, #matches .exhibit"))
     == ["3", "Possible match", "Overhand 3₁"]
+  expect tab.texts(css("#tally")) == ["1 of 18 knots matched in 1 pull"]
   expect polynomial(tab) == ["−t⁻⁴ + t⁻³ + t⁻¹"]
   tease(tab)
   expect polynomial(tab) == ["−t⁻⁴ + t⁻³ + t⁻¹"]
@@ -103,7 +104,7 @@ test "a cord with all its names ruled out is truly knotted, even at determinant 
   set_time_limit(3m)
   tab = open_page()
   hang(tab, [samples.torus(3, 5)])
-  tab.click(css("#number-1 .exhibit:has(.tag)"))
+  tab.click("Examine your unnamed cable with determinant 1")
   expect_verdict(tab, [
     "An unnamed tangle",
     "No knot 0₁ Ruled out",
@@ -116,7 +117,7 @@ test "a cord of 61 crossings keeps all its names, even once some curls have fall
   set_time_limit(10m)
   tab = open_page()
   hang(tab, [samples.with_curls(specimens.tie(:reef), 55)])
-  tab.click(css("#number-9 .exhibit:has(.tag)"))
+  tab.click("Examine your unchecked cable with determinant 9")
   expect tab.texts(css("#crossing-count")) == ["61 crossings"]
   tab.click("Yank it")
   expect becomes_true(5s, () => tab.count(css(".passes li")) <= 120)
@@ -135,7 +136,7 @@ test "an unchecked cord with determinant 1 isn't called knotted" {
   set_time_limit(5m)
   tab = open_page()
   hang(tab, [samples.with_curls(specimens.tie(:unknot), 61)])
-  tab.click(css("#number-1 .exhibit:has(.tag)"))
+  tab.click("Examine your unchecked cable with determinant 1")
   expect_verdict(tab, [
     "Possible match",
     "No knot 0₁",
@@ -175,7 +176,7 @@ test "the words around the verdict promise no more than it does" {
     "Shake an earphone cable, pull its ends apart, and see what it seems to have tied.",
     "What might it be?",
     "Show the working",
-    "Every knot of up to seven crossings, in rope, under its determinant. Your cable hangs beside its possible matches. Choose any to examine it.",
+    "Every knot of up to seven crossings, in rope, under its determinant. Your cable hangs under its possible match. Choose any to examine it.",
   ]
 }
 

@@ -1,9 +1,9 @@
-// The results that hang on the board. Each determinant has one peg, which holds its latest cord.
+// The results that hang on the board. Each peg has one entry, which holds its latest cord.
 import big { Integer }
 import json { Json }
 import ./chart { determinant_of }
 import ./cord { Cord, has_clear_ends }
-import ./display { confirmed }
+import ./display { confirmed, verdict_of }
 import ./space { Point }
 
 pub data Find { determinant: Integer, times: Int, beads: List<Point> }
@@ -40,10 +40,20 @@ pub fn Collection.hang(edit self, cord: Cord) {
   claim every i, find in old @finds { find.determinant == number or @finds[i] == find }
 
   determinant = determinant_of(cord)
-  if @finds.find_where(it => it.determinant == determinant) is some(peg) {
-    times = if confirmed(@finds[peg]) is some(hung) { hung.times + 1 } else { 1 }
-    @finds[peg] = Find { determinant, times, beads: cord.beads }
-  } else {
-    @finds.push(Find { determinant, times: 1, beads: cord.beads })
+  verdict = verdict_of(cord, determinant)
+  var unshown: Int? = none
+  for i in 0..@finds.size {
+    if @finds[i].determinant != determinant { continue }
+    if confirmed(@finds[i]) is some(hung) {
+      if hung.verdict != verdict { continue }
+      @finds[i] = Find { determinant, times: hung.times + 1, beads: cord.beads }
+      return
+    }
+
+    if unshown is none { unshown = i }
   }
+
+  // A peg's first cord takes the place of one that wrongly claims its number.
+  first = Find { determinant, times: 1, beads: cord.beads }
+  if unshown is some(at) { @finds[at] = first } else { @finds.push(first) }
 }

@@ -1,10 +1,11 @@
 // What the board shows of a collection. Anything may have written to the browser's storage, so each
-// cord's number is worked out again, and a cord that doesn't bear out its label is left off.
+// cord's number is worked out again, and a cord that doesn't bear out its label is left off. Its
+// peg isn't saved at all, but comes from its shape.
 import big { Integer }
-import ./chart { determinant_of }
+import ./chart { determinant_of, polynomial_of }
 import ./collection { Collection, Find }
 import ./cord { Cord }
-import ./knots { Knot }
+import ./knots { Knot, Verdict }
 
 // Nobody could pull this often, and the limit keeps the tally from overflowing.
 const most_ties = 1_000_000_000
@@ -14,9 +15,24 @@ pub type TieCount = Int where 1 <= it <= most_ties
 pub type HungCord {
   pub readonly cord: Cord,
   pub readonly determinant: Integer,
+  pub readonly verdict: Verdict,
   pub readonly times: TieCount,
 }
   claim @cord.is_held and @determinant == determinant_of(@cord)
+  claim @verdict == knots.verdict_on(determinant_of(@cord), polynomial_of(@cord))
+
+// A number and a verdict pick out one peg.
+pub fn HungCord.is_on(self, determinant: Integer, verdict: Verdict) -> Bool {
+  @determinant == determinant and @verdict == verdict
+}
+
+// This skips the second check when there's no name for it to rule out.
+pub fn verdict_of(cord: Cord, determinant: Integer) -> Verdict {
+  claim result == knots.verdict_on(determinant, polynomial_of(cord))
+
+  if knots.possible_matches(determinant).is_empty() { return :beyond_table }
+  knots.verdict_on(determinant, polynomial_of(cord))
+}
 
 pub fn confirmed(find: Find) -> HungCord? {
   claim if result is some(hung) {
@@ -40,7 +56,13 @@ pub fn confirmed(find: Find) -> HungCord? {
   if not cord.is_held or determinant_of(cord) != find.determinant { return none }
 
   // A count that can't be right is no reason to lose a good cord.
-  HungCord { cord, determinant: find.determinant, times: find.times.clamp(1, most_ties) }
+  times = find.times.clamp(1, most_ties)
+  HungCord {
+    verdict: verdict_of(cord, find.determinant),
+    cord,
+    determinant: find.determinant,
+    times,
+  }
 }
 
 pub data Display { finds: List<HungCord> }
@@ -51,8 +73,10 @@ pub fn Display.new(saved: Collection) -> Display {
   Display { finds: saved.finds.filter_map(confirmed) }
 }
 
+pub data Peg { key verdict: Verdict, find: HungCord?, times: Int }
+
 // One number's part of the board.
-pub data Panel { key number: Int, matches: List<Knot>, find: HungCord? }
+pub data Panel { key number: Int, pegs: List<Peg> }
 
 const table_numbers: List<Int> = Set.of(Knot.all.map(knot => knot.determinant)).keys().sorted()
 
@@ -65,37 +89,50 @@ pub fn Display.panels(self) -> List<Panel> {
   claim every i in 1..result.size { result[i - 1].number < result[i].number }
   claim every panel in result {
     every knot: Knot {
-      panel.matches.has(knot) == (knot.determinant == panel.number)
+      (any peg in panel.pegs { peg.verdict == :possible(knot) })
+        == (knot.determinant == panel.number)
     }
   }
 
-  // A cord hangs beside all the knots that share the number of its own beads, and no others.
+  // A cord only hangs under the number of its own beads, on the peg that the logbook gives them.
   claim every panel in result {
-    if panel.find is some(find) {
-      every knot: Knot {
-        panel.matches.has(knot) == (knot.determinant == determinant_of(find.cord).value())
+    every peg in panel.pegs {
+      if peg.find is some(find) {
+        determinant_of(find.cord).value() == panel.number
+          and knots.verdict_on(determinant_of(find.cord), polynomial_of(find.cord)) == peg.verdict
       }
     }
   }
 
-  // A peg is only empty if no cord has its number.
+  // A peg is only empty if no cord has earned it.
   claim every panel in result {
-    (panel.find is none) == every find in @finds { find.determinant.value() != panel.number }
+    every peg in panel.pegs {
+      (peg.find is none) == every find in @finds {
+        find.determinant.value() != panel.number or find.verdict != peg.verdict
+      }
+    }
   }
 
   table_numbers.map(number => @panel(number))
 }
 
 fn Display.panel(self, number: Int) -> Panel {
-  // A cord hangs beside all the knots that share its number, and no others.
-  claim if result.find is some(find) {
-    every knot: Knot {
-      result.matches.has(knot) == (knot.determinant == find.determinant.value())
-    }
-  }
+  determinant = Integer.from_int(number)
+  own = knots.possible_matches(determinant).map(knot => @peg(determinant, :possible(knot)))
+  others = [@peg(determinant, :all_ruled_out), @peg(determinant, :not_checked)]
+  Panel { number, pegs: own + others.filter(peg => peg.find is not none) }
+}
 
-  find = copy @finds.first_where(it => it.determinant.to_int() == number)
-  Panel { number, matches: knots.possible_matches(Integer.from_int(number)), find }
+// An older page that's still open can save a second cord for a peg. It writes over the first of its
+// number, so the first is the latest, and the peg has both counts.
+fn Display.peg(self, determinant: Integer, verdict: Verdict) -> Peg {
+  find = copy @finds.first_where(it => it.is_on(determinant, verdict))
+  times = @finds.sum(it => if it.is_on(determinant, verdict) { it.times } else { 0 })
+  Peg { verdict, find, times }
+}
+
+pub fn Display.knots_matched(self) -> Int {
+  Knot.all.count(knot => @finds.any(it => it.verdict == :possible(knot)))
 }
 
 pub fn Display.unnamed(self) -> List<HungCord> {

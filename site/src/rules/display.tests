@@ -18,5 +18,5 @@ test "a saved cord that doesn't bear out its number is left off, and the others 
   )
   board = Display(Collection { finds: [wrong, find_of(3, overhand)] })
   expect board.finds.map(it => it.cord.beads) == [overhand]
-  expect board.panels()[1].find?.cord.beads == overhand and board.unnamed().is_empty()
+  expect board.panels()[1].pegs[0].find?.cord.beads == overhand and board.unnamed().is_empty()
 }
