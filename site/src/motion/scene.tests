@@ -142,6 +142,7 @@ test "a shaken tangle keeps one number from when it's held, to the board and bac
   examined.play.wiggle()
   examined.run(60)
   expect chart.determinant_of(examined.cable.cord) == shown[0].determinant
+  expect chart.polynomial_of(examined.cable.cord) == chart.polynomial_of(scene.cable.cord)
 }
 
 test "a cord that's woven round and round a small circle can still be pulled taut" {
@@ -155,7 +156,13 @@ test "a cord that's woven round and round a small circle can still be pulled tau
   }
 
   scene.release()
-  expect scene.pulled() != "1"
+  number = scene.pulled()
+  expect number != "1"
+
+  found = chart.polynomial_of(scene.cable.cord) else panic("it has over 60 crossings")
+  var at_minus_one = 0
+  for coefficient in found.coefficients { at_minus_one = coefficient - at_minus_one }
+  expect found.coefficients.sum() == 1 and "{at_minus_one.abs()}" == number
 }
 
 // Threads an end at random through one small patch, which makes a far denser tangle than a shake.
