@@ -41,8 +41,9 @@ footer { display: flex; flex-wrap: wrap; justify-content: space-between; align-i
 .vacant { display: grid; place-content: center; justify-items: center; gap: 0.6rem; width: 9.5rem; max-width: 100%; min-height: 6.5rem; padding: 0 0.25rem; color: #9db3a8; font-size: 0.9rem; text-align: center }
 .vacant::before { content: ""; width: 11px; height: 11px; border-radius: 50%; background: radial-gradient(circle at 35% 30%, #f9e3a1, #96701f); box-shadow: 1px 3px 3px #0009 }
 
-/* Three knots fit across a phone. */
+/* Three knots fit across a phone. The other pegs have longer labels. */
 @media (max-width: 40rem) {
-  .peg { flex: auto; width: 5.75rem; max-width: 9.5rem }
+  .peg { flex: auto; width: 8.5rem; max-width: 9.5rem }
+  .paired { width: 5.75rem }
   .peg .vacant { min-height: 4.5rem }
 }

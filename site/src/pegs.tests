@@ -136,9 +136,11 @@ test "on a phone, no label touches another or its panel's edge, and a long polyn
 
   fill_panel_nine(tab)
   hang(tab, [plaited([[3, 2, 2], [3, 1, 3], [4, 2], [2, 1, 1, 2]])])
+  hang(tab, [samples.torus(3, 5)])
   tab.click(css("#unnamed .exhibit"))
   tab.click("Show the working")
   expect_clear_labels(tab)
+  expect tab.bounding_boxes(css(".peg .tag")).all(it => it.height < 30.0)
   expect tab.bounding_box(css("#polynomial")).height > 60.0
   expect not tab.overflows_horizontally(css(".logbook, #polynomial"))
 
