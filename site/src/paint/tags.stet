@@ -1,5 +1,7 @@
 // Numbers the crossings in the picture, and letters the arcs, to match the logbook.
 import browser
+import math { tau }
+import vectors { vec3 }
 import ../rules/crossings { Sighting }
 import ../rules/space { Vector }
 import ./arcs { Arc }
@@ -7,23 +9,35 @@ import ./camera { Camera }
 import ./props
 import ./strand { Pen }
 
+const picked_scale = 1.5
+
 data Tag { crossing: Int, target: Vector, place: Vector }
 
 pub fn paint(pen: Pen, places: [Vector], sightings: [Sighting], lens: Camera, picked: Int?) {
   radius = set_font(pen, lens)
-  for tag in lay_out(places, sightings, lens, radius) {
-    is_picked = picked == tag.crossing
-    color = if is_picked { "#ff8a70" } else { "#f0c568" }
+  tags = lay_out(places, sightings, lens, radius)
+
+  // The lines go first, so that none is drawn across a number.
+  for tag in tags {
     pen.begin_path()
     pen.move_to(tag.place.x, tag.place.y)
     pen.line_to(tag.target.x, tag.target.y)
-    pen.stroke_style = color
-    pen.line_width = if is_picked { 3.0 } else { 1.5 }
+    pen.stroke_style = color(picked == tag.crossing)
+    pen.line_width = if picked == tag.crossing { 3.0 } else { 1.5 }
     pen.stroke()
-    props.disc(pen, tag.place.x, tag.place.y, if is_picked { radius * 1.5 } else { radius }, color)
+  }
+
+  for tag in tags {
+    is_picked = picked == tag.crossing
+    size = if is_picked { radius * picked_scale } else { radius }
+    props.disc(pen, tag.place.x, tag.place.y, size, color(is_picked))
     pen.fill_style = "#2b2519"
     pen.fill_text("{tag.crossing}", tag.place.x, tag.place.y + 0.5)
   }
+}
+
+fn color(is_picked: Bool) -> Str {
+  if is_picked { "#ff8a70" } else { "#f0c568" }
 }
 
 pub fn paint_letters(pen: Pen, places: [Vector], dyed: [Arc], lens: Camera) {
@@ -36,16 +50,19 @@ pub fn paint_letters(pen: Pen, places: [Vector], dyed: [Arc], lens: Camera) {
   }
 }
 
+fn radius_for(lens: Camera) -> F64 { (5.0 + 3.0 * lens.zoom()).clamp(7.0, 12.0) }
+
 // Returns the radius of a tag that the lettering fits in.
 fn set_font(pen: Pen, lens: Camera) -> F64 {
-  radius = (5.0 + 3.0 * lens.zoom()).clamp(7.0, 12.0)
+  radius = radius_for(lens)
   pen.font = "bold {radius * 1.2}px system-ui, sans-serif"
   pen.text_align = :center
   pen.text_baseline = :middle
   radius
 }
 
-// Each tag goes in one of the four angles at its crossing: a wide one, unless that's taken.
+// Each tag goes in one of the four angles at its crossing: a wide one, unless that's taken. If all
+// four are, it goes in the nearest place that isn't.
 fn lay_out(places: [Vector], sightings: [Sighting], lens: Camera, radius: F64) -> List<Tag> {
   var tags = List<Tag>()
   for over in sightings.filter(it => it.pass.is_over) {
@@ -58,10 +75,43 @@ fn lay_out(places: [Vector], sightings: [Sighting], lens: Camera, radius: F64) -
     center = lens.to_screen(space.flat(over.place))
     distance = 8.0 * lens.zoom() + radius + 4.0
     choices = [wide, -wide, narrow, -narrow].map(it => center + it.normalize_or_zero() * distance)
-    place = choices.first_where(it => tags.all(tag => (tag.place - it).length() > 2.0 * radius))
-      else choices[0]
-    tags.push(Tag { crossing, target: center.mix(place, 0.3), place })
+    place = choices.first_where(it => is_free(it, tags, radius))
+      else free_place_around(center, distance, tags, lens, radius)
+    target = center + space.limited(place - center, 0.3 * distance)
+    tags.push(Tag { crossing, target, place })
   }
 
   tags
 }
+
+// There's room for either tag to be picked, so that picking one moves nothing.
+fn are_too_close(a: Vector, b: Vector, radius: F64) -> Bool {
+  (a - b).length() <= (1.0 + picked_scale) * radius
+}
+
+fn is_free(place: Vector, tags: [Tag], radius: F64) -> Bool {
+  not tags.any(tag => are_too_close(tag.place, place, radius))
+}
+
+// Searches wider and wider rings. In each, it takes the free place that's nearest the canvas's
+// middle, to keep the tag in view.
+fn free_place_around(
+  center: Vector,
+  nearest: F64,
+  tags: [Tag],
+  lens: Camera,
+  radius: F64,
+) -> Vector {
+  middle = vec3(lens.width, lens.height, 0) / 2.0
+  var distance = nearest
+  loop {
+    ring = compass.map(it => center + it * distance).filter(it => is_free(it, tags, radius))
+    if ring.min_by(it => space.flat(it - middle).length()) is some(place) { return place }
+    distance += radius
+  }
+}
+
+const compass: List<Vector> = List.filled_by(16, i => {
+  angle = F64(i) / 16.0 * tau
+  vec3(angle.cos(), angle.sin(), 0)
+})
