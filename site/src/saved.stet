@@ -4,10 +4,19 @@ import storage
 import ./motion/scene { Snapshot }
 import ./rules/collection { Collection }
 import ./rules/cord { Cord }
-import ./rules/display { Display }
+import ./rules/display { Display, HungCord }
 
 live slot = storage.slot("board", Collection {}, from_text: collection.salvage)
-pub live board = Display(@slot.value)
+pub live board = Display(@slot.value, known: @checked)
+
+// Without these, every pull would freeze the page while the whole board was checked again.
+var checked: List<HungCord> = []
+
+task remember_checks {
+  restart on @board
+
+  @checked = @board.finds
+}
 
 pub fn hang(cord: Cord) { keeping_unread(() => @slot.change(it => it.hang(cord))) }
 pub fn clear() { keeping_unread(() => @slot.set(Collection {})) }

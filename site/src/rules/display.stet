@@ -19,6 +19,7 @@ pub type HungCord {
   pub readonly times: TieCount,
 }
   claim @cord.is_held and @determinant == determinant_of(@cord)
+  claim Cord.through(@cord.beads) is not none
   claim @verdict == knots.verdict_on(determinant_of(@cord), polynomial_of(@cord))
 
 // A number and a verdict pick out one peg.
@@ -67,10 +68,19 @@ pub fn confirmed(find: Find) -> HungCord? {
 
 pub data Display { finds: List<HungCord> }
 
-pub fn Display.new(saved: Collection) -> Display {
+// The checks take a while, so they aren't made again on a cord that's already `known`.
+pub fn Display.new(saved: Collection, known: [HungCord] = []) -> Display {
   claim result.finds == saved.finds.filter_map(confirmed)
 
-  Display { finds: saved.finds.filter_map(confirmed) }
+  Display { finds: saved.finds.filter_map(find => recalled(find, known)) }
+}
+
+fn recalled(find: Find, known: [HungCord]) -> HungCord? {
+  claim result == confirmed(find)
+
+  same = known.first_where(it => it.determinant == find.determinant and it.cord.beads == find.beads)
+    else return confirmed(find)
+  HungCord { ..same, times: find.times.clamp(1, most_ties) }
 }
 
 pub data Peg { key verdict: Verdict, find: HungCord?, times: Int }

@@ -20,3 +20,14 @@ test "a saved cord that doesn't bear out its number is left off, and the others 
   expect board.finds.map(it => it.cord.beads) == [overhand]
   expect board.panels()[1].pegs[0].find?.cord.beads == overhand and board.unnamed().is_empty()
 }
+
+test "a cord that's already known lends nothing to another entry" {
+  (reef, granny) = (specimens.tie(:reef).beads, specimens.tie(:granny).beads)
+  known = Display(Collection { finds: [find_of(9, reef)] }).finds
+  saved = Collection {
+    finds: [find_of(9, granny), find_of(3, reef), Find { ..find_of(9, reef), times: 4 }],
+  }
+
+  expect Display(saved, known: known).finds.map(it => (it.verdict, it.times))
+    == [(Verdict.possible(:granny), 1), (Verdict.possible(:reef), 4)]
+}
