@@ -18,8 +18,8 @@ pub var lists_seen = Survey()
 pub var route = Route.weave
 pub var shows_working = false
 
-// The second check is made once, as the cord comes taut or as it was saved. This is none until then,
-// and stays none if the cord was too tangled.
+// The second check is made once, as the cord comes taut or as it was saved. This is none until
+// then, and stays none if the cord was too tangled.
 pub var jones: Polynomial? = none
 
 // While something from the board is on the bench, the person's own cord waits here.
@@ -47,6 +47,11 @@ tested claim if @phase == :taut {
   @determinant == chart.determinant_of(@current.cable.cord)
 } else {
   @determinant is none
+}
+
+// The polynomial that was found is still the cord's own, however that has moved since.
+tested claim if @jones is some(found) {
+  @phase == :taut and (chart.polynomial_of(@current.cable.cord) else found) == found
 }
 
 fn new_seed() -> Int { Random.below(1_000_000_000) }

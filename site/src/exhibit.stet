@@ -11,7 +11,9 @@ pub view Specimen(knot: Knot, is_ruled_out: Bool = false) {
   <button
     class="exhibit plain"
     class.dimmed={is_ruled_out}
-    aria-label={if is_ruled_out { "Examine {knot.title}, ruled out" } else { "Examine {knot.title}" }}
+    aria-label={
+      if is_ruled_out { "Examine {knot.title}, ruled out" } else { "Examine {knot.title}" }
+    }
     on.click={bench.borrow(knot.title, specimens.tie(knot))}
   >
     <canvas

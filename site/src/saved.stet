@@ -4,18 +4,18 @@ import storage
 import ./motion/scene { Snapshot }
 import ./rules/collection { Collection }
 import ./rules/cord { Cord }
-import ./rules/display { Display, HungCord }
+import ./rules/display { Checked, Display }
 
 live slot = storage.slot("board", Collection {}, from_text: collection.salvage)
 pub live board = Display(@slot.value, known: @checked)
 
 // Without these, every pull would freeze the page while the whole board was checked again.
-var checked: List<HungCord> = []
+var checked: List<Checked> = []
 
 task remember_checks {
   restart on @board
 
-  @checked = @board.finds
+  @checked = @board.checked
 }
 
 pub fn hang(cord: Cord) { keeping_unread(() => @slot.change(it => it.hang(cord))) }

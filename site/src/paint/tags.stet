@@ -64,8 +64,16 @@ fn set_font(pen: Pen, lens: Camera) -> F64 {
 // Each tag goes in one of the four angles at its crossing: a wide one, unless that's taken. If all
 // four are, it goes in the nearest place that isn't.
 fn lay_out(places: [Vector], sightings: [Sighting], lens: Camera, radius: F64) -> List<Tag> {
+  claim every i, tag in result {
+    every j in 0..i { not are_too_close(result[j].place, tag.place, radius) }
+  }
+
   var tags = List<Tag>()
   for over in sightings.filter(it => it.pass.is_over) {
+    invariant every i, tag in tags {
+      every j in 0..i { not are_too_close(tags[j].place, tag.place, radius) }
+    }
+
     crossing = over.pass.crossing
     under = sightings.first_where(it => it.pass.crossing == crossing and not it.pass.is_over)
       else panic("every crossing has two passes")
@@ -102,6 +110,8 @@ fn free_place_around(
   lens: Camera,
   radius: F64,
 ) -> Vector {
+  claim is_free(result, tags, radius)
+
   middle = vec3(lens.width, lens.height, 0) / 2.0
   var distance = nearest
   loop {

@@ -64,8 +64,23 @@ pub fn record(cord: Cord) -> List<Sighting> {
   sightings
 }
 
+spec fn is_plus(cord: Cord, links: Overlap) -> Bool {
+  (beads, upper, lower) = (cord.beads, links.upper, links.lower)
+  is_crossing(cord, links)
+    and sight.goes_leftward(beads[upper], beads[upper + 1], beads[lower], beads[lower + 1])
+}
+
 // Gives the hand of each crossing that was recorded, in the order of their numbers.
 pub fn hands(cord: Cord, sightings: [Sighting]) -> List<Hand> {
+  claim result.size == sightings.size / 2
+  claim if identical(sightings, record(cord)) {
+    every i, hand in result {
+      every it in sightings {
+        it.pass.crossing != i + 1 or (hand == :plus) == is_plus(cord, it.links)
+      }
+    }
+  }
+
   List.filled_by(sightings.size / 2, i => {
     sighting =
       sightings.first_where(it => it.pass.crossing == i + 1) else panic("every crossing is listed")
@@ -75,8 +90,8 @@ pub fn hands(cord: Cord, sightings: [Sighting]) -> List<Hand> {
 
 fn hand_of(cord: Cord, links: Overlap) -> Hand {
   (beads, upper, lower) = (cord.beads, links.upper, links.lower)
-  is_plus = sight.passes_leftward(beads[upper], beads[upper + 1], beads[lower], beads[lower + 1])
-  if is_plus { :plus } else { :minus }
+  leftward = sight.passes_leftward(beads[upper], beads[upper + 1], beads[lower], beads[lower + 1])
+  if leftward { :plus } else { :minus }
 }
 
 // A pass that has no number yet.

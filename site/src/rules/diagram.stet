@@ -10,11 +10,11 @@ import ./matrix
 // One of the two times that the cord goes through a crossing. Crossings are numbered from 1.
 pub data Pass { crossing: Int, is_over: Bool }
 
-// With both strands followed toward the earbud, a crossing is + if the lower passes from the upper's
-// right to its left.
+// With both strands followed toward the earbud, a crossing is + if the lower passes from the
+// upper's right to its left.
 pub table Hand | sign: Int | symbol: Str {
-  plus | 1 | "+"
-  minus | -1 | "−"
+  plus         | 1         | "+"
+  minus        | -1        | "−"
 }
 
 // Each crossing is listed once over and once under, which leaves no room for anything else.

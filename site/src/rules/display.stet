@@ -8,7 +8,7 @@ import ./cord { Cord }
 import ./knots { Knot, Verdict }
 
 // Nobody could pull this often, and the limit keeps the tally from overflowing.
-const most_ties = 1_000_000_000
+pub const most_ties = 1_000_000_000
 
 pub type TieCount = Int where 1 <= it <= most_ties
 
@@ -19,12 +19,14 @@ pub type HungCord {
   pub readonly times: TieCount,
 }
   claim @cord.is_held and @determinant == determinant_of(@cord)
-  claim Cord.through(@cord.beads) is not none
   claim @verdict == knots.verdict_on(determinant_of(@cord), polynomial_of(@cord))
+  // Its peg is on its own number's panel, if there is one.
+  claim if @verdict is :possible(knot) { knot.determinant == @determinant.value() }
+  claim (@verdict == :beyond_table) == every knot: Knot { knot.determinant != @determinant.value() }
 
 // A number and a verdict pick out one peg.
-pub fn HungCord.is_on(self, determinant: Integer, verdict: Verdict) -> Bool {
-  @determinant == determinant and @verdict == verdict
+pub spec fn HungCord.is_on(self, number: Int, verdict: Verdict) -> Bool {
+  @determinant.value() == number and @verdict == verdict
 }
 
 // This skips the second check when there's no name for it to rule out.
@@ -66,21 +68,26 @@ pub fn confirmed(find: Find) -> HungCord? {
   }
 }
 
-pub data Display { finds: List<HungCord> }
+// A saved entry, and what checking it gave.
+pub type Checked { find: Find, hung: HungCord? }
+  claim @hung == confirmed(@find)
 
-// The checks take a while, so they aren't made again on a cord that's already `known`.
-pub fn Display.new(saved: Collection, known: [HungCord] = []) -> Display {
+pub data Display { finds: List<HungCord>, checked: List<Checked> }
+
+// The checks take a while, so they aren't made again on an entry that's as it was in `known`.
+pub fn Display.new(saved: Collection, known: [Checked] = []) -> Display {
   claim result.finds == saved.finds.filter_map(confirmed)
 
-  Display { finds: saved.finds.filter_map(find => recalled(find, known)) }
+  checked = List.filled_by(saved.finds.size, i => check(saved.finds[i], known.get(i)))
+  prove checked.map(it => it.find) == saved.finds
+  Display { finds: checked.filter_map(it => it.hung), checked }
 }
 
-fn recalled(find: Find, known: [HungCord]) -> HungCord? {
-  claim result == confirmed(find)
+fn check(find: Find, earlier: read Checked?) -> Checked {
+  claim result.find == find
 
-  same = known.first_where(it => it.determinant == find.determinant and it.cord.beads == find.beads)
-    else return confirmed(find)
-  HungCord { ..same, times: find.times.clamp(1, most_ties) }
+  if earlier is some(same) and same.find == find { return same }
+  Checked { find, hung: confirmed(find) }
 }
 
 pub data Peg { key verdict: Verdict, find: HungCord?, times: Int }
@@ -114,12 +121,19 @@ pub fn Display.panels(self) -> List<Panel> {
     }
   }
 
-  // A peg is only empty if no cord has earned it.
+  // A peg is only empty if no cord has earned it, and then it only shows if it's a knot's own.
   claim every panel in result {
     every peg in panel.pegs {
-      (peg.find is none) == every find in @finds {
-        find.determinant.value() != panel.number or find.verdict != peg.verdict
-      }
+      (peg.find is none) == (every find in @finds { not find.is_on(panel.number, peg.verdict) })
+        and (peg.find is not none or peg.verdict is :possible(_))
+    }
+  }
+
+  // No cord with a panel's number lacks a peg there.
+  claim every panel in result {
+    every find in @finds {
+      find.determinant.value() != panel.number
+        or any peg in panel.pegs { peg.verdict == find.verdict }
     }
   }
 
@@ -127,18 +141,44 @@ pub fn Display.panels(self) -> List<Panel> {
 }
 
 fn Display.panel(self, number: Int) -> Panel {
-  determinant = Integer.from_int(number)
-  own = knots.possible_matches(determinant).map(knot => @peg(determinant, :possible(knot)))
-  others = [@peg(determinant, :all_ruled_out), @peg(determinant, :not_checked)]
-  Panel { number, pegs: own + others.filter(peg => peg.find is not none) }
+  claim result.number == number
+  claim every peg in result.pegs {
+    @fills(peg, number) and (peg.find is not none or peg.verdict is :possible(_))
+  }
+
+  claim every knot: Knot {
+    (any peg in result.pegs { peg.verdict == :possible(knot) }) == (knot.determinant == number)
+  }
+
+  claim every find in @finds {
+    if find.determinant.value() == number and find.verdict != :beyond_table {
+      any peg in result.pegs { peg.verdict == find.verdict }
+    }
+  }
+
+  own = knots.possible_matches(Integer.from_int(number)).map(knot => @peg(number, :possible(knot)))
+  others = [@peg(number, :all_ruled_out), @peg(number, :not_checked)]
+  pegs = own + others.filter(peg => peg.find is not none)
+  prove every knot: Knot {
+    knot.determinant != number or any peg in pegs { peg.verdict == :possible(knot) }
+  }
+
+  prove every other in others { other.find is none or pegs.has(other) }
+  Panel { number, pegs }
+}
+
+spec fn Display.fills(self, peg: Peg, number: Int) -> Bool {
+  (peg.find is none) == (every find in @finds { not find.is_on(number, peg.verdict) })
+    and if peg.find is some(find) { find.is_on(number, peg.verdict) }
 }
 
 // An older page that's still open can save a second cord for a peg. It writes over the first of its
 // number, so the first is the latest, and the peg has both counts.
-fn Display.peg(self, determinant: Integer, verdict: Verdict) -> Peg {
-  find = copy @finds.first_where(it => it.is_on(determinant, verdict))
-  times = @finds.sum(it => if it.is_on(determinant, verdict) { it.times } else { 0 })
-  Peg { verdict, find, times }
+fn Display.peg(self, number: Int, verdict: Verdict) -> Peg {
+  claim result.verdict == verdict and @fills(result, number)
+
+  earned = @finds.filter(it => it.determinant.to_int() == number and it.verdict == verdict)
+  Peg { verdict, find: copy earned.first(), times: earned.sum(it => it.times) }
 }
 
 pub fn Display.knots_matched(self) -> Int {

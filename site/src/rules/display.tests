@@ -23,11 +23,16 @@ test "a saved cord that doesn't bear out its number is left off, and the others 
 
 test "a cord that's already known lends nothing to another entry" {
   (reef, granny) = (specimens.tie(:reef).beads, specimens.tie(:granny).beads)
-  known = Display(Collection { finds: [find_of(9, reef)] }).finds
+  known = Display(Collection { finds: List.filled(4, find_of(9, reef)) }).checked
   saved = Collection {
-    finds: [find_of(9, granny), find_of(3, reef), Find { ..find_of(9, reef), times: 4 }],
+    finds: [
+      find_of(9, granny),
+      find_of(3, reef),
+      Find { ..find_of(9, reef), times: 4 },
+      find_of(9, reef),
+    ],
   }
 
   expect Display(saved, known: known).finds.map(it => (it.verdict, it.times))
-    == [(Verdict.possible(:granny), 1), (Verdict.possible(:reef), 4)]
+    == [(Verdict.possible(:granny), 1), (Verdict.possible(:reef), 4), (Verdict.possible(:reef), 1)]
 }

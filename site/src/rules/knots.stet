@@ -61,6 +61,9 @@ pub fn possible_matches(determinant: Integer) -> List<Knot> {
 
 // `found` is a cord's polynomial, or none if it wasn't checked.
 pub fn is_ruled_out(knot: Knot, found: Polynomial?) -> Bool {
+  claim result
+    == not (found is none or found == jones_of(knot) or found == jones_of(knot).mirrored())
+
   found is some(own) and own != jones_of(knot) and own != jones_of(knot).mirrored()
 }
 
@@ -68,6 +71,19 @@ pub fn is_ruled_out(knot: Knot, found: Polynomial?) -> Bool {
 pub type Verdict = possible(Knot) | all_ruled_out | not_checked | beyond_table
 
 pub fn verdict_on(determinant: Integer, found: Polynomial?) -> Verdict {
+  spec is_in_table = any knot: Knot { knot.determinant == determinant.value() }
+  claim (result == :beyond_table) == not is_in_table
+  claim (result == :not_checked) == (is_in_table and found is none)
+
+  // A cord that passes both of a knot's checks is never given another name, or left without one.
+  // Nor is there a name for one that doesn't.
+  claim every knot: Knot {
+    (result == :possible(knot))
+      == (knot.determinant == determinant.value()
+        and found is not none
+        and not is_ruled_out(knot, found))
+  }
+
   matches = possible_matches(determinant)
   if matches.is_empty() { return :beyond_table }
   if found is none { return :not_checked }

@@ -3,8 +3,14 @@
 // The coefficients go up from the lowest power.
 pub data Polynomial { lowest: Int, coefficients: List<Int> }
 
+spec fn Polynomial.coefficient(self, power: Int) -> Int {
+  if 0 <= power - @lowest < @coefficients.size { @coefficients[power - @lowest] } else { 0 }
+}
+
 // A knot's mirror image has its polynomial with the sign of each power changed.
 pub fn Polynomial.mirrored(self) -> Polynomial {
+  claim every power: Int { result.coefficient(power) == @coefficient(-power) }
+
   Polynomial { lowest: 1 - @lowest - @coefficients.size, coefficients: @coefficients.reversed() }
 }
 

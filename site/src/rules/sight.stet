@@ -60,8 +60,22 @@ pub fn cut(a: Point, b: Point, c: Point, d: Point) -> Cut? {
   Cut { is_over, before: before.abs(), after: after.abs() }
 }
 
+// On the screen, c is to the right of the way from a to b, and d is to its left.
+pub spec fn goes_leftward(a: Point, b: Point, c: Point, d: Point) -> Bool {
+  opaque
+
+  seen(a, b, c) > 0 and seen(a, b, d) < 0
+}
+
 // Whether the link cd, which the link ab hides, passes from ab's right to its left.
 pub fn passes_leftward(a: Point, b: Point, c: Point, d: Point) -> Bool {
+  claim if hides(a, b, c, d) {
+    result == goes_leftward(a, b, c, d) and result != goes_leftward(a, b, d, c)
+  }
+
+  proof one_way(a, b, c, d)
+  proof first_term_decides(a, b, c)
+  proof first_term_decides(a, b, d)
   area(a, b, c).sign() > area(a, b, d).sign()
 }
 
