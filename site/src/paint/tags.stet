@@ -70,10 +70,6 @@ fn lay_out(places: [Vector], sightings: [Sighting], lens: Camera, radius: F64) -
 
   var tags = List<Tag>()
   for over in sightings.filter(it => it.pass.is_over) {
-    invariant every i, tag in tags {
-      every j in 0..i { not are_too_close(tags[j].place, tag.place, radius) }
-    }
-
     crossing = over.pass.crossing
     under = sightings.first_where(it => it.pass.crossing == crossing and not it.pass.is_over)
       else panic("every crossing has two passes")

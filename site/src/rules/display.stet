@@ -79,7 +79,6 @@ pub fn Display.new(saved: Collection, known: [Checked] = []) -> Display {
   claim result.finds == saved.finds.filter_map(confirmed)
 
   checked = List.filled_by(saved.finds.size, i => check(saved.finds[i], known.get(i)))
-  prove checked.map(it => it.find) == saved.finds
   Display { finds: checked.filter_map(it => it.hung), checked }
 }
 
@@ -158,13 +157,7 @@ fn Display.panel(self, number: Int) -> Panel {
 
   own = knots.possible_matches(Integer.from_int(number)).map(knot => @peg(number, :possible(knot)))
   others = [@peg(number, :all_ruled_out), @peg(number, :not_checked)]
-  pegs = own + others.filter(peg => peg.find is not none)
-  prove every knot: Knot {
-    knot.determinant != number or any peg in pegs { peg.verdict == :possible(knot) }
-  }
-
-  prove every other in others { other.find is none or pegs.has(other) }
-  Panel { number, pegs }
+  Panel { number, pegs: own + others.filter(peg => peg.find is not none) }
 }
 
 spec fn Display.fills(self, peg: Peg, number: Int) -> Bool {

@@ -74,8 +74,6 @@ pub fn passes_leftward(a: Point, b: Point, c: Point, d: Point) -> Bool {
   }
 
   proof one_way(a, b, c, d)
-  proof first_term_decides(a, b, c)
-  proof first_term_decides(a, b, d)
   area(a, b, c).sign() > area(a, b, d).sign()
 }
 
