@@ -1,3 +1,4 @@
+import ../motion/specimens
 import ./chart { determinant_of, polynomial_of }
 import ./cord { Cord }
 import ./crossings
@@ -45,9 +46,21 @@ test "a big scribble has one polynomial from every side, which agrees with its d
   expect views.map(it => polynomial_of(it) is none) == views.map(it => crossing_count(it) > 60)
   found = views.filter_map(polynomial_of)
   for polynomial in found {
-    expect polynomial == found[0] and polynomial.coefficients.sum() == 1
-    var at_minus_one = 0
-    for coefficient in polynomial.coefficients { at_minus_one = coefficient - at_minus_one }
-    expect determinant_of(cord).to_int() == at_minus_one.abs()
+    expect polynomial == found[0]
+    expect_agreement(cord, polynomial)
   }
+}
+
+// Any knot's polynomial is 1 at t = 1, and gives its determinant at t = -1.
+fn expect_agreement(cord: Cord, polynomial: Polynomial) {
+  var at_minus_one = 0
+  for coefficient in polynomial.coefficients { at_minus_one = coefficient - at_minus_one }
+  expect polynomial.coefficients.sum() == 1 and determinant_of(cord).to_int() == at_minus_one.abs()
+}
+
+test "a plait of 60 crossings has huge coefficients, and they're exact" {
+  cord = specimens.plaited([[2] + List.filled(56, 1) + [2]])
+  polynomial = polynomial_of(cord) else panic("it has over 60 crossings")
+  expect polynomial.coefficients.size == 61 and polynomial.coefficients.any(it => it > 1 << 36)
+  expect_agreement(cord, polynomial)
 }

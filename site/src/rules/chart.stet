@@ -1,5 +1,6 @@
-// The way from a cord to its number, for both the logbook and the board. It has two stages, so that
-// the logbook needn't repeat the second while the cord moves and its list stays the same.
+// The way from a cord to its number and its polynomial, for both the logbook and the board. The
+// number has two stages, so that the logbook needn't repeat the second while the cord moves and its
+// list stays the same.
 import big { Integer }
 import ./bracket
 import ./cofactors
