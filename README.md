@@ -14,17 +14,20 @@ tried in Chromium.
    end, which goes over, under or by turns, as you choose (keys O, U and W). When the canvas has the
    focus, the arrow keys lead the earbud, or with Shift the plug. Weaving along the dotted line on a
    fresh cord ties an overhand knot.
-2. **Pull the ends apart.** The logbook gives the crossing list, the determinant and the possible
-   matches. *Show the working* colors the cord's arcs, and sets out their matrix. To find a listed
+2. **Pull the ends apart.** The logbook gives the crossing list, the determinant and the knots that
+   share it, and marks those that the second check rules out. *Show the working* colors the cord's
+   arcs, and sets out their matrix, each crossing's hand and the Jones polynomial. To find a listed
    crossing on the canvas, point at it, or Tab to the list and use the left and right arrows.
 3. **Try to change the number.** Wiggle, yank, tug or turn the knot. The determinant is worked out
    again from each new crossing list. On the canvas, the up and down arrows turn it. A strip under
    the close-up shows the whole cable.
-4. **Fill the board.** Your cable hangs beside the knots that share its number. Choose anything on
-   the board to examine it, and your own cord waits until you come back.
+4. **Fill the board.** Your cable hangs on the peg under its possible match. Choose anything on the
+   board to examine it, and your own cord waits until you come back.
 
 A very dense tangle moves slowly. Frames start to drop at about 40 crossings, and by about 70 a
-wiggle runs in slow motion, at under ten frames a second. That was measured with no GPU.
+wiggle runs in slow motion, at under ten frames a second. That was measured with no GPU. The second
+check takes about 60 ms on a densely woven ring of 60 crossings. Loading checks every cord on the
+board, which took up to two seconds with some 60 crossings on each of 40 pegs.
 
 ## Its rules
 
@@ -64,22 +67,50 @@ checks it and holds back what might touch.
 - Only tested: that the number survives wiggling and turning. That's a theorem of knot theory, which
   isn't proved again here.
 
+**The knot that you really tied is never ruled out, in either mirror image.**
+
+- Proved: each crossing's hand follows the rule under *The second check*, in the same tilted view as
+  the list. A cord goes unchecked just when it has more than 60 crossings.
+- Proved: given a number and a polynomial, a knot is the possible match just when the table gives it
+  that number, and that polynomial or its mirror image. So two names are never left. With no
+  polynomial, no name is ruled out.
+- Only tested: that the polynomial is worked out rightly. It's compared with a slow sum over every
+  choice for up to 10 crossings, and with the formula for torus knots for up to 60. Big random
+  tangles have to give the same one from other sides, and to agree with their determinant. It's all
+  in whole numbers.
+- Only tested: that the logbook keeps the polynomial that it found, and prints it rightly. In every
+  page test it's compared with the cord's own each time that the page settles, if both are checked.
+
 **A name is only a possible match, and a tangle with no match stays unnamed.**
 
 - Proved: the matches for a number are just the table's knots that have it, so there are none above
-  twenty-one. Each of the table's numbers has one panel. Hanging a cord saves it under its own
-  number, and leaves the other numbers' cords alone.
+  twenty-one. Each of the table's numbers has one panel, and each knot has a peg there.
 - Checked each time that the board is read from storage: a saved cord is only shown if it's clear of
   itself, its ends can be held and its beads give its number. It's proved that every cord on the
   board passes that check. How often a number was tied can't be checked, but it's brought into the
-  range from one to a billion. That a pull adds one to the tally on show is only tested.
-- Proved of the cords that pass: a panel only holds a cord beside the matches for its own beads, and
-  is only empty if no cord has its number. The unnamed cords are just those with no match.
+  range from one to a billion.
+- Proved of the cords that pass: a peg only holds a cord whose own beads earn it, by the rule that
+  the logbook uses, and is only empty if no cord does. A panel has every peg that's been earned, and
+  no empty one but the knots' own. The Unnamed panel has just the numbers beyond the table.
 - Only tested: that a cord which you hang is still found clear when it's read back, and keeps its
   number when it's taken down and given longer tails.
 - Only tested: the verdict, word for word, and the table itself. That has the 18 knots of up to
   seven crossings, with mirror images counted as one. A test ties each, and gets both the table's
   determinant and the named knot's Jones polynomial from its beads, which tells a Reef from a Granny.
+
+**Hanging a cord never disturbs another peg, and adds just one pull.**
+
+- Proved: the cord is saved under its own number, and every good entry of another peg is left as it
+  was. If the cord reads back and no count has reached a billion, the saved counts of its peg go up
+  by one, and those of every other peg stay the same.
+- Only tested: that the page adds those counts up rightly, on each peg and in the tally, and that
+  the logbook and the board are given the same cord.
+
+**Labels keep clear of each other.**
+
+- Proved: the canvas's numbered tags are placed far enough apart for one of them to be enlarged.
+- Only tested: that their places are in view, and that no label on the board touches
+  another or its panel's edge at 390 pixels wide.
 
 **The page asks before it clears the board, or swaps an unhung tangle for a fresh cord.**
 
@@ -133,7 +164,13 @@ all 18 knots on the board.
   The pull lifts both ends toward you, and then takes each to the side that it's nearer.
 - The board is kept in this browser.
 - A saved cord that doesn't give its number is left off the board and out of the tally, and the
-  others stay. It isn't moved to its true number, and the next cord for that peg replaces it.
+  others stay. It isn't moved to its true number, and the next cord to fill an empty peg of the
+  number that it claims replaces it.
+- An unchecked cord goes on *Not checked* even if its number has just one name. Beyond the table,
+  only *Show the working* says that a cord wasn't checked.
+- If storage has two good cords for one of a panel's pegs, as it can when an older page is still
+  open, the peg shows the first, with both counts.
+- The hands in *Show the working* follow the crossing list as the knot moves.
 - Tugging a strand has no key. The keyboard wiggles, yanks and turns a knot.
 - A cord that's reloaded while the pocket is off center comes back to the middle with the pocket.
   The dotted line only comes back if it was showing, and the coil hadn't been threaded.
@@ -145,9 +182,9 @@ all 18 knots on the board.
 
 ## The code
 
-In site/src, rules/ has the cord, the crossings, the determinant, the table and the board, with
-their proofs. motion/ has the physics and the claims about a scene, and paint/ draws on the canvas.
-bench.stet, input.stet and saved.stet hold the state, and the other files are views.
+In site/src, rules/ has the cord, the crossings, the determinant, the polynomial, the table and the
+board, with their proofs. motion/ has the physics and the claims about a scene, and paint/ draws on
+the canvas. bench.stet, input.stet and saved.stet hold the state, and the other files are views.
 
 The page uses Stet's look, icons, dialog, tabs, shortcuts and list keys. It leaves two parts:
 
