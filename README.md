@@ -79,7 +79,8 @@ checks it and holds back what might touch.
   tangles have to give the same one from other sides, and to agree with their determinant. It's all
   in whole numbers.
 - Only tested: that the logbook keeps the polynomial that it found, and prints it rightly. In every
-  page test it's compared with the cord's own each time that the page settles, if both are checked.
+  page test it's compared with the cord's own each time that the page settles with 60 crossings or
+  fewer.
 
 **A name is only a possible match, and a tangle with no match stays unnamed.**
 
