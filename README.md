@@ -107,7 +107,7 @@ checks it and holds back what might touch.
 - Only tested: that the page adds those counts up rightly, on each peg and in the tally, and that
   the logbook and the board are given the same cord.
 
-**Labels keep clear of each other.**
+**Labels keep clear of each other.** No numbered tag covers another, or an arc's letter.
 
 - Proved: the canvas's numbered tags are placed far enough apart for one of them to be enlarged.
 - Only tested: that their places are in view, and that no label on the board touches
@@ -137,6 +137,23 @@ It comes back as it last lay in the pocket, which for a pull is as it lay when t
 - Only tested: that an entry which can't be read is left out, and the others stay. A text that has
   no list of entries gives an empty board. Either way, the next save copies the old text to
   `board.unread`, if there's room.
+
+## Undo
+
+*Undo*, Ctrl+Z or Command+Z takes back the last stroke, and asks no question. There's no redo.
+
+- A stroke is one drag of either end, or one spell of leading it by the arrows, with any trail that
+  it finishes afterwards. A click that leads it nowhere isn't one.
+- The cord glides back the way that it came, to exactly where it lay as the stroke began, and the
+  crossing list follows. A short stroke takes a second, and a long one takes longer. If the dotted
+  line was showing then, it shows again.
+- Each further press takes back the stroke before, even during a glide. The last ten are remembered.
+- You can't thread, shake, waggle or pull until the cord has arrived. Undo does nothing while you're
+  holding an end.
+- A shake, a waggle, a pull, a fresh cord and a reload each forget all strokes. Examining something
+  from the board doesn't. With no stroke to take back, the button is disabled.
+- A reload keeps the cord as the undo left it. Undo never changes the board, the tally or a knot
+  that you're examining.
 
 ## The second check
 
