@@ -33,8 +33,7 @@ pub fn Picture.paint(self, pen: Pen) {
     if @shows_lesson { hints.paint_lesson(pen) }
   })
 
-  tags.paint_letters(pen, places, @dyed, @camera)
-  tags.paint(pen, places, @tagged, @camera, @picked)
+  tags.paint(pen, places, @tagged, @dyed, @camera, @picked)
   if @hand is some(hand) {
     hints.paint_hand(pen, @camera.to_screen(places[hand.end]), hand.is_over)
   }

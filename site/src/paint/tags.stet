@@ -13,11 +13,19 @@ const picked_scale = 1.5
 
 data Tag { crossing: Int, target: Vector, place: Vector }
 
-pub fn paint(pen: Pen, places: [Vector], sightings: [Sighting], lens: Camera, picked: Int?) {
+pub fn paint(
+  pen: Pen,
+  places: [Vector],
+  sightings: [Sighting],
+  dyed: [Arc],
+  lens: Camera,
+  picked: Int?,
+) {
   radius = set_font(pen, lens)
-  tags = lay_out(places, sightings, lens, radius)
+  letters = letter_places(places, dyed, lens)
+  tags = lay_out(places, sightings, letters, lens, radius)
 
-  // The lines go first, so that none is drawn across a number.
+  // The lines go first, so that none is drawn across a number or a letter.
   for tag in tags {
     pen.begin_path()
     pen.move_to(tag.place.x, tag.place.y)
@@ -27,6 +35,7 @@ pub fn paint(pen: Pen, places: [Vector], sightings: [Sighting], lens: Camera, pi
     pen.stroke()
   }
 
+  for i, arc in dyed { paint_letter(pen, arc, letters[i], radius) }
   for tag in tags {
     is_picked = picked == tag.crossing
     size = if is_picked { radius * picked_scale } else { radius }
@@ -40,14 +49,14 @@ fn color(is_picked: Bool) -> Str {
   if is_picked { "#ff8a70" } else { "#f0c568" }
 }
 
-pub fn paint_letters(pen: Pen, places: [Vector], dyed: [Arc], lens: Camera) {
-  radius = set_font(pen, lens)
-  for arc in dyed {
-    place = lens.to_screen(strand.curve_at(places, arc.label_at))
-    props.disc(pen, place.x, place.y, radius, "#12223c")
-    pen.fill_style = "hsl({arcs.hue(arc.number)} 80% 80%)"
-    pen.fill_text(arcs.letter(arc.number), place.x, place.y + 0.5)
-  }
+fn letter_places(places: [Vector], dyed: [Arc], lens: Camera) -> List<Vector> {
+  dyed.map(arc => lens.to_screen(strand.curve_at(places, arc.label_at)))
+}
+
+fn paint_letter(pen: Pen, arc: Arc, place: Vector, radius: F64) {
+  props.disc(pen, place.x, place.y, radius, "#12223c")
+  pen.fill_style = "hsl({arcs.hue(arc.number)} 80% 80%)"
+  pen.fill_text(arcs.letter(arc.number), place.x, place.y + 0.5)
 }
 
 fn radius_for(lens: Camera) -> F64 { (5.0 + 3.0 * lens.zoom()).clamp(7.0, 12.0) }
@@ -61,11 +70,21 @@ fn set_font(pen: Pen, lens: Camera) -> F64 {
   radius
 }
 
-// Each tag goes in one of the four angles at its crossing: a wide one, unless that's taken. If all
-// four are, it goes in the nearest place that isn't.
-fn lay_out(places: [Vector], sightings: [Sighting], lens: Camera, radius: F64) -> List<Tag> {
+// Each tag goes in one of the four angles at its crossing: a wide one, unless a letter or another
+// tag has taken that. If all four are taken, it goes in the nearest place that isn't.
+fn lay_out(
+  places: [Vector],
+  sightings: [Sighting],
+  letters: [Vector],
+  lens: Camera,
+  radius: F64,
+) -> List<Tag> {
   claim every i, tag in result {
     every j in 0..i { not are_too_close(result[j].place, tag.place, radius) }
+  }
+
+  claim every tag in result {
+    every letter in letters { not are_too_close(letter, tag.place, radius) }
   }
 
   var tags = List<Tag>()
@@ -79,8 +98,8 @@ fn lay_out(places: [Vector], sightings: [Sighting], lens: Camera, radius: F64) -
     center = lens.to_screen(space.flat(over.place))
     distance = 8.0 * lens.zoom() + radius + 4.0
     choices = [wide, -wide, narrow, -narrow].map(it => center + it.normalize_or_zero() * distance)
-    place = choices.first_where(it => is_free(it, tags, radius))
-      else free_place_around(center, distance, tags, lens, radius)
+    place = choices.first_where(it => is_free(it, tags, letters, radius))
+      else free_place_around(center, distance, tags, letters, lens, radius)
     target = center + space.limited(place - center, 0.3 * distance)
     tags.push(Tag { crossing, target, place })
   }
@@ -88,13 +107,14 @@ fn lay_out(places: [Vector], sightings: [Sighting], lens: Camera, radius: F64) -
   tags
 }
 
-// There's room for either tag to be picked, so that picking one moves nothing.
+// There's room for a tag to be picked, so that picking one moves nothing.
 fn are_too_close(a: Vector, b: Vector, radius: F64) -> Bool {
-  (a - b).length() <= (1.0 + picked_scale) * radius
+  space.flat(a - b).length() <= (1.0 + picked_scale) * radius
 }
 
-fn is_free(place: Vector, tags: [Tag], radius: F64) -> Bool {
+fn is_free(place: Vector, tags: [Tag], letters: [Vector], radius: F64) -> Bool {
   not tags.any(tag => are_too_close(tag.place, place, radius))
+    and not letters.any(letter => are_too_close(letter, place, radius))
 }
 
 // Searches wider and wider rings. In each, it takes the free place that's nearest the canvas's
@@ -103,15 +123,17 @@ fn free_place_around(
   center: Vector,
   nearest: F64,
   tags: [Tag],
+  letters: [Vector],
   lens: Camera,
   radius: F64,
 ) -> Vector {
-  claim is_free(result, tags, radius)
+  claim is_free(result, tags, letters, radius)
 
   middle = vec3(lens.width, lens.height, 0) / 2.0
   var distance = nearest
   loop {
-    ring = compass.map(it => center + it * distance).filter(it => is_free(it, tags, radius))
+    ring =
+      compass.map(it => center + it * distance).filter(it => is_free(it, tags, letters, radius))
     if ring.min_by(it => space.flat(it - middle).length()) is some(place) { return place }
     distance += radius
   }

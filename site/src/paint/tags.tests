@@ -1,6 +1,8 @@
+import ../motion/scene { Scene }
 import ../motion/specimens
 import ../rules/cord { Cord }
 import ../rules/crossings
+import ../rules/knots { Knot }
 import ../rules/samples
 
 fn expect_clear_tags(cord: Cord, width: F64, height: F64) {
@@ -8,19 +10,29 @@ fn expect_clear_tags(cord: Cord, width: F64, height: F64) {
   frame = camera.on_knot(places, sightings, 50) else return
   lens = Camera { frame, width, height }
   radius = radius_for(lens)
-  tags = lay_out(places, sightings, lens, radius)
+  dyed = arcs.between_underpasses(sightings, places.size - 1)
+  letters = letter_places(places, dyed, lens)
+  tags = lay_out(places, sightings, letters, lens, radius)
   expect tags.map(it => it.crossing).sorted() == List.filled_by(sightings.size / 2, i => i + 1)
   for i, tag in tags {
     expect 0.0 < tag.place.x < width and 0.0 < tag.place.y < height
 
     // A picked tag is half as large again.
-    for other in tags[..i] {
-      expect space.flat(tag.place - other.place).length() > 2.5 * radius
+    for other in tags[..i].map(it => it.place) + letters {
+      expect space.flat(tag.place - other).length() > 2.5 * radius
     }
   }
 }
 
-test "no tag covers another on a tight knot of 20 crossings or more" {
+// The canvas is 366 by 390 in a window of 390 by 700.
+test "on a phone, no tag covers a letter or another tag on any specimen that has come to rest" {
+  set_time_limit(2m)
+  var scene = Scene.holding(specimens.tie(each(Knot.all))) else panic("its ends aren't clear")
+  while not scene.is_still() { scene.advance(0.05, :weave) }
+  expect_clear_tags(scene.cable.cord, 366.0, 390.0)
+}
+
+test "no tag covers a letter or another tag on a tight knot of 20 crossings or more" {
   cord = each(
     samples.torus(5, 6),
     specimens.plaited([[3, 2, 2], [3, 1, 3], [4, 2]]),
@@ -30,7 +42,7 @@ test "no tag covers another on a tight knot of 20 crossings or more" {
   expect_clear_tags(cord, width, height)
 }
 
-test "every crossing of a scribble has a tag in view, and none covers another" (seed: Int) {
+test "every crossing of a scribble has a tag in view, and none covers a label" (seed: Int) {
   set_time_limit(2m)
   expect_clear_tags(samples.scribble(seed, 14), 366.0, 390.0)
 }
