@@ -44,6 +44,16 @@ pub fn Cable.hold(edit self) {
   @history = proof_only(@history + [@cord])
 }
 
+// Makes a move that's already known to be clear, and leaves the cable at rest.
+pub fn Cable.rest_at(edit self, shape: Cord) {
+  proved require is_move(@cord, shape)
+  claim @follows(old self) and @cord == shape
+
+  @cord = shape
+  @history = proof_only(@history + [@cord])
+  @velocities.fill(vec3(0, 0, 0))
+}
+
 pub fn Cable.last(self) -> Int { @cord.beads.size - 1 }
 pub fn Cable.place(self, bead: Int) -> Vector { @cord.beads[bead].place() }
 
