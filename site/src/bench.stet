@@ -139,7 +139,7 @@ fn wanted_frame() -> Frame {
   places = @cord.places()
   whole = camera.around(places, 150)
   match @phase {
-    :pocketed | :shaking => camera.on_pocket
+    :pocketed | :shaking | :gliding => camera.on_pocket
     :drawing => whole
     :taut => camera.on_knot(places, @sightings, 50) else whole
   }
@@ -150,7 +150,7 @@ pub fn camera_for(width: F64, height: F64) -> Camera { Camera { frame: @frame, w
 // Tags would bury a crowded tangle, so there only the picked crossing gets one.
 fn tagged() -> List<Sighting> {
   most_crossings = match @phase {
-    :pocketed => 9
+    :pocketed | :gliding => 9
     :taut => 24
     else => 0
   }

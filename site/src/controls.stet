@@ -7,7 +7,7 @@ import ./motion/threader { Route }
 pub view Controls() {
   <div class="controls" id="controls" tabindex="-1">
     match bench.phase {
-      :pocketed | :shaking => {
+      :pocketed | :shaking | :gliding => {
         <PocketButtons/>
         <RouteChoice/>
       }

@@ -25,8 +25,8 @@ view Determinant() {
       <h2>"Knot determinant"</h2>
       <p>
         match bench.phase {
-          :pocketed
-            | :shaking => "A loose end can still slip out, so pull the ends apart to get a number."
+          :pocketed | :shaking
+            | :gliding => "A loose end can still slip out, so pull the ends apart to get a number."
           :drawing => "Drawing the ends apart. Whatever isn’t a knot will fall out."
           :taut => "Worked out exactly from the crossing list. No wiggling will change it."
         }

@@ -68,6 +68,9 @@ pub type Pocket {
 
 pub fn Pocket.new(seed: Int) -> Pocket { Pocket { rng: random.new(seed) } }
 
+// Puts the pocket somewhere, and leaves the cable alone.
+pub fn Pocket.rest_at(edit self, offset: Vector) { (@offset, @agitation) = (offset, 0.0) }
+
 // Moves the pocket toward `goal`, and the cable with it.
 pub fn Pocket.step(edit self, edit cable: Cable, goal: Vector) {
   velocity = space.limited((goal - @offset) * 30.0, top_speed)

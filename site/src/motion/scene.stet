@@ -7,14 +7,19 @@ import ./cable { Cable, step_seconds }
 import ./haul { Haul }
 import ./play { Play }
 import ./pocket { Pocket }
+import ./strokes { Strokes }
 import ./threader { Route, Threader }
+import ./track { Pose }
 
 const shake_seconds = 6.0
 
 // After this long with nothing to move it, the cable is left alone, to spare the battery.
 const settling_seconds = 4.0
 
-pub type Phase = pocketed | shaking | drawing | taut
+// A pocket that's dragged no further than this has only been clicked, perhaps to give it the focus.
+const least_waggle = 10.0
+
+pub type Phase = pocketed | shaking | gliding | drawing | taut
 pub type End = plug | earbud
 
 // What a person has hold of.
@@ -31,6 +36,7 @@ pub type Scene {
   haul: Haul? = none,
   pub play: Play = Play(),
   grip: Grip = :nothing,
+  strokes: Strokes = Strokes(),
   // Once an end is let go, it has this long to finish its trail.
   grace_left: F64? = none,
   pub readonly is_fresh: Bool = true,
@@ -65,13 +71,18 @@ pub fn Scene.holding(exhibit: Cord) -> Scene? {
 pub data Snapshot { beads: List<Point>, is_fresh: Bool }
 pub Snapshot is Json { is_saved = true }
 
+fn Scene.pose(self) -> Pose {
+  Pose { cord: @cable.cord, pocket_offset: @pocket.offset, is_fresh: @is_fresh }
+}
+
 // The pocket comes back to the middle, so the cord does too. It goes by whole steps of the grid,
-// which changes neither its shape nor its crossings.
+// which changes neither its shape nor its crossings. A cord that's gliding is kept as it will lie.
 pub fn Scene.snapshot(self) -> Snapshot {
-  offset = Point.near(@pocket.offset).place()
+  kept = @strokes.destination() else @pose()
+  offset = Point.near(kept.pocket_offset).place()
   Snapshot {
-    beads: @cable.cord.beads.map(bead => Point.near(bead.place() - offset)),
-    is_fresh: @is_fresh,
+    beads: kept.cord.beads.map(bead => Point.near(bead.place() - offset)),
+    is_fresh: kept.is_fresh,
   }
 }
 
@@ -95,6 +106,7 @@ pub fn Scene.phase(self) -> Phase {
     return if haul.is_taut() { :taut } else { :drawing }
   }
 
+  if @strokes.is_gliding() { return :gliding }
   if @shake_left > 0.0 { :shaking } else { :pocketed }
 }
 
@@ -104,7 +116,7 @@ pub fn Scene.pocket_opacity(self) -> F64 { max(1.0 - (@haul?.seconds else 0.0) /
 pub fn Scene.is_still(self) -> Bool { @seconds_idle >= settling_seconds and not @is_busy() }
 
 fn Scene.is_busy(self) -> Bool {
-  @phase() is :shaking | :drawing or @is_gripped() or @play.is_busy()
+  @phase() is :shaking | :gliding | :drawing or @is_gripped() or @play.is_busy()
 }
 
 pub fn Scene.is_gripped(self) -> Bool { @grip is not :nothing }
@@ -116,13 +128,27 @@ pub fn Scene.threader(self) -> Threader? {
   if @grip is :end(hand) { hand } else { none }
 }
 
+pub fn Scene.can_undo(self) -> Bool {
+  @strokes.count() > 0 and not (@grip is :end(_) and @is_in_hand())
+}
+
+pub fn Scene.undo(edit self) {
+  if not @can_undo() { return }
+  @grip = :nothing
+  @strokes.undo()
+}
+
 pub fn Scene.draw_apart(edit self) {
-  if @haul is not none { return }
-  (@shake_left, @grip) = (0.0, :nothing)
+  if @haul is not none or @phase() == :gliding { return }
+  (@shake_left, @grip, @strokes) = (0.0, :nothing, Strokes())
   @haul = Haul(@cable)
 }
 
-pub fn Scene.shake(edit self) { (@shake_left, @grip) = (shake_seconds, :nothing) }
+pub fn Scene.shake(edit self) {
+  if @phase() == :gliding { return }
+  (@shake_left, @grip, @strokes) = (shake_seconds, :nothing, Strokes())
+}
+
 pub fn Scene.stop_shaking(edit self) { @shake_left = 0.0 }
 
 pub fn Scene.press(edit self, place: Vector, reach: F64) {
@@ -132,12 +158,14 @@ pub fn Scene.press(edit self, place: Vector, reach: F64) {
       some(end) => :end(Threader { end })
       none => :cloth(place, place)
     }
-    :drawing => :nothing
+    :gliding | :drawing => :nothing
     :taut => match @nearest(List.filled_by(@cable.last() + 1, i => i), place, reach) {
       some(bead) => :strand(bead, place)
       none => :air(place)
     }
   }
+
+  if @grip is :end(_) { @strokes.grab(@pose()) }
 }
 
 fn Scene.nearest(self, beads: [Int], place: Vector, reach: F64) -> Int? {
@@ -148,8 +176,14 @@ fn Scene.nearest(self, beads: [Int], place: Vector, reach: F64) -> Int? {
 pub fn Scene.drag(edit self, place: Vector) {
   match edit @grip {
     :nothing => {}
-    :cloth(_, now) => now = place
-    :end(hand) => hand.lead_to(@pocket.nearest_inside(place))
+    :cloth(start, now) => {
+      now = place
+      if (now - start).length() > least_waggle { @strokes = Strokes() }
+    }
+    :end(hand) => {
+      hand.lead_to(@pocket.nearest_inside(place))
+      @strokes.notice(hand)
+    }
     :strand(_, goal) => goal = place
     :air(last) => {
       @play.turn((last.y - place.y) / 40.0)
@@ -161,6 +195,7 @@ pub fn Scene.drag(edit self, place: Vector) {
 // Leads an end in a direction, until it's released.
 pub fn Scene.steer(edit self, end: End, direction: Vector) {
   if @phase() != :pocketed { return }
+  if not @is_in_hand() { @strokes.grab(@pose()) }
   @grace_left = none
   is_over = @threader()?.is_over else true
   @grip = :end(Threader { end: if end == :plug { 0 } else { @cable.last() }, direction, is_over })
@@ -171,6 +206,7 @@ pub fn Scene.release(edit self) {
 }
 
 pub fn Scene.advance(edit self, seconds: F64, route: Route) {
+  if @phase() == :gliding { return @glide(seconds) }
   @seconds_idle = if @is_busy() { 0.0 } else { @seconds_idle + seconds }
   @guide_hand(seconds, route)
   if @is_fresh and @is_disturbed() { @is_fresh = false }
@@ -184,12 +220,24 @@ pub fn Scene.advance(edit self, seconds: F64, route: Route) {
   }
 }
 
+// The cord isn't left to settle afterwards, since it has to lie exactly as it did.
+fn Scene.glide(edit self, seconds: F64) {
+  if @strokes.glide_back(edit @cable, edit @pocket, seconds) is some(start) {
+    @is_fresh = start.is_fresh
+  }
+
+  @seconds_idle = settling_seconds
+}
+
 fn Scene.guide_hand(edit self, seconds: F64, route: Route) {
   if edit @grip is :end(hand) { hand.choose_side(@cable, route) }
   if @threader() is some(hand) and @grace_left is some(left) {
     if left <= 0.0 or hand.has_caught_up(@cable) { @grip = :nothing }
     @grace_left = left - seconds
   }
+
+  // An arrow hasn't led its end anywhere until it has been down for a frame.
+  if @grip is :end(hand) { @strokes.notice(hand) }
 }
 
 // A coil counts as fresh until the end of its first threading, so that the lesson stays in view.
@@ -205,4 +253,6 @@ fn Scene.step_in_pocket(edit self) {
     :cloth(start, now) => @pocket.step(edit @cable, space.limited((now - start) * 0.7, 110.0))
     else => @pocket.step(edit @cable, pocket.shaken_to(@shake_left))
   }
+
+  @strokes.record(@pose())
 }

@@ -9,6 +9,9 @@ import ./pocket { Pocket }
 const top_speed = 380.0
 const headroom = 17.0
 
+// A pointer may wander this far from an end during a click.
+const click_slop = 3.0
+
 pub table Route | label: Str {
   weave         | "Weave"
   over          | "Over"
@@ -28,6 +31,11 @@ pub data Threader {
 pub fn Threader.lead_to(edit self, place: Vector) {
   @trail.push(place)
   if @trail.size > 120 { _ = @trail.remove(0) }
+}
+
+// Whether an end that was grabbed at `start` is being led anywhere else.
+pub fn Threader.leads_from(self, start: Vector) -> Bool {
+  @direction.length() > 0.0 or @trail.any(place => space.flat(place - start).length() > click_slop)
 }
 
 pub fn Threader.has_caught_up(self, cable: Cable) -> Bool {

@@ -81,6 +81,15 @@ fn has_shortcut(from: Cord, to: Cord) -> Bool {
   distance(from, to) <= longest_shortcut and clearance.clashes(from.beads, to.beads).is_empty()
 }
 
+// Adds a track that starts where this one ends.
+pub fn Track.join(edit self, later: Track) {
+  proved require later.start().cord == @end().cord
+  claim @start() == old @start() and @end().cord == later.end().cord
+
+  @poses.extend(later.poses[1..])
+  @new_steps = 0
+}
+
 // Takes a cable that's at the track's end back along it, by at most `most`, and returns how far it
 // went. The track then ends where the cable is.
 pub fn Track.rewind(edit self, edit cable: Cable, most: F64) -> F64 {
