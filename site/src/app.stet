@@ -15,19 +15,30 @@ claim before bench.start_over() {
   dialog.confirm returned true or bench.has_unhung_tangle returned false
 }
 
-// These keys change the route in the middle of a drag, when the pointer can't reach the buttons.
-const route_keys: List<Command<Route>> = [
-  Command { id: Route.weave, label: "Weave", keys: "w" },
-  Command { id: Route.over, label: "Over", keys: "o" },
-  Command { id: Route.under, label: "Under", keys: "u" },
+type Shortcut = route(Route) | undo
+
+// The letters change the route in the middle of a drag, when the pointer can't reach the buttons.
+const keys: List<Command<Shortcut>> = [
+  Command { id: :route(:weave), label: "Weave", keys: "w" },
+  Command { id: :route(:over), label: "Over", keys: "o" },
+  Command { id: :route(:under), label: "Under", keys: "u" },
+  Command { id: :undo, label: "Undo", keys: "mod+z" },
 ]
+
+// There's no redo, so keys that are held a little too long take back just one stroke.
+fn run(shortcut: Shortcut, event: KeyEvent) {
+  match shortcut {
+    :route(route) => bench.choose_route(route)
+    :undo => if not event.repeat { bench.undo() }
+  }
+}
 
 view Page() {
   var listener = shortcuts.Listener()
 
   <main
     class="dark"
-    on.keydown={if @listener.press(event, route_keys) is some(route) { bench.choose_route(route) }}
+    on.keydown={if @listener.press(event, keys) is some(shortcut) { run(shortcut, event) }}
   >
     <header class="masthead">
       <h1>"Pocket Knots"</h1>

@@ -32,6 +32,7 @@ pub var picked: Int? = none
 pub live phase = @current.phase()
 pub live is_fresh = @current.is_fresh
 pub live is_in_hand = @current.is_in_hand()
+pub live can_undo = @current.can_undo()
 live cord = @current.cable.cord
 live charted = Chart(@cord)
 live sightings = @charted.sightings
@@ -109,6 +110,13 @@ pub fn press(place: Vector, reach: F64) { @current.press(place, reach) }
 pub fn drag(place: Vector) { @current.drag(place) }
 pub fn steer(end: End, direction: Vector) { @current.steer(end, direction) }
 pub fn release() { @current.release() }
+
+// The cord is kept at once as it will lie, so that a reload doesn't leave it partway.
+pub fn undo() {
+  if not @can_undo { return }
+  @current.undo()
+  saved.keep_cord(@current.snapshot())
+}
 
 pub fn advance(seconds: F64) {
   if not @current.is_still() { move_cable(seconds) }

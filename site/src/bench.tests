@@ -6,20 +6,12 @@ import ./motion/pocket
 import ./motion/scene { Snapshot }
 import ./rules/space { Vector }
 import ./helpers {
-  canvas, crossing_list, follow_lesson, on_canvas, open_page, point, pull, stock_board,
+  canvas, crossing_list, follow_lesson, open_page, point, pull, shows_lesson, stock_board,
 }
 
 with test_tabs
 
 const woven = "under 1, over 2, over 1, under 2"
-
-// This looks for the dotted line's arrowhead, which is painted over the cable.
-fn shows_lesson(tab: BrowserTab) -> Bool {
-  wait(100ms)
-  tip = on_canvas(tab, pocket.first_lesson[pocket.first_lesson.size - 1] + vec3(0.0, -2, 0))
-  pixel = tab.color_at(canvas(), tip.x, tip.y)
-  (pixel.r, pixel.g, pixel.b) == (255, 156, 133)
-}
 
 fn has_fresh_coil(tab: BrowserTab) -> Bool { crossing_list(tab) == "" and shows_lesson(tab) }
 

@@ -10,6 +10,9 @@ pub view Controls() {
       :pocketed | :shaking | :gliding => {
         <PocketButtons/>
         <RouteChoice/>
+        <button disabled={not bench.can_undo} on.click={bench.undo()}>
+          <Icon name={icons.undo_2}/>"Undo"
+        </button>
       }
       :drawing => <p>"Pulling…"</p>
       :taut => <TautButtons/>
@@ -55,17 +58,19 @@ view TautButtons() {
 
 view PocketButtons() {
   live is_shaking = bench.phase == :shaking
+  live is_gliding = bench.phase == :gliding
   live is_ready = not @is_shaking and not bench.is_fresh
 
   <button
     class="shake"
     class.primary={not @is_ready}
+    disabled={@is_gliding}
     on.click={if is_single(event) { toggle_shaking() }}
   >
     <Icon name={icons.vibrate}/>
     if @is_shaking { "Stop shaking" } else { "Shake the pocket" }
   </button>
-  <button class.primary={@is_ready} on.click={bench.draw_apart()}>
+  <button class.primary={@is_ready} disabled={@is_gliding} on.click={bench.draw_apart()}>
     <Icon name={icons.move_horizontal}/>"Pull the ends apart"
   </button>
 }

@@ -29,3 +29,27 @@ test "on a phone, a second tap where the pull's button was doesn't throw the cor
   wait(6s)
   expect tab.texts(css("#determinant, .tag")) == ["3", "Yours"]
 }
+
+test "on a phone, all the pocket's controls are in view, and none touches another" {
+  set_time_limit(3m)
+  tab = open_page()
+  tab.resize(390, 700)
+  targets: List<Text> = [
+    "Shake the pocket",
+    "Pull the ends apart",
+    css(".routes"),
+    "Undo",
+    "Fresh cord",
+  ]
+  boxes = targets.map(target => tab.bounding_box(target))
+  for i, box in boxes {
+    expect 0.0 < box.x and box.x + box.width < 390.0 and 0.0 < box.y and box.y + box.height < 700.0
+    for earlier in boxes[..i] {
+      expect earlier.x + earlier.width < box.x or earlier.y + earlier.height < box.y
+    }
+  }
+
+  expect not tab.overflows_horizontally(css("html, .controls, .controls button"))
+  canvas = tab.bounding_box(css("#cable"))
+  expect (canvas.width, canvas.height) == (366.0, 390.0)
+}

@@ -1,5 +1,6 @@
 import json
 import test_tabs { BrowserTab, css, open_tab, wait }
+import vectors { vec3 }
 import ./motion/pocket
 import ./motion/specimens
 import ./paint/camera
@@ -56,6 +57,14 @@ pub fn follow_lesson(tab: BrowserTab) {
   for place in pocket.first_lesson { point(tab, place) }
   tab.pointer_up()
   wait(2s)
+}
+
+// This looks for the dotted line's arrowhead, which is painted over the cable.
+pub fn shows_lesson(tab: BrowserTab) -> Bool {
+  wait(100ms)
+  tip = on_canvas(tab, pocket.first_lesson[pocket.first_lesson.size - 1] + vec3(0.0, -2, 0))
+  pixel = tab.color_at(canvas(), tip.x, tip.y)
+  (pixel.r, pixel.g, pixel.b) == (255, 156, 133)
 }
 
 pub fn crossing_list(tab: BrowserTab) -> Text { tab.texts(css(".passes li")).join(", ") }

@@ -52,7 +52,7 @@ view Instructions() {
       <kbd>"W"</kbd> " "
       <kbd>"O"</kbd> " "
       <kbd>"U"</kbd>
-      " choose how to thread. Tab to the pocket, and the arrows lead the earbud, or with Shift the plug. They also turn a taut knot, and pick a crossing in the list."
+      " choose how to thread, and Ctrl+Z or ⌘Z takes back a stroke. Tab to the pocket, and the arrows lead the earbud, or with Shift the plug. They also turn a taut knot, and pick a crossing in the list."
     </p>
   </section>
 }
