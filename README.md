@@ -154,6 +154,9 @@ It comes back as it last lay in the pocket, which for a pull is as it lay when t
   from the board doesn't. With no stroke to take back, the button is disabled.
 - A reload keeps the cord as the undo left it. Undo never changes the board, the tally or a knot
   that you're examining.
+- **There's room for about five minutes of nonstop threading at full speed,** in all ten strokes
+  together, which takes some 100 MB. Pauses don't count. Past that, the oldest strokes are forgotten
+  whole, so a single stroke that's longer can't be taken back.
 
 ## The second check
 

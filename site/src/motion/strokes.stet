@@ -8,6 +8,9 @@ import ./track { Pose, Track }
 
 const most_strokes = 10
 
+// A pose takes about 10 KB, and an end that's led at full speed leaves about 30 a second.
+const most_poses = 10_000
+
 // A glide takes at least this long, and longer if it would otherwise go faster than top speed.
 const shortest_glide_seconds = 1.0
 const top_speed = 600.0
@@ -65,9 +68,13 @@ fn Strokes.dismiss_click(edit self) {
   if not @tracks.is_empty() { @tracks[@tracks.size - 1].join(click) }
 }
 
-// Notes one step of the physics.
-pub fn Strokes.record(edit self, pose: Pose) {
-  if not @tracks.is_empty() { @tracks[@tracks.size - 1].add(pose) }
+// Notes one step of the physics. If there's no room for it, the oldest stroke is forgotten whole.
+pub fn Strokes.record(edit self, pose: Pose, room: Int = most_poses) {
+  if @tracks.is_empty() { return }
+  @tracks[@tracks.size - 1].add(pose)
+  if @tracks.sum(it => it.size()) <= room { return }
+  _ = @tracks.remove(0)
+  if @tracks.is_empty() { @is_only_a_click = false }
 }
 
 pub fn Strokes.undo(edit self) {

@@ -180,3 +180,33 @@ test "nothing that's done to a gliding cord turns it aside" {
   run(edit scene, 120)
   expect scene.cable.cord == pocket.fresh_coil() and scene.phase() == :pocketed
 }
+
+test "when there's no more room, the oldest strokes go whole, and the rest still go back exactly" {
+  (last_steps, left) = each((20, 3), (500, 1), (1500, 0))
+  var rope = Cable(pocket.fresh_coil())
+  var cloth = Pocket(0)
+  var memory = Strokes()
+  var starts = List<Cord>()
+  for i, steps in [200, 200, last_steps] {
+    var hand = Threader { end: rope.last() }
+    starts.push(rope.cord)
+    memory.grab(Pose { cord: rope.cord, pocket_offset: cloth.offset, is_fresh: false })
+    for step in 0..steps {
+      angle = F64(200 * i + step) / 100.0
+      hand.trail = [vec3(angle.cos(), angle.sin(), 0) * 150.0]
+      memory.notice(hand)
+      hand.step(edit rope, cloth)
+      memory.record(
+        Pose { cord: rope.cord, pocket_offset: cloth.offset, is_fresh: false },
+        room: 44,
+      )
+    }
+  }
+
+  expect memory.count() == left
+  for start in starts.reversed()[..left] {
+    memory.undo()
+    while memory.is_gliding() { _ = memory.glide_back(edit rope, edit cloth, frame) }
+    expect rope.cord == start
+  }
+}
