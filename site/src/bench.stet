@@ -113,6 +113,8 @@ pub fn release() { @current.release() }
 
 // The cord is kept at once as it will lie, so that a reload doesn't leave it partway.
 pub fn undo() {
+  claim saved.hang never called and saved.clear never called
+
   if not @can_undo { return }
   @current.undo()
   saved.keep_cord(@current.snapshot())

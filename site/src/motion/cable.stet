@@ -28,6 +28,11 @@ pub spec fn Cable.follows(self, earlier: Cable) -> Bool {
     and (@cord.is_held or not earlier.cord.is_held)
 }
 
+// It has made just one move since, which didn't take hold of its ends.
+pub spec fn Cable.is_one_move_from(self, earlier: Cable) -> Bool {
+  @follows(earlier) and is_move(earlier.cord, @cord) and @cord.is_held == earlier.cord.is_held
+}
+
 pub fn Cable.new(cord: Cord) -> Cable {
   Cable {
     cord,
@@ -60,7 +65,7 @@ pub fn Cable.place(self, bead: Int) -> Vector { @cord.beads[bead].place() }
 // `stiffness` is the share of each bend that's straightened in one step, and `confine` moves beads
 // that have strayed.
 pub fn Cable.step(edit self, stiffness: F64, confine: fn(edit List<Vector>)) {
-  claim @follows(old self)
+  claim @is_one_move_from(old self)
 
   before = @cord.places()
   var places = List.filled_by(before.size, i => before[i] + @velocities[i] * step_seconds)

@@ -73,6 +73,8 @@ pub fn Pocket.rest_at(edit self, offset: Vector) { (@offset, @agitation) = (offs
 
 // Moves the pocket toward `goal`, and the cable with it.
 pub fn Pocket.step(edit self, edit cable: Cable, goal: Vector) {
+  claim cable.is_one_move_from(old cable)
+
   velocity = space.limited((goal - @offset) * 30.0, top_speed)
   @offset += velocity * step_seconds
   @agitation += (min(velocity.length() / 450.0, 1.0) - @agitation) * 6.0 * step_seconds

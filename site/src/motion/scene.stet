@@ -48,6 +48,21 @@ pub type Scene {
   claim if @haul is some(haul) and haul.is_easing() { @cable.cord.is_held }
   // Whatever a person or the physics does, the cord only changes by clear moves.
   claim every method { @cable.follows(old @cable) }
+  // There are only strokes in the pocket, and no move since the oldest has gone unrecorded.
+  claim if @haul is none { not @cable.cord.is_held } else { @strokes.starts().is_empty() }
+  claim @strokes.lead_to(@cable.cord)
+  // Nothing can hold a gliding cord, or turn it aside. Unless Undo sends it further, a glide only
+  // ends with the cord lying exactly as it did, and the dotted line as it was.
+  claim if @strokes.is_gliding() { @grip is :nothing }
+  claim every method {
+    if (old @strokes).destination() is some(goal) {
+      if @strokes.is_gliding() {
+        @strokes.destination() == goal or @strokes.count() == (old @strokes).count() - 1
+      } else {
+        @cable.cord == goal.cord and @is_fresh == goal.is_fresh
+      }
+    }
+  }
 
 pub fn Scene.new(seed: Int) -> Scene {
   Scene { cable: Cable(pocket.fresh_coil()), pocket: Pocket(seed) }
@@ -71,15 +86,13 @@ pub fn Scene.holding(exhibit: Cord) -> Scene? {
 pub data Snapshot { beads: List<Point>, is_fresh: Bool }
 pub Snapshot is Json { is_saved = true }
 
-fn Scene.pose(self) -> Pose {
-  Pose { cord: @cable.cord, pocket_offset: @pocket.offset, is_fresh: @is_fresh }
-}
+fn Scene.pose(self) -> Pose { Pose(@cable, @pocket, @is_fresh) }
 
 // The pocket comes back to the middle, so the cord does too. It goes by whole steps of the grid,
 // which changes neither its shape nor its crossings. A cord that's gliding is kept as it will lie.
 pub fn Scene.snapshot(self) -> Snapshot {
   kept = @strokes.destination() else @pose()
-  offset = Point.near(kept.pocket_offset).place()
+  offset = kept.pocket_offset.place()
   Snapshot {
     beads: kept.cord.beads.map(bead => Point.near(bead.place() - offset)),
     is_fresh: kept.is_fresh,
@@ -133,6 +146,17 @@ pub fn Scene.can_undo(self) -> Bool {
 }
 
 pub fn Scene.undo(edit self) {
+  // It heads for the start of the latest stroke that's left, and doesn't jump there.
+  claim if old @can_undo() {
+    @strokes.destination() == (old @strokes).starts()[(old @strokes).count() - 1]
+      and @cable.cord == old @cable.cord
+  } else {
+    identical(self, old self)
+  }
+
+  // A knot that has been pulled, or taken down from the board, is never touched.
+  claim if old @phase() is :drawing | :taut { identical(self, old self) }
+
   if not @can_undo() { return }
   @grip = :nothing
   @strokes.undo()
@@ -222,6 +246,8 @@ pub fn Scene.advance(edit self, seconds: F64, route: Route) {
 
 // The cord isn't left to settle afterwards, since it has to lie exactly as it did.
 fn Scene.glide(edit self, seconds: F64) {
+  proved require @strokes.is_gliding()
+
   if @strokes.glide_back(edit @cable, edit @pocket, seconds) is some(start) {
     @is_fresh = start.is_fresh
   }
@@ -248,11 +274,13 @@ fn Scene.is_disturbed(self) -> Bool {
 }
 
 fn Scene.step_in_pocket(edit self) {
+  proved require @haul is none and not @strokes.is_gliding()
+
   match edit @grip {
     :end(hand) => hand.step(edit @cable, @pocket)
     :cloth(start, now) => @pocket.step(edit @cable, space.limited((now - start) * 0.7, 110.0))
     else => @pocket.step(edit @cable, pocket.shaken_to(@shake_left))
   }
 
-  @strokes.record(@pose())
+  @strokes.record(Pose(@cable, @pocket, @is_fresh))
 }

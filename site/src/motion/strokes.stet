@@ -30,6 +30,22 @@ pub type Strokes {
   undone: Size = 0,
   glide: Glide? = none,
 }
+  // No more than ten strokes are remembered, and nothing is grabbed during a glide.
+  claim if @is_only_a_click {
+    @undone == 0 and 1 <= @tracks.size <= most_strokes + 1
+  } else {
+    @undone <= @tracks.size <= most_strokes
+  }
+  // Each track starts just where the one before it ends.
+  claim every i in 1..@tracks.size { @tracks[i].start().cord == @tracks[i - 1].end().cord }
+
+// How things lay as each track began, oldest first.
+pub spec fn Strokes.starts(self) -> [Pose] { @tracks.map(it => it.start()) }
+
+// The tracks, if there are any, lead all the way to this cord.
+pub spec fn Strokes.lead_to(self, cord: Cord) -> Bool {
+  @tracks.is_empty() or @tracks[@tracks.size - 1].end().cord == cord
+}
 
 pub fn Strokes.new() -> Strokes { Strokes {} }
 
@@ -47,6 +63,12 @@ pub fn Strokes.destination(self) -> Pose? {
 
 // An end has been grabbed, which may be the start of a stroke.
 pub fn Strokes.grab(edit self, pose: Pose) {
+  proved require @lead_to(pose.cord) and not pose.cord.is_held and not @is_gliding()
+  claim @lead_to(pose.cord) and not @is_gliding()
+
+  // The start is noted exactly, and a click neither counts as a stroke nor costs one.
+  claim @count() == old @count() and @starts() == (old @starts())[..@count()] + [pose]
+
   @dismiss_click()
   @tracks.push(Track(pose))
   @is_only_a_click = true
@@ -54,6 +76,17 @@ pub fn Strokes.grab(edit self, pose: Pose) {
 
 // A click becomes a stroke as soon as the hand leads its end somewhere.
 pub fn Strokes.notice(edit self, hand: Threader) {
+  claim every cord: Cord {
+    if old @lead_to(cord) { @lead_to(cord) }
+  }
+
+  claim @destination() == old @destination()
+
+  // A new stroke only pushes out the oldest if there are ten already.
+  claim identical(self, old self)
+    or (@count() == min(old @count() + 1, 10)
+      and @starts() == (old @starts())[old @count() + 1 - @count()..])
+
   if not @is_only_a_click { return }
   if not hand.leads_from(@tracks[@tracks.size - 1].start().cord.beads[hand.end].place()) { return }
   @is_only_a_click = false
@@ -62,6 +95,13 @@ pub fn Strokes.notice(edit self, hand: Threader) {
 
 // Even a click stirs the cord, so the stroke before it has to be taken back through that too.
 fn Strokes.dismiss_click(edit self) {
+  claim every cord: Cord {
+    if old @lead_to(cord) { @lead_to(cord) }
+  }
+
+  claim not @is_only_a_click and @undone == old @undone and @count() == old @count()
+  claim @starts() == (old @starts())[..@tracks.size]
+
   if not @is_only_a_click { return }
   @is_only_a_click = false
   click = @tracks.pop() else panic("a click has a track")
@@ -70,6 +110,12 @@ fn Strokes.dismiss_click(edit self) {
 
 // Notes one step of the physics. If there's no room for it, the oldest stroke is forgotten whole.
 pub fn Strokes.record(edit self, pose: Pose, room: Int = most_poses) {
+  proved require not @is_gliding() and not pose.cord.is_held
+  proved require @tracks.is_empty()
+    or clearance.is_clear(@tracks[@tracks.size - 1].end().cord.beads, pose.cord.beads)
+  claim @lead_to(pose.cord) and not @is_gliding()
+  claim @starts() == old @starts() or @starts() == (old @starts())[1..]
+
   if @tracks.is_empty() { return }
   @tracks[@tracks.size - 1].add(pose)
   if @tracks.sum(it => it.size()) <= room { return }
@@ -79,6 +125,12 @@ pub fn Strokes.record(edit self, pose: Pose, room: Int = most_poses) {
 
 pub fn Strokes.undo(edit self) {
   require @count() > 0
+  claim every cord: Cord {
+    if old @lead_to(cord) { @lead_to(cord) }
+  }
+
+  claim @destination() == (old @starts())[old @count() - 1] and @count() == old @count() - 1
+  claim @starts()[..@count()] == (old @starts())[..@count()]
 
   @dismiss_click()
   @undone += 1
@@ -91,13 +143,20 @@ pub fn Strokes.glide_back(
   edit pocket: Pocket,
   seconds: F64,
 ) -> Pose? {
-  require @is_gliding()
+  proved require @is_gliding() and @lead_to(cable.cord)
+  claim cable.follows(old cable) and @lead_to(cable.cord) and not cable.cord.is_held
+  claim @count() == old @count() and @starts() == (old @starts())[..@tracks.size]
+  claim if @is_gliding() {
+    @destination() == old @destination()
+  } else {
+    result == old @destination() and result?.cord == cable.cord
+  }
 
   edit latest = @tracks[@tracks.size - 1]
   var glide = @glide else Glide { length: latest.length() }
   glide.seconds += seconds
   glide.gone += latest.rewind(edit cable, glide.distance_due() - glide.gone)
-  pocket.rest_at(latest.end().pocket_offset)
+  pocket.rest_at(latest.end().pocket_offset.place())
   if latest.size() > 1 {
     @glide = glide
     return none

@@ -2,7 +2,7 @@
 import math { tau }
 import random
 import vectors { vec3 }
-import ../rules/space { Vector }
+import ../rules/space { Point, Vector }
 import ./scene { End, Scene, Snapshot }
 
 const frame = 1.0 / 60.0
@@ -95,7 +95,9 @@ test "a stroke that stops a shake goes back with its pocket, and is still kept f
   run(edit scene, 60)
   scene.undo()
   _ = watch_glide(edit scene)
-  expect scene.cable.cord == cord and scene.pocket.offset == offset and scene.snapshot() == kept
+  expect scene.cable.cord == cord
+    and Point.near(scene.pocket.offset) == Point.near(offset)
+    and scene.snapshot() == kept
   expect Scene.resumed(kept, 1) is not none
 }
 
@@ -190,16 +192,13 @@ test "when there's no more room, the oldest strokes go whole, and the rest still
   for i, steps in [200, 200, last_steps] {
     var hand = Threader { end: rope.last() }
     starts.push(rope.cord)
-    memory.grab(Pose { cord: rope.cord, pocket_offset: cloth.offset, is_fresh: false })
+    memory.grab(Pose(rope, cloth, false))
     for step in 0..steps {
       angle = F64(200 * i + step) / 100.0
       hand.trail = [vec3(angle.cos(), angle.sin(), 0) * 150.0]
       memory.notice(hand)
       hand.step(edit rope, cloth)
-      memory.record(
-        Pose { cord: rope.cord, pocket_offset: cloth.offset, is_fresh: false },
-        room: 44,
-      )
+      memory.record(Pose(rope, cloth, false), room: 44)
     }
   }
 

@@ -57,6 +57,8 @@ pub fn Threader.choose_side(edit self, cable: Cable, route: Route) {
 }
 
 pub fn Threader.step(edit self, edit cable: Cable, pocket: Pocket) {
+  claim cable.is_one_move_from(old cable)
+
   while @trail.size > 1 and space.flat(@trail[0] - cable.place(@end)).length() < 16.0 {
     _ = @trail.remove(0)
   }

@@ -2,8 +2,9 @@
 // so it goes back by the shapes that it had on the way.
 import ../rules/clearance
 import ../rules/cord { Cord }
-import ../rules/space { Point, Vector }
+import ../rules/space { Point }
 import ./cable { Cable }
+import ./pocket { Pocket }
 
 // The physics takes hundreds of steps a second, so after this many, the track looks for a shortcut.
 const steps_per_thinning = 8
@@ -12,7 +13,11 @@ const steps_per_thinning = 8
 const longest_shortcut = 14.0
 
 // How things lie in the pocket at one moment.
-pub data Pose { cord: Cord, pocket_offset: Vector, is_fresh: Bool }
+pub data Pose { cord: Cord, pocket_offset: Point, is_fresh: Bool }
+
+pub fn Pose.new(cable: Cable, pocket: Pocket, is_fresh: Bool) -> Pose {
+  Pose { cord: cable.cord, pocket_offset: Point.near(pocket.offset), is_fresh }
+}
 
 pub type Track {
   poses: List<Pose>,
@@ -56,6 +61,7 @@ pub fn Track.add(edit self, take pose: Pose) {
   claim @start() == old @start() and @end().cord == pose.cord
 
   if pose == @end() { return }
+  proof clearance.reverses(@end().cord.beads, pose.cord.beads)
   @poses.push(pose)
   @new_steps += 1
   if @new_steps >= steps_per_thinning { @thin() }
@@ -119,13 +125,17 @@ fn Track.go_partway(edit self, edit cable: Cable, share: F64) -> Bool {
 
   goal = @poses[@poses.size - 2]
   var between = copy @end()
-  between.pocket_offset = between.pocket_offset.mix(goal.pocket_offset, share)
+  between.pocket_offset = part_way(between.pocket_offset, goal.pocket_offset, share)
   between.cord.move_to(List.filled_by(goal.cord.beads.size, i => {
-    Point.near(cable.place(i).mix(goal.cord.beads[i].place(), share))
+    part_way(cable.cord.beads[i], goal.cord.beads[i], share)
   }))
 
   if not clearance.clashes(between.cord.beads, goal.cord.beads).is_empty() { return false }
   cable.rest_at(between.cord)
   @poses[@poses.size - 1] = between
   true
+}
+
+fn part_way(from: Point, to: Point, share: F64) -> Point {
+  Point.near(from.place().mix(to.place(), share))
 }

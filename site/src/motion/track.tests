@@ -1,22 +1,18 @@
 import random
 import vectors { vec3 }
-import ./pocket { Pocket }
+import ../rules/space { Vector }
 import ./threader { Threader }
-
-fn pose_of(cable: Cable) -> Pose {
-  Pose { cord: cable.cord, pocket_offset: vec3(0, 0, 0), is_fresh: false }
-}
 
 // Weaves a fresh coil's earbud toward each stop in turn, for so many steps each.
 fn woven(stops: [Vector], steps: Int) -> (Cable, Track) {
   var rope = Cable(pocket.fresh_coil())
-  var track = Track(pose_of(rope)), hand = Threader { end: rope.last() }
+  var track = Track(Pose(rope, Pocket(0), false)), hand = Threader { end: rope.last() }
   for stop in stops {
     hand.lead_to(stop)
     for step in 0..steps {
       if step % 8 == 0 { hand.choose_side(rope, :weave) }
       hand.step(edit rope, Pocket(0))
-      track.add(pose_of(rope))
+      track.add(Pose(rope, Pocket(0), false))
     }
   }
 

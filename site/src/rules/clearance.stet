@@ -68,6 +68,12 @@ pub proof fn ends_clear(before: [Point], after: [Point]) {
   claim is_clear(after, after)
 }
 
+// A clear move is just as clear backwards.
+pub proof fn reverses(before: [Point], after: [Point]) {
+  require is_clear(before, after)
+  claim is_clear(after, before)
+}
+
 pub proof fn links_are_apart(beads: [Point], earlier: Int, later: Int) {
   require is_clear(beads, beads) and 0 <= earlier < later - 1 and later < beads.size - 1
   claim are_apart(beads[earlier], beads[earlier + 1], beads[later], beads[later + 1])
