@@ -3,8 +3,14 @@ import math { tau }
 import test_tabs { BrowserTab, css, wait }
 import vectors { vec3 }
 import ./motion/scene { Scene }
+import ./motion/specimens
+import ./paint/arcs
+import ./paint/camera { Camera }
+import ./paint/strand
 import ./rules/collection { Collection }
 import ./rules/cord { Cord }
+import ./rules/crossings
+import ./rules/knots { Knot }
 import ./helpers { canvas, open_page }
 
 with test_tabs
@@ -48,5 +54,34 @@ test "a big knot comes down from the board with its number, and the strip shows 
     wait(100ms)
     expect tab.texts(css("#determinant")) == [number]
     expect [0.0, 0.5, 1.0].map(share => has_cable_at(tab, share)) == [false, true, false]
+  }
+}
+
+test "on a phone, each specimen's letters are painted whole" {
+  set_time_limit(10m)
+  (knot, tab) = (each(Knot.all), open_page())
+  tab.resize(390, 700)
+  tab.click("Examine {knot.title}")
+  tab.click("Show the working")
+  wait(6s)
+
+  // The same knot is left to settle here, to find where its letters are.
+  var twin = Scene.holding(specimens.tie(knot)) else panic("its ends aren't clear")
+  while not twin.is_still() { twin.advance(0.05, :weave) }
+  (places, sightings) = (twin.cable.cord.places(), crossings.record(twin.cable.cord))
+  frame = camera.on_knot(places, sightings, 50) else camera.around(places, 150)
+  box = tab.bounding_box(canvas())
+  lens = Camera { frame, width: box.width, height: box.height }
+
+  // Each letter is on a dark disc, where a tag would show as gold.
+  for arc in arcs.between_underpasses(sightings, places.size - 1) {
+    spot = lens.to_screen(strand.curve_at(places, arc.label_at))
+    rim = List.filled_by(8, i => {
+      angle = F64(i) / 8.0 * tau
+      pixel = tab.color_at(canvas(), spot.x + 6.0 * angle.cos(), spot.y + 6.0 * angle.sin())
+      (pixel.r, pixel.g, pixel.b)
+    })
+
+    expect rim.has((18, 34, 60)) and not rim.has((240, 197, 104))
   }
 }
