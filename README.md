@@ -13,7 +13,7 @@ tried in Chromium.
 1. **Tangle the cord.** Press *Shake the pocket*, or grab the pocket and waggle it. Or drag either
    end, which goes over, under or by turns, as you choose (keys O, U and W). When the canvas has the
    focus, the arrow keys lead the earbud, or with Shift the plug. Weaving along the dotted line on a
-   fresh cord ties an overhand knot.
+   fresh cord ties an overhand knot. *Undo* takes back a slip.
 2. **Pull the ends apart.** The logbook gives the crossing list, the determinant and the knots that
    share it, and marks those that the second check rules out. *Show the working* colors the cord's
    arcs, and sets out their matrix, each crossing's hand and the Jones polynomial. To find a listed
@@ -109,9 +109,11 @@ checks it and holds back what might touch.
 
 **Labels keep clear of each other.** No numbered tag covers another, or an arc's letter.
 
-- Proved: the canvas's numbered tags are placed far enough apart for one of them to be enlarged.
-- Only tested: that their places are in view, and that no label on the board touches
-  another or its panel's edge at 390 pixels wide.
+- Proved: the canvas's numbered tags are placed far enough from each other, and from the letters'
+  places, for one of them to be enlarged. Two letters can still touch.
+- Only tested: that the tags' places are in view, and that the letters are painted at theirs. Also,
+  at 390 pixels wide, that the pocket's controls don't touch, and that no label on the board touches
+  another or its panel's edge.
 
 **The page asks before it clears the board, or swaps an unhung tangle for a fresh cord.**
 
@@ -122,7 +124,8 @@ checks it and holds back what might touch.
 
 **A reload never loses or changes an unhung tangle that had come to rest, and never hangs or counts
 one.** Each tab keeps its own cord until it's taut or thrown away, even while you examine another.
-It comes back as it last lay in the pocket, which for a pull is as it lay when that began.
+It comes back as it last lay in the pocket, which for a pull is as it lay when that began, and for
+an undo is as it will lie when it arrives.
 
 - Proved: a cord that comes back has just the beads that were read, and lies loose in the pocket,
   with nothing shaking, holding or pulling it.
@@ -131,6 +134,24 @@ It comes back as it last lay in the pocket, which for a pull is as it lay when t
   and lie roughly within the pocket.
 - Only tested: that the right cord is kept and forgotten at the right times, that a real tangle
   passes that check, and that a reload leaves the board alone.
+
+**After an undo, the cord lies exactly as it did before that stroke, and a reload keeps it so.**
+
+- Proved: Undo heads for the shape that the cord had as the latest remaining stroke's end was
+  grabbed. A glide only ends with every bead exactly there, unless Undo sends it further, or
+  *Fresh cord* replaces it. Nothing can take hold of the cord meanwhile, and it doesn't pass through
+  itself on the way.
+- Proved: a grab that leads nowhere neither counts as a stroke nor costs one, and a new stroke only
+  pushes out the oldest if there are ten already.
+- Only tested: telling a stroke from a click, and when else strokes are forgotten. Also that a glide
+  finishes, is smooth and takes the time that it should, that the dotted line comes back, that the
+  cord then stays put, and that a reload keeps it.
+
+**Undo never changes the board, the tally or a knot that you're examining.**
+
+- Proved: Undo does nothing to a cord that's being pulled or is taut, and pressing it neither hangs
+  a cord nor clears the board.
+- Only tested: that the glide which follows leaves the board and the tally alone too.
 
 **A damaged entry on the board never costs a good cord.**
 
@@ -192,6 +213,13 @@ all 18 knots on the board.
 - If storage has two good cords for one of a panel's pegs, as it can when an older page is still
   open, the peg shows the first, with both counts.
 - The hands in *Show the working* follow the crossing list as the knot moves.
+- An end has been led somewhere once the pointer has taken it about three pixels. The pocket has been
+  waggled once it's dragged about ten, so a click on it forgets nothing.
+- Holding Ctrl+Z down takes back one stroke. Several presses take theirs back one after another.
+- Undo is also disabled while you hold an end, and so are Shake and Pull during a glide. A glide
+  waits while you examine something, and *Fresh cord* still works during one.
+- If a stroke began while the pocket was off center, as when it stopped a shake, Undo takes the
+  pocket back there too.
 - Tugging a strand has no key. The keyboard wiggles, yanks and turns a knot.
 - A cord that's reloaded while the pocket is off center comes back to the middle with the pocket.
   The dotted line only comes back if it was showing, and the coil hadn't been threaded.
@@ -204,12 +232,15 @@ all 18 knots on the board.
 ## The code
 
 In site/src, rules/ has the cord, the crossings, the determinant, the polynomial, the table and the
-board, with their proofs. motion/ has the physics and the claims about a scene, and paint/ draws on
-the canvas. bench.stet, input.stet and saved.stet hold the state, and the other files are views.
+board, with their proofs. motion/ has the physics, the strokes and the claims about a scene, and
+paint/ draws on the canvas. bench.stet, input.stet and saved.stet hold the state, and the other
+files are views.
 
-The page uses Stet's look, icons, dialog, tabs, shortcuts and list keys. It leaves two parts:
+The page uses Stet's look, icons, dialog, tabs, shortcuts and list keys. It leaves three parts:
 
 - extra/data_table, because the only table is a matrix, which mustn't be sorted, paged or turned
   into cards, and whose columns change as the knot moves.
 - extra/gestures, because nobody pans or zooms here. A drag holds one spot from the moment that
   it's pressed, and a second finger has to be ignored.
+- extra/undo, because it swaps in an earlier value at once, and the cord has to go back through the
+  shapes between.
