@@ -34,6 +34,9 @@ board, which took up to two seconds with some 60 crossings on each of 40 pegs.
 A proof is about calls that return, and none says what a view draws. Indexes and 64-bit sums that
 aren't proved safe are checked at run time, so a slip there panics, and doesn't give a wrong answer.
 
+Two things that are only tested are known to fail on a tangle of over 300 crossings, which takes
+minutes of weaving: a pull may never finish, and a reload may lose the tangle. REVIEWS.md has both.
+
 **The cord never passes through itself, however hard it's pulled.** The cord is a chain of straight
 links on a fine grid of whole numbers. The physics only proposes each move, and `Cord.move_to`
 checks it and holds back what might touch.
@@ -109,17 +112,18 @@ checks it and holds back what might touch.
 
 **Labels keep clear of each other.** No numbered tag covers another, or an arc's letter.
 
-- Proved: the canvas's numbered tags are placed far enough from each other, and from the letters'
-  places, for one of them to be enlarged. Two letters can still touch.
-- Only tested: that the tags' places are in view, and that the letters are painted at theirs. Also,
-  at 390 pixels wide, that the pocket's controls don't touch, and that no label on the board touches
-  another or its panel's edge.
+- Proved: each tag is placed a set distance or more from every other tag, and from every letter's
+  place. Two letters can still touch.
+- Only tested: that this distance leaves room for a tag to be enlarged, that the tags are in view,
+  and that the letters are painted in their places. Also, at 390 pixels wide, that the pocket's
+  controls don't touch, and that no label on the board touches another or its panel's edge.
 
 **The page asks before it clears the board, or swaps an unhung tangle for a fresh cord.**
 
 - Proved: the board is only cleared, by `saved.clear`, after a yes. *Fresh cord* only replaces the
-  cord after a yes, or once the bench has said that it has no unhung tangle. The bench says so just
-  when its cord is taut or has no crossing, whatever is being done to it.
+  cord after a yes, or once the page has found no unhung tangle. It finds none just when the cord is
+  taut or has no crossing at that instant.
+- So a tangle that Undo is still bringing back can be thrown away without a question.
 - Only tested: that a cord is hung as it comes taut.
 
 **A reload never loses or changes an unhung tangle that had come to rest, and never hangs or counts
@@ -137,15 +141,18 @@ an undo is as it will lie when it arrives.
 
 **After an undo, the cord lies exactly as it did before that stroke, and a reload keeps it so.**
 
-- Proved: Undo heads for the shape that the cord had as the latest remaining stroke's end was
-  grabbed. A glide only ends with every bead exactly there, unless Undo sends it further, or
-  *Fresh cord* replaces it. Nothing can take hold of the cord meanwhile, and it doesn't pass through
-  itself on the way.
-- Proved: a grab that leads nowhere neither counts as a stroke nor costs one, and a new stroke only
-  pushes out the oldest if there are ten already.
-- Only tested: telling a stroke from a click, and when else strokes are forgotten. Also that a glide
-  finishes, is smooth and takes the time that it should, that the dotted line comes back, that the
-  cord then stays put, and that a reload keeps it.
+- Proved: Undo heads for the shape that was noted as the start of the latest stroke that's left. A
+  glide only ends with every bead exactly there, unless Undo sends it further, or *Fresh cord*
+  replaces it. Nothing can take hold of the cord meanwhile, and it doesn't pass through itself on
+  the way.
+- Proved: noting a start loses no earlier stroke, and counting a new stroke only pushes out the
+  oldest if there are ten already.
+- Only tested: that a start is noted just as each stroke begins, that a click isn't counted, and
+  that strokes are forgotten only when they should be. A click whose pointer slips by a pixel can
+  still count as a stroke (see REVIEWS.md).
+- Only tested: that a glide finishes, is smooth and takes the time that it should, that the dotted
+  line comes back, that the cord then stays put, and that a reload keeps its shape. If the pocket
+  was off center, a reload brings both back to the middle.
 
 **Undo never changes the board, the tally or a knot that you're examining.**
 
