@@ -85,3 +85,80 @@
 - **A reload after an undo can shift the cord.** Grab an end during a shake, drag it, undo and
   reload. The cord and the pocket moved together by about 30 pixels, with the same shape and list.
   README.md has this as a choice, but the ticket says that a reload keeps the cord exactly.
+
+## 2027-01-08, second review, at b354c5e
+
+The code is as it was for the review above, so its four bugs are still open. I looked elsewhere.
+
+### What I tried
+
+- Threading: the dotted line at 21 mixes of speed and frame rate, and let go and taken up again at
+  60 places. It always gave 3. Over and Under kept their side across 30 shaken tangles, slow and
+  fast. Also tapped arrows, and grabbing an end during a shake and just after one.
+- 61 pulls in Chromium after shakes, after waggles and in mid-shake. A separate program agreed with
+  each printed matrix's determinant, with the 51 printed polynomials of up to 16 crossings, and with
+  the number of each of the 37 cords left on the boards. I took 23 down again, and they kept their
+  numbers through a yank and a wiggle.
+- 200 shaken cords, loose and then taut. Every pull finished, and at rest the upper strand of every
+  crossing came later in the painting order.
+- Pulls of 15 to 148 crossings, below the earlier bugs' range. All finished and hung, and the board
+  reloaded in under a second.
+- One stroke of four minutes. The page took 74 MB, and Undo was exact, after a glide of 151 seconds.
+- Storage that's full, full and then freed, or blocked, and coming Back to the page after another
+  tab's pull. No pull went missing, and the page said when it couldn't save.
+- Double clicks and taps on *Back to my cord* where Undo takes its place, Enter held on Undo, a drag
+  that ends off the canvas, and where the dialogs' buttons land at nine sizes. Nothing was lost.
+- Tags and letters at four sizes, on the 18 specimens and on 56 shaken cords.
+
+### Bugs, worst first
+
+**1. A shake that was stopped by grabbing an end starts again when you let go, and spoils the
+threading.**
+
+- Input: press *Shake the pocket*, and two seconds in, catch the earbud. The shake stops. Drag the
+  earbud to the middle, hold it still for five seconds, and let go. As a scene:
+
+      var scene = Scene(1)
+      scene.shake()
+      for _ in 0..120 { scene.advance(1.0 / 60.0, :weave) }
+      scene.press(scene.cable.place(scene.cable.last()), 5.0)
+      scene.drag(vec3(0, 0, 0))
+      for _ in 0..600 { scene.advance(1.0 / 60.0, :weave) }
+      // The earbud is held in the middle, and there are 4 crossings.
+
+      scene.release()
+      for _ in 0..300 { scene.advance(1.0 / 60.0, :weave) }
+      // The earbud is 220 away, and there are 7.
+
+- Right answer: the cord stays as it was laid, since the shake ended long before and nobody has
+  touched the pocket. That's what happens if the pocket was at rest when the earbud was grabbed: in
+  ten tries it moved under 10 pixels, and the list never changed.
+- What it did: the whole cord was tossed about as I let go. In ten tries out of ten in Chromium, the
+  earbud flew about 110 to 220 pixels and the crossing list changed. Undo can't bring back what was
+  threaded, since it goes to the stroke's start. In scenes, a grab a fifth of a second after a shake
+  had ended by itself still gave up to 68 pixels, and changed six lists in ten. After half a second
+  the toss was all but gone.
+
+**2. O, U and W do nothing while Shift is held to lead the plug.** This one is small.
+
+- Input: on a fresh coil, Tab to the canvas and press O. Hold Shift and the right arrow, press U at
+  once, and keep the other two down for three seconds.
+- Right answer: Under is chosen, and the list is "under 1, over 1". README.md gives those keys for
+  either end, and Shift for the plug. That's what happens if Shift is let go before the U, and a
+  capital from Caps Lock works too.
+- What it did: Over stayed chosen, and the list was "over 1, under 1".
+
+### For the owner to decide
+
+- **Weave doesn't go by turns through strands that lie side by side.** I wove the earbud straight
+  across 60 shaken tangles at 100 pixels a second. Of 85 pairs of crossings in a row, 20 were on the
+  same side, all with their strands under 30 pixels apart. Quicker, it was 28 of 84, up to 43 apart.
+  The page and README.md say "by turns" with no exception. Should it slow down and go between them,
+  or should README.md say so?
+- **A letter can hide another letter.** README.md says only that two can touch. On 2 of the 36
+  shaken cords that kept a crossing, one lay on top of another. At 320 by 568, a knot of 12
+  crossings had K over both B and J, so two of the matrix's columns had no letter on the canvas. Its
+  tag 4 was also behind the hint. The 18 specimens had neither fault.
+- **A click on the pocket that slips moves the cord.** Slips of 2 to 9 pixels, which README.md counts
+  as clicks, moved a fresh coil's earbud by 10 to 25 pixels. That isn't a stroke, so Undo can't take
+  it back by itself. People click there to give the canvas the arrow keys.
