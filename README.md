@@ -39,7 +39,7 @@ minutes of weaving: a pull may never finish, and a reload may lose the tangle. R
 
 **The cord never passes through itself, however hard it's pulled.** The cord is a chain of straight
 links on a fine grid of whole numbers. The physics only proposes each move, and `Cord.move_to`
-checks it and holds back what might touch.
+checks it and holds back what might touch. The only other move shifts the whole cord.
 
 - Proved: at any fraction of a move, no two links meet, except that neighbors share their one bead.
   Once the ends are held they stay held, and the rest of the cord stays between them, so no loop
@@ -160,6 +160,14 @@ an undo is as it will lie when it arrives.
   a cord nor clears the board.
 - Only tested: that the glide which follows leaves the board and the tally alone too.
 
+**Once a shake or a waggle has stopped, letting go of an end disturbs the cord no more than in a
+pocket at rest.** Taking hold of an end stops the pocket where it is. If that's off center, it goes
+back to the middle when you let go, and the cord rides with it.
+
+- Proved: shifting a cord keeps its shape exactly, and is a clear move.
+- Only tested: the rule itself. For each way that a pocket can stop, every bead is compared with the
+  same cord in a pocket that never moved.
+
 **A damaged entry on the board never costs a good cord.**
 
 - Only tested: that an entry which can't be read is left out, and the others stay. A text that has
@@ -226,7 +234,8 @@ all 18 knots on the board.
 - Undo is also disabled while you hold an end, and so are Shake and Pull during a glide. A glide
   waits while you examine something, and *Fresh cord* still works during one.
 - If a stroke began while the pocket was off center, as when it stopped a shake, Undo takes the
-  pocket back there too.
+  pocket back there too. It stays there until you next do something, and then the cord first rides
+  back to the middle with it.
 - Tugging a strand has no key. The keyboard wiggles, yanks and turns a knot.
 - A cord that's reloaded while the pocket is off center comes back to the middle with the pocket.
   The dotted line only comes back if it was showing, and the coil hadn't been threaded.

@@ -59,6 +59,13 @@ pub fn Cable.rest_at(edit self, shape: Cord) {
   @velocities.fill(vec3(0, 0, 0))
 }
 
+pub fn Cable.shift(edit self, step: Point) {
+  claim @is_one_move_from(old self)
+
+  @cord.shift(step)
+  @history = proof_only(@history + [@cord])
+}
+
 pub fn Cable.last(self) -> Int { @cord.beads.size - 1 }
 pub fn Cable.place(self, bead: Int) -> Vector { @cord.beads[bead].place() }
 

@@ -14,6 +14,7 @@ pub const corners: List<Vector> = [
 const seam_width = 22.0
 const half_depth = 50.0
 const top_speed = 1100.0
+const carrying_speed = 300.0
 
 data Wall { outward: Vector, distance: F64 }
 
@@ -60,6 +61,8 @@ pub type Pocket {
   pub readonly offset: Vector = vec3(0, 0, 0),
   // How hard it has lately been shaken, from 0 to 1.
   pub readonly agitation: F64 = 0.0,
+  // It was brought to rest off center, and hasn't been back to the middle since.
+  is_stranded: Bool = false,
   rng: random.Rng,
   // These say how the cloth is folding, and which way each end is being flung.
   fold: Vector = vec3(0, 0, 0),
@@ -69,17 +72,28 @@ pub type Pocket {
 pub fn Pocket.new(seed: Int) -> Pocket { Pocket { rng: random.new(seed) } }
 
 // Puts the pocket somewhere, and leaves the cable alone.
-pub fn Pocket.rest_at(edit self, offset: Vector) { (@offset, @agitation) = (offset, 0.0) }
+pub fn Pocket.rest_at(edit self, offset: Point) {
+  (@offset, @agitation) = (offset.place(), 0.0)
+  @is_stranded = @offset.length() > 0.0
+}
 
 // Moves the pocket toward `goal`, and the cable with it.
 pub fn Pocket.step(edit self, edit cable: Cable, goal: Vector) {
   claim cable.is_one_move_from(old cable)
 
+  if @is_stranded { return @carry_back(edit cable) }
   velocity = space.limited((goal - @offset) * 30.0, top_speed)
   @offset += velocity * step_seconds
   @agitation += (min(velocity.length() / 450.0, 1.0) - @agitation) * 6.0 * step_seconds
   @tumble(edit cable, velocity)
   cable.step(0.26 * @agitation, (edit places) => @confine(edit places))
+}
+
+// Nobody is shaking a stranded pocket, so the cable rides to the middle in it without tumbling.
+fn Pocket.carry_back(edit self, edit cable: Cable) {
+  step = Point.near(space.limited(-@offset, carrying_speed * step_seconds))
+  @rest_at(Point.near(@offset).plus(step))
+  cable.shift(step)
 }
 
 fn Pocket.tumble(edit self, edit cable: Cable, cloth_velocity: Vector) {

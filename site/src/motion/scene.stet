@@ -1,5 +1,6 @@
 // Everything that moves, and the things that a person can do to it.
 import json { Json }
+import vectors { vec3 }
 import ../rules/cord { Cord }
 import ../rules/crossings
 import ../rules/space { Point, Vector }
@@ -189,7 +190,20 @@ pub fn Scene.press(edit self, place: Vector, reach: F64) {
     }
   }
 
-  if @grip is :end(_) { @strokes.grab(@pose()) }
+  if @grip is :end(_) { @grab_end() }
+}
+
+// A hand on an end stops the pocket dead, so that nothing is left of a shake when it lets go.
+fn Scene.grab_end(edit self) {
+  proved require @haul is none and not @strokes.is_gliding()
+
+  @come_to_rest()
+  @strokes.grab(@pose())
+}
+
+fn Scene.come_to_rest(edit self) {
+  @pocket.rest_at(Point.near(@pocket.offset))
+  @cable.velocities.fill(vec3(0, 0, 0))
 }
 
 fn Scene.nearest(self, beads: [Int], place: Vector, reach: F64) -> Int? {
@@ -219,7 +233,7 @@ pub fn Scene.drag(edit self, place: Vector) {
 // Leads an end in a direction, until it's released.
 pub fn Scene.steer(edit self, end: End, direction: Vector) {
   if @phase() != :pocketed { return }
-  if not @is_in_hand() { @strokes.grab(@pose()) }
+  if not @is_in_hand() { @grab_end() }
   @grace_left = none
   is_over = @threader()?.is_over else true
   @grip = :end(Threader { end: if end == :plug { 0 } else { @cable.last() }, direction, is_over })

@@ -156,7 +156,7 @@ pub fn Strokes.glide_back(
   var glide = @glide else Glide { length: latest.length() }
   glide.seconds += seconds
   glide.gone += latest.rewind(edit cable, glide.distance_due() - glide.gone)
-  pocket.rest_at(latest.end().pocket_offset.place())
+  pocket.rest_at(latest.end().pocket_offset)
   if latest.size() > 1 {
     @glide = glide
     return none

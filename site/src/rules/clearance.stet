@@ -74,6 +74,17 @@ pub proof fn reverses(before: [Point], after: [Point]) {
   claim is_clear(after, before)
 }
 
+// A cord that's clear of itself stays so while all its beads take the same step.
+pub proof fn shifts(before: [Point], after: [Point], step: Point) {
+  require is_clear(before, before) and after.size == before.size
+  require every i, bead in before { after[i] == bead.plus(step) }
+  claim is_clear(before, after)
+
+  prove every up: Point {
+    every i, bead in before { height(up, after[i]) == height(up, bead) + height(up, step) }
+  }
+}
+
 pub proof fn links_are_apart(beads: [Point], earlier: Int, later: Int) {
   require is_clear(beads, beads) and 0 <= earlier < later - 1 and later < beads.size - 1
   claim are_apart(beads[earlier], beads[earlier + 1], beads[later], beads[later + 1])

@@ -1,5 +1,5 @@
 // The cord's shape. Other modules can't write its beads, so whatever the physics asks for, a cord
-// only ever changes by `move_to`, which never lets it pass through itself.
+// only ever changes shape by `move_to`, which never lets it pass through itself.
 import ./clearance
 import ./space { Point, Vector }
 
@@ -54,6 +54,16 @@ pub fn Cord.hold(edit self) {
   claim @beads == old @beads and @is_held == has_clear_ends(@beads)
 
   @is_held = has_clear_ends(@beads)
+}
+
+// Moves the whole cord, and keeps its shape exactly.
+pub fn Cord.shift(edit self, step: Point) {
+  claim @beads == (old @beads).map(bead => bead.plus(step)) and @is_held == old @is_held
+
+  next = @beads.map(bead => bead.plus(step))
+  proof clearance.shifts(@beads, next, step)
+  proof clearance.ends_clear(@beads, next)
+  @beads = next
 }
 
 // Moves each bead to where it's wanted, but holds back any links that might touch on the way.

@@ -22,6 +22,10 @@ fn snap(units: F64) -> Coordinate {
 
 pub fn Point.place(self) -> Vector { vec3(F64(@x), F64(@y), F64(@z)) / grid_steps }
 
+pub fn Point.plus(self, step: Point) -> Point {
+  Point { x: @x + step.x, y: @y + step.y, z: @z + step.z }
+}
+
 pub fn flat(vector: Vector) -> Vector { vec3(vector.x, vector.y, 0) }
 
 pub fn limited(vector: Vector, most: F64) -> Vector {
