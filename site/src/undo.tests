@@ -1,5 +1,5 @@
 import json
-import test_tabs { BrowserTab, css, wait }
+import test_tabs { BrowserTab, becomes_true, css, wait }
 import vectors { vec3 }
 import ./motion/pocket
 import ./motion/scene { Snapshot }
@@ -223,4 +223,53 @@ test "a reload during a glide gives the cord as it would have arrived" {
   expect crossing_list(tab) != ""
   tab.reload()
   expect crossing_list(tab) == "" and shows_lesson(tab) and beads(tab) == pocket.fresh_coil().beads
+}
+
+const woven = "under 1, over 2, over 1, under 2"
+
+// Weaves the dotted line, and then drags the plug until the knot has slid out.
+fn slide_knot_out(tab: BrowserTab) {
+  follow_lesson(tab)
+  expect crossing_list(tab) == woven
+  point(tab, beads(tab)[0].place())
+  tab.pointer_down()
+  point(tab, pocket.corners[0])
+  expect becomes_true(5s, () => crossing_list(tab) == "")
+  wait(500ms)
+  tab.pointer_up()
+}
+
+test "a fresh cord asks before it throws away the knot that Undo is bringing back" {
+  set_time_limit(4m)
+  tab = open_page()
+  slide_knot_out(tab)
+  tab.click("Undo")
+  expect crossing_list(tab) == ""
+  tab.click("Fresh cord")
+  expect tab.is_visible("Throw this tangle away?")
+  if each(true, false) {
+    tab.click("Cancel")
+    wait(2s)
+    expect crossing_list(tab) == woven
+    pull(tab)
+    expect tab.texts(css("#determinant")) == ["3"]
+  } else {
+    tab.click("Throw it away")
+    wait(2s)
+    expect crossing_list(tab) == "" and shows_lesson(tab)
+    tab.reload()
+    expect crossing_list(tab) == ""
+      and shows_lesson(tab)
+      and beads(tab) == pocket.fresh_coil().beads
+  }
+}
+
+test "a fresh cord asks nothing during a glide that has no crossing at either end" {
+  set_time_limit(3m)
+  tab = open_page()
+  drag(tab, earbud(), middle)
+  tab.click("Undo")
+  tab.click("Fresh cord")
+  expect not tab.is_visible("Throw this tangle away?") and not tab.is_disabled("Shake the pocket")
+  expect shows_lesson(tab) and beads(tab) == pocket.fresh_coil().beads
 }
