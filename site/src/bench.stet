@@ -60,8 +60,11 @@ fn fresh_scene() -> Scene { Scene(new_seed()) }
 fn kept_scene() -> Scene? { Scene.resumed(try saved.kept_cord(), new_seed()) }
 
 pub fn has_unhung_tangle() -> Bool {
-  // Whatever is being done to a cord that has a crossing, it counts until it's taut.
-  claim result == (@current.phase() != :taut and crossings.record(@current.cable.cord).size > 0)
+  // Whatever is being done to a cord that has a crossing, it counts until it's taut. So does one
+  // that will have a crossing when it arrives from a glide.
+  spec is_tangled = crossings.record((old @current).cable.cord).size > 0
+  spec will_be = (old @current).destination() is some(goal) and crossings.record(goal).size > 0
+  claim result == (@current.phase() != :taut and (is_tangled or will_be))
 
   @phase != :taut and not @passes.is_empty()
 }

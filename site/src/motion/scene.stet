@@ -146,6 +146,13 @@ pub fn Scene.can_undo(self) -> Bool {
   @strokes.count() > 0 and not (@grip is :end(_) and @is_in_hand())
 }
 
+// How the cord will lie when it arrives, if it's gliding.
+pub fn Scene.destination(self) -> Cord? {
+  claim (result is none) == (@phase() != :gliding)
+
+  @strokes.destination()?.cord
+}
+
 pub fn Scene.undo(edit self) {
   // It heads for the start of the latest stroke that's left, and doesn't jump there.
   claim if old @can_undo() {
