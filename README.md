@@ -122,9 +122,8 @@ checks it and holds back what might touch. The only other move shifts the whole 
 
 - Proved: the board is only cleared, by `saved.clear`, after a yes. *Fresh cord* only replaces the
   cord after a yes, or once the page has found no unhung tangle. It finds none just when the cord is
-  taut or has no crossing at that instant.
-- So a tangle that Undo is still bringing back can be thrown away without a question.
-- Only tested: that a cord is hung as it comes taut.
+  taut, or has no crossing now and isn't gliding back to a shape that has one.
+- Only tested: that a cord is hung as it comes taut, and that a glide still arrives after a no.
 
 **A reload never loses or changes an unhung tangle that had come to rest, and never hangs or counts
 one.** Each tab keeps its own cord until it's taut or thrown away, even while you examine another.

@@ -66,6 +66,7 @@ pub fn has_unhung_tangle() -> Bool {
   spec will_be = (old @current).destination() is some(goal) and crossings.record(goal).size > 0
   claim result == (@current.phase() != :taut and (is_tangled or will_be))
 
+  if @current.destination() is some(goal) and not crossings.record(goal).is_empty() { return true }
   @phase != :taut and not @passes.is_empty()
 }
 
