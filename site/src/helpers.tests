@@ -8,6 +8,9 @@ import ./rules/space { Vector }
 import ./rules/collection { Collection }
 import ./rules/cord { Cord }
 
+// What the page kept of a cord with 544 crossings, which took three minutes to weave in circles.
+pub const dense_tangle: Str = embed "motion/dense_tangle.json"
+
 pub fn open_page() -> BrowserTab {
   tab = open_tab("/")
   tab.set_frame_rate(20)
