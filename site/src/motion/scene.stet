@@ -113,6 +113,12 @@ pub fn Scene.resumed(snapshot: Snapshot, seed: Int) -> Scene? {
   scene
 }
 
+// Whatever shape the page has kept, it comes back, unless the search for clashes finds one.
+pub proof fn comes_back(scene: Scene, seed: Int) {
+  spec kept = scene.snapshot()
+  claim (Scene.resumed(kept, seed) is none) == (Cord.through(kept.beads) is none)
+}
+
 pub fn Scene.phase(self) -> Phase {
   claim if result == :taut { @cable.cord.is_held }
 
