@@ -34,8 +34,7 @@ board, which took up to two seconds with some 60 crossings on each of 40 pegs.
 A proof is about calls that return, and none says what a view draws. Indexes and 64-bit sums that
 aren't proved safe are checked at run time, so a slip there panics, and doesn't give a wrong answer.
 
-Two things that are only tested are known to fail on a tangle of over 300 crossings, which takes
-minutes of weaving: a pull may never finish, and a reload may lose the tangle. REVIEWS.md has both.
+A pull may never finish on a tangle of over 300 crossings, which takes minutes of weaving.
 
 **The cord never passes through itself, however hard it's pulled.** The cord is a chain of straight
 links on a fine grid of whole numbers. The physics only proposes each move, and `Cord.move_to`
@@ -132,11 +131,15 @@ an undo is as it will lie when it arrives.
 
 - Proved: a cord that comes back has just the beads that were read, and lies loose in the pocket,
   with nothing shaking, holding or pulling it.
+- Proved: what the page keeps of a cord is taken back, however dense or stretched it is, unless the
+  search for clashes finds one in it.
 - Checked on each load: a kept cord gives way to a fresh coil if it can't be read, touches itself or
-  couldn't be this pocket's. It has to have a fresh coil's number of beads and roughly its length,
-  and lie roughly within the pocket.
-- Only tested: that the right cord is kept and forgotten at the right times, that a real tangle
-  passes that check, and that a reload leaves the board alone.
+  doesn't match its checksum. One from an older page has no checksum. That has to have a fresh
+  coil's number of beads, lie roughly within the pocket, and have roughly a fresh coil's length, or
+  more if it's densely packed.
+- Only tested: that the right cord is kept and forgotten at the right times, that it reads back from
+  storage's text, that the search finds no clash in a real tangle, that an older page's tangle
+  passes its check, and that a reload leaves the board alone. The densest has 544 crossings.
 
 **After an undo, the cord lies exactly as it did before that stroke, and a reload keeps it so.**
 

@@ -1,4 +1,5 @@
 // Everything that moves, and the things that a person can do to it.
+import crc
 import json { Json }
 import vectors { vec3 }
 import ../rules/cord { Cord }
@@ -83,9 +84,18 @@ pub fn Scene.holding(exhibit: Cord) -> Scene? {
   }
 }
 
-// All that a reload keeps of a scene.
-pub data Snapshot { beads: List<Point>, is_fresh: Bool }
+// All that a reload keeps of a scene. Older pages didn't write a checksum.
+pub data Snapshot { beads: List<Point>, is_fresh: Bool, checksum: u32? = none }
 pub Snapshot is Json { is_saved = true }
+
+fn checksum_of(beads: [Point]) -> u32 {
+  var bytes = List<u8>()
+  for bead in beads {
+    for coordinate in [bead.x, bead.y, bead.z] { bytes.put_le32(u32.wrap(coordinate)) }
+  }
+
+  crc.crc32(0, bytes)
+}
 
 fn Scene.pose(self) -> Pose { Pose(@cable, @pocket, @is_fresh) }
 
@@ -94,29 +104,37 @@ fn Scene.pose(self) -> Pose { Pose(@cable, @pocket, @is_fresh) }
 pub fn Scene.snapshot(self) -> Snapshot {
   kept = @strokes.destination() else @pose()
   offset = kept.pocket_offset.place()
-  Snapshot {
-    beads: kept.cord.beads.map(bead => Point.near(bead.place() - offset)),
-    is_fresh: kept.is_fresh,
-  }
+  beads = kept.cord.beads.map(bead => Point.near(bead.place() - offset))
+  Snapshot { checksum: checksum_of(beads), beads, is_fresh: kept.is_fresh }
 }
 
-// Returns none if the beads touch, or couldn't be this pocket's cord.
+// Returns none if the beads touch, or are damaged. Hard use can leave a cord in any shape, so it's
+// only judged by its looks if it has no checksum.
 pub fn Scene.resumed(snapshot: Snapshot, seed: Int) -> Scene? {
   // The cord lies just as it was kept, loose in the pocket, and nothing is moving it.
   claim if result is some(scene) {
     scene.cable.cord.beads == snapshot.beads and scene.phase() == :pocketed and scene.is_still()
   }
 
-  if not pocket.could_hold(snapshot.beads) { return none }
-  var scene = Scene { cable: Cable(try Cord.through(snapshot.beads)), pocket: Pocket(seed) }
+  cord = try Cord.through(snapshot.beads)
+  is_intact = match snapshot.checksum {
+    some(checksum) => checksum == checksum_of(snapshot.beads)
+    none => pocket.could_hold(cord)
+  }
+
+  if not is_intact { return none }
+  var scene = Scene { cable: Cable(cord), pocket: Pocket(seed) }
   scene.is_fresh = snapshot.is_fresh and not scene.is_disturbed()
   scene
 }
 
 // Whatever shape the page has kept, it comes back, unless the search for clashes finds one.
 pub proof fn comes_back(scene: Scene, seed: Int) {
-  spec kept = scene.snapshot()
-  claim (Scene.resumed(kept, seed) is none) == (Cord.through(kept.beads) is none)
+  claim if scene.snapshot() returns kept {
+    if Scene.resumed(kept, seed) returns found {
+      (found is none) == (Cord.through(kept.beads) is none)
+    }
+  }
 }
 
 pub fn Scene.phase(self) -> Phase {

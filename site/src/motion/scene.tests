@@ -3,6 +3,7 @@ import math { tau }
 import random
 import vectors { vec3 }
 import ./specimens
+import ../helpers { dense_tangle }
 import ../rules/chart
 import ../rules/collection { Collection }
 import ../rules/crossings
@@ -264,6 +265,38 @@ test "a cord that's clear of itself is still refused if it couldn't be this pock
     coil.map(it => it * 0.8),
     List.filled_by(coil.size, i => coil[i] + vec3(0, 0, F64(i % 2) * 20.0)),
     [vec3(0.0, 0, 40)] + coil[1..],
+  )
+  beads = places.map(Point.near)
+  expect Cord.through(beads) is not none
+  expect Scene.resumed(Snapshot { beads, is_fresh: false }, 1) is none
+}
+
+fn densely_woven() -> Scene {
+  Scene.resumed(json.decode<Snapshot>(dense_tangle), 1) else panic("it was refused")
+}
+
+test "a kept cord is refused if a bead has been moved by even one step of the grid" {
+  kept = each(Scene(1), densely_woven()).snapshot()
+  expect Scene.resumed(kept, 1)?.cable.cord.beads == kept.beads
+  for step in [
+    Point { x: 1, y: 0, z: 0 },
+    Point { x: 0, y: -1, z: 0 },
+    Point { x: 0, y: 0, z: 1 },
+  ] {
+    for i in [0, 80, kept.beads.size - 1] {
+      var damaged = copy kept
+      damaged.beads[i] = kept.beads[i].plus(step)
+      expect Cord.through(damaged.beads) is not none and Scene.resumed(damaged, 1) is none
+    }
+  }
+}
+
+test "a dense tangle with no checksum is still refused if it couldn't be this pocket's" {
+  tangle = densely_woven().cable.cord.places()
+  places = each(
+    tangle[1..].map(it => it),
+    tangle.map(it => it + vec3(300.0, 0, 0)),
+    tangle.map(it => it * 2.0),
   )
   beads = places.map(Point.near)
   expect Cord.through(beads) is not none

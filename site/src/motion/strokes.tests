@@ -3,7 +3,7 @@ import math { tau }
 import random
 import vectors { vec3 }
 import ../rules/space { Point, Vector }
-import ./scene { End, Scene, Snapshot }
+import ./scene { End, Scene }
 
 const frame = 1.0 / 60.0
 
@@ -178,7 +178,8 @@ test "nothing that's done to a gliding cord turns it aside" {
   }
 
   scene.drag(vec3(100, 100, 0))
-  expect scene.snapshot() == Snapshot { beads: pocket.fresh_coil().beads, is_fresh: true }
+  expect scene.snapshot() == Scene(1).snapshot()
+  expect scene.snapshot().beads == pocket.fresh_coil().beads and scene.snapshot().is_fresh
   run(edit scene, 120)
   expect scene.cable.cord == pocket.fresh_coil() and scene.phase() == :pocketed
 }
