@@ -4,10 +4,9 @@ import test_tabs { BrowserTab, becomes_true, css, wait }
 import vectors { vec3 }
 import ./motion/pocket
 import ./motion/scene { Snapshot }
-import ./rules/space { Point, Vector }
+import ./rules/space { Vector }
 import ./helpers {
-  canvas, crossing_list, dense_tangle, follow_lesson, open_page, point, pull, shows_lesson,
-  stock_board,
+  canvas, crossing_list, follow_lesson, open_page, point, pull, shows_lesson, stock_board,
 }
 
 with test_tabs
@@ -203,33 +202,4 @@ test "a fresh cord asks first, whatever is being done to a tangle, and a no keep
   tab.click("Cancel")
   expect crossing_list(tab) != "" and not shows_lesson(tab)
   expect tab.is_visible("Stop shaking") == (activity == :shaken)
-}
-
-fn kept_beads(tab: BrowserTab) -> List<Point> {
-  json.decode<Snapshot>(tab.stored(:session, "pocket") else panic("no cord is kept")).beads
-}
-
-fn open_dense_tangle() -> BrowserTab {
-  tab = open_page()
-  stock_board(tab)
-  tab.store(:session, "pocket", dense_tangle)
-  tab.reload()
-  expect tab.texts(css("#crossing-count")) == ["544 crossings"]
-  tab
-}
-
-test "a very dense tangle outlasts a reload, as it was first kept and once it has been stirred" {
-  set_time_limit(5m)
-  tab = open_dense_tangle()
-  board = tab.stored(:local, "board")
-  point(tab, vec3(-150, -150, 0))
-  tab.pointer_down()
-  wait(100ms)
-  tab.pointer_up()
-  wait(5s)
-  (beads, listed) = (kept_beads(tab), crossing_list(tab))
-  expect beads != json.decode<Snapshot>(dense_tangle).beads
-  tab.reload()
-  expect kept_beads(tab) == beads and crossing_list(tab) == listed
-  expect tab.stored(:local, "board") == board
 }

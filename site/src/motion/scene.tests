@@ -302,3 +302,20 @@ test "a dense tangle with no checksum is still refused if it couldn't be this po
   expect Cord.through(beads) is not none
   expect Scene.resumed(Snapshot { beads, is_fresh: false }, 1) is none
 }
+
+test "a tangle of about 70 crossings comes taut in under five seconds" {
+  set_time_limit(3m)
+  var scene = Scene(1)
+  scene.press(scene.cable.place(scene.cable.last()), 5.0)
+  for frame in 0..600 {
+    angle = F64(frame) / 60.0 * tau
+    scene.drag(vec3(angle.cos(), angle.sin(), 0) * 60.0)
+    scene.run(1)
+  }
+
+  scene.release()
+  expect 60 <= scene.passes().size / 2 <= 80
+  scene.draw_apart()
+  scene.run(299)
+  expect scene.phase() == :taut
+}
