@@ -48,6 +48,8 @@ pub type Scene {
 }
   // By the time that the hands ease off, they hold both ends.
   claim if @haul is some(haul) and haul.is_easing() { @cable.cord.is_held }
+  // No pull is still going after twenty seconds.
+  claim if @haul is some(haul) { haul.is_taut() or haul.seconds < 20.0 }
   // Whatever a person or the physics does, the cord only changes by clear moves.
   claim every method { @cable.follows(old @cable) }
   // There are only strokes in the pocket, and no move since the oldest has gone unrecorded.
