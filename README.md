@@ -34,25 +34,35 @@ board, which took up to two seconds with some 60 crossings on each of 40 pegs.
 A proof is about calls that return, and none says what a view draws. Indexes and 64-bit sums that
 aren't proved safe are checked at run time, so a slip there panics, and doesn't give a wrong answer.
 
-A pull may never finish on a tangle of over 300 crossings, which takes minutes of weaving.
-
 **The cord never passes through itself, however hard it's pulled.** The cord is a chain of straight
 links on a fine grid of whole numbers. The physics only proposes each move, and `Cord.move_to`
 checks it and holds back what might touch. The only other move shifts the whole cord.
 
 - Proved: at any fraction of a move, no two links meet, except that neighbors share their one bead.
-  Once the ends are held they stay held, and the rest of the cord stays between them, so no loop
-  slips off. A taut cord is held.
+  Once the ends are held they stay held, unless the pull gives up, and the rest of the cord stays
+  between them, so no loop slips off. A taut cord is held.
 - Proved: whatever a person or the physics does to a scene, its cord has come from its first shape
-  by a chain of such moves. That stops at bench.stet, which swaps the whole scene for a fresh cord,
+  by a chain of such moves. A pull that gives up puts back the cord that it began with, and nothing
+  else ever jumps. That stops at bench.stet, which swaps the whole scene for a fresh cord,
   a kept one or one from the board. Whatever is in storage, each of those starts clear of itself.
 - Proved: a move is made in full if the search for clashes finds none, and any held ends stay
   outermost on their own sides.
 - A cord that never moved would meet the claims about a scene. So it's only tested that the search
-  lets ordinary moves through, that a pull finishes, and that a dense tangle doesn't jam.
+  lets ordinary moves through, and that a tangle of up to about 70 crossings comes taut.
 - Only tested: that the bench gives your own cord back, that the pointer and the keys never hold it
   at once, and that the canvas paints the right strand on top. The canvas rounds off the links'
   corners, and the plug and the earbud are only painted on.
+
+**Every pull ends, either with its cord hung once, or with the tangle given back and the board
+unchanged.** A pull that isn't taut after **20 seconds of the cord's time** gives up, and the page
+says "This tangle is too tight to pull apart." until you next move or replace the cord. That has only
+been seen with over 300 crossings, where those 20 seconds can take minutes.
+
+- Proved: no pull is still going once its own clock has reached 20 seconds, and a taut cord stays
+  taut. A pull that gives up leaves every bead as it lay when that began, at rest in the pocket,
+  with no stroke to undo.
+- Only tested: that the pull's clock keeps the cord's time, that a pull doesn't give up early, that
+  giving up leaves the board and the tally alone, and when the message shows.
 
 **The determinant is computed exactly from the crossing list.**
 
@@ -221,6 +231,8 @@ all 18 knots on the board.
 
 - A cord with loose ends isn't any one knot, so there's no determinant until it has been pulled.
   The pull lifts both ends toward you, and then takes each to the side that it's nearer.
+- "Too tight" goes at the next stroke, shake, waggle, pull or fresh cord. It outlasts a click, a
+  reload and examining something from the board.
 - The board is kept in this browser.
 - A saved cord that doesn't give its number is left off the board and out of the tally, and the
   others stay. It isn't moved to its true number, and the next cord to fill an empty peg of the

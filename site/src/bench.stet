@@ -31,6 +31,7 @@ pub var picked: Int? = none
 
 pub live phase = @current.phase()
 pub live is_fresh = @current.is_fresh
+pub live is_too_tight = @current.is_too_tight
 pub live is_in_hand = @current.is_in_hand()
 pub live can_undo = @current.can_undo()
 live cord = @current.cable.cord

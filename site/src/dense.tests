@@ -1,5 +1,4 @@
-// The page with a tangle that's packed solid. These tests are slow, so they have a file of their
-// own, which runs beside the others.
+// The page with a tangle that's packed solid.
 import json
 import test_tabs { BrowserTab, css, wait }
 import vectors { vec3 }
@@ -41,7 +40,7 @@ test "a very dense tangle outlasts a reload, as it was first kept and once it ha
 const too_tight = "This tangle is too tight to pull apart."
 
 test "a pull that jams gives up after 20 seconds, and gives the tangle back unhung" {
-  set_time_limit(30m)
+  set_time_limit(15m)
   tab = open_dense_tangle()
   (board, listed) = (tab.stored(:local, "board"), crossing_list(tab))
   tab.click("Pull the ends apart")

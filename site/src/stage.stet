@@ -23,6 +23,9 @@ pub view Stage() {
       on.mount={await animate(element)}
     ></canvas>
     if bench.phase == :taut { <Hint/> }
+    if bench.is_too_tight {
+      <p class="hint" role="alert">"This tangle is too tight to pull apart."</p>
+    }
     <Controls/>
   </section>
 }

@@ -49,6 +49,7 @@ pub fn Haul.step(edit self, edit cable: Cable, strength: F64 = 1.0, roll: F64 = 
 
   // The hands don't ease off, and so the cable isn't taut, until they hold both ends.
   claim if @is_easing() and not old @is_easing() { cable.cord.is_held }
+  claim if old @is_taut() { @is_taut() }
 
   @seconds += step_seconds
   steady(edit cable, roll)

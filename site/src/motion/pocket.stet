@@ -81,6 +81,12 @@ pub fn Pocket.rest_at(edit self, offset: Point) {
   @is_stranded = @offset.length() > 0.0
 }
 
+// Stops the pocket and the cable dead, wherever they are.
+pub fn Pocket.stop(edit self, edit cable: Cable) {
+  @rest_at(Point.near(@offset))
+  cable.velocities.fill(vec3(0, 0, 0))
+}
+
 // Moves the pocket toward `goal`, and the cable with it.
 pub fn Pocket.step(edit self, edit cable: Cable, goal: Vector) {
   claim cable.is_one_move_from(old cable)

@@ -1,7 +1,6 @@
 // Everything that moves, and the things that a person can do to it.
 import crc
 import json { Json }
-import vectors { vec3 }
 import ../rules/cord { Cord }
 import ../rules/crossings
 import ../rules/space { Point, Vector }
@@ -14,6 +13,9 @@ import ./threader { Route, Threader }
 import ./track { Pose }
 
 const shake_seconds = 6.0
+
+// A pull that isn't taut after this long gives up.
+const longest_pull_seconds = 20.0
 
 // After this long with nothing to move it, the cable is left alone, to spare the battery.
 const settling_seconds = 4.0
@@ -36,6 +38,9 @@ pub type Scene {
   pub readonly cable: Cable,
   pub readonly pocket: Pocket,
   haul: Haul? = none,
+  before_pull: Cable? = none,
+  // The last pull gave up, and nobody has moved the cord since.
+  pub readonly is_too_tight: Bool = false,
   pub play: Play = Play(),
   grip: Grip = :nothing,
   strokes: Strokes = Strokes(),
@@ -48,10 +53,31 @@ pub type Scene {
 }
   // By the time that the hands ease off, they hold both ends.
   claim if @haul is some(haul) and haul.is_easing() { @cable.cord.is_held }
-  // No pull is still going after twenty seconds.
-  claim if @haul is some(haul) { haul.is_taut() or haul.seconds < 20.0 }
-  // Whatever a person or the physics does, the cord only changes by clear moves.
-  claim every method { @cable.follows(old @cable) }
+  // No pull is still going after twenty seconds, and each keeps the loose cable that it began with.
+  claim if @haul is some(haul) and not haul.is_taut() {
+    haul.seconds < 20.0 and @before_pull is not none
+  }
+  claim if @before_pull is some(loose) { not loose.cord.is_held and @cable.follows(loose) }
+  claim every method {
+    @haul is none
+      or identical(
+        @before_pull,
+        if old @haul is none { some(old @cable) } else { old @before_pull },
+      )
+  }
+  // Whatever a person or the physics does, the cord only changes by clear moves, except that a pull
+  // which gives up puts back the cord that it began with.
+  claim every method {
+    if @haul is none and old @haul is not none {
+      old @before_pull is some(loose) and @cable.cord == loose.cord and @cable.follows(loose)
+    } else {
+      @cable.follows(old @cable)
+    }
+  }
+  // A pull only ends once, so a taut cord stays taut.
+  claim every method {
+    if old @haul is some(haul) and haul.is_taut() { @haul?.is_taut() == true }
+  }
   // There are only strokes in the pocket, and no move since the oldest has gone unrecorded.
   claim if @haul is none { not @cable.cord.is_held } else { @strokes.starts().is_empty() }
   claim @strokes.lead_to(@cable.cord)
@@ -87,7 +113,13 @@ pub fn Scene.holding(exhibit: Cord) -> Scene? {
 }
 
 // All that a reload keeps of a scene. Older pages didn't write a checksum.
-pub data Snapshot { beads: List<Point>, is_fresh: Bool, checksum: u32? = none }
+pub data Snapshot {
+  beads: List<Point>,
+  is_fresh: Bool,
+  is_too_tight: Bool = false,
+  checksum: u32? = none,
+}
+
 pub Snapshot is Json { is_saved = true }
 
 fn checksum_of(beads: [Point]) -> u32 {
@@ -107,7 +139,12 @@ pub fn Scene.snapshot(self) -> Snapshot {
   kept = @strokes.destination() else @pose()
   offset = kept.pocket_offset.place()
   beads = kept.cord.beads.map(bead => Point.near(bead.place() - offset))
-  Snapshot { checksum: checksum_of(beads), beads, is_fresh: kept.is_fresh }
+  Snapshot {
+    checksum: checksum_of(beads),
+    beads,
+    is_fresh: kept.is_fresh,
+    is_too_tight: @is_too_tight,
+  }
 }
 
 // Returns none if the beads touch, or are damaged. Hard use can leave a cord in any shape, so it's
@@ -125,7 +162,12 @@ pub fn Scene.resumed(snapshot: Snapshot, seed: Int) -> Scene? {
   }
 
   if not is_intact { return none }
-  var scene = Scene { cable: Cable(cord), pocket: Pocket(seed) }
+  var scene = Scene {
+    cable: Cable(cord),
+    pocket: Pocket(seed),
+    is_too_tight: snapshot.is_too_tight,
+  }
+
   scene.is_fresh = snapshot.is_fresh and not scene.is_disturbed()
   scene
 }
@@ -199,12 +241,22 @@ pub fn Scene.undo(edit self) {
 pub fn Scene.draw_apart(edit self) {
   if @haul is not none or @phase() == :gliding { return }
   (@shake_left, @grip, @strokes) = (0.0, :nothing, Strokes())
-  @haul = Haul(@cable)
+  (@haul, @before_pull, @is_too_tight) = (Haul(@cable), @cable, false)
+}
+
+// The scene after a pull has given up. Its cord isn't left to settle, since it has to lie as it
+// did.
+fn given_back(take loose: Cable, take cloth: Pocket) -> Scene {
+  proved require not loose.cord.is_held
+
+  cloth.stop(edit loose)
+  Scene { cable: loose, pocket: cloth, is_fresh: false, is_too_tight: true }
 }
 
 pub fn Scene.shake(edit self) {
   if @phase() == :gliding { return }
   (@shake_left, @grip, @strokes) = (shake_seconds, :nothing, Strokes())
+  @is_too_tight = false
 }
 
 pub fn Scene.stop_shaking(edit self) { @shake_left = 0.0 }
@@ -230,13 +282,8 @@ pub fn Scene.press(edit self, place: Vector, reach: F64) {
 fn Scene.grab_end(edit self) {
   proved require @haul is none and not @strokes.is_gliding()
 
-  @come_to_rest()
+  @pocket.stop(edit @cable)
   @strokes.grab(@pose())
-}
-
-fn Scene.come_to_rest(edit self) {
-  @pocket.rest_at(Point.near(@pocket.offset))
-  @cable.velocities.fill(vec3(0, 0, 0))
 }
 
 fn Scene.nearest(self, beads: [Int], place: Vector, reach: F64) -> Int? {
@@ -249,7 +296,7 @@ pub fn Scene.drag(edit self, place: Vector) {
     :nothing => {}
     :cloth(start, now) => {
       now = place
-      if (now - start).length() > least_waggle { @strokes = Strokes() }
+      if (now - start).length() > least_waggle { (@strokes, @is_too_tight) = (Strokes(), false) }
     }
     :end(hand) => {
       hand.lead_to(@pocket.nearest_inside(place))
@@ -276,18 +323,38 @@ pub fn Scene.release(edit self) {
   if @grip is :end(_) { @grace_left = 2.0 } else { @grip = :nothing }
 }
 
-pub fn Scene.advance(edit self, seconds: F64, route: Route) {
+pub fn Scene.advance(
+  edit self,
+  seconds: F64,
+  route: Route,
+  longest_pull: F64 = longest_pull_seconds,
+) {
+  require longest_pull <= longest_pull_seconds
+
+  // A pull that gives up says so, and leaves the cord at rest in the pocket, with no strokes.
+  claim if old @phase() == :drawing and @phase() is not :drawing | :taut {
+    @phase() == :pocketed and @is_too_tight and @is_still() and not @can_undo()
+  }
+
   if @phase() == :gliding { return @glide(seconds) }
   @seconds_idle = if @is_busy() { 0.0 } else { @seconds_idle + seconds }
   @guide_hand(seconds, route)
   if @is_fresh and @is_disturbed() { @is_fresh = false }
+  if @strokes.count() > 0 { @is_too_tight = false }
 
   @seconds_owed += seconds
   while @seconds_owed >= step_seconds {
+    invariant (@haul is none) == (old @haul is none) and @cable.follows(old @cable)
+    invariant if old @phase() == :taut { @phase() == :taut }
+
     @seconds_owed -= step_seconds
     @shake_left = max(@shake_left - step_seconds, 0.0)
     if @grip is :strand(bead, goal) { play.tug(edit @cable, bead, goal) }
     if edit @haul is some(haul) { @play.step(edit @cable, edit haul) } else { @step_in_pocket() }
+    if @haul is some(haul) and not (haul.is_taut() or haul.seconds < longest_pull) {
+      self = given_back(@before_pull else panic("a pull keeps its cable"), @pocket)
+      return
+    }
   }
 }
 

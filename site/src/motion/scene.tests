@@ -319,3 +319,61 @@ test "a tangle of about 70 crossings comes taut in under five seconds" {
   scene.run(299)
   expect scene.phase() == :taut
 }
+
+// No cord comes taut in a second, so with that limit any cord will do for one that's too tight.
+fn Scene.pull_in_vain(edit self) {
+  @draw_apart()
+  for _ in 0..59 { @advance(1.0 / 60.0, :weave, longest_pull: 1.0) }
+  expect @phase() == :drawing and not @is_too_tight
+  for _ in 0..2 {
+    if not @is_still() { @advance(1.0 / 60.0, :weave, longest_pull: 1.0) }
+  }
+
+  expect @phase() == :pocketed and @is_too_tight
+}
+
+type Doing = settling | shaking | waggling | threading
+
+test "whatever was being done to a cord, a pull that gives up leaves it as it lay, and usable" {
+  set_time_limit(3m)
+  var scene = Scene(1)
+  scene.lead_earbud(:weave, pocket.first_lesson)
+  match each(Doing.all) {
+    :settling => {}
+    :shaking => scene.shake()
+    :waggling => scene.press(vec3(0, 400, 0), 5.0)
+    :threading => scene.press(scene.cable.place(0), 5.0)
+  }
+
+  scene.drag(vec3(-100, 0, 0))
+  scene.run(10)
+  (before, offset, kept) = (scene.cable.cord, scene.pocket.offset, scene.snapshot())
+  scene.pull_in_vain()
+  expect scene.cable.cord == before and Point.near(scene.pocket.offset) == Point.near(offset)
+  expect scene.is_still() and not scene.can_undo() and scene.pocket_opacity() == 1.0
+  expect scene.snapshot().beads == kept.beads and scene.reloaded().is_too_tight
+  _ = scene.pulled()
+  expect not scene.is_too_tight
+}
+
+type Touch = click_end | click_cloth | drag | arrow | waggle | shake
+
+test "a tangle is called too tight until it's next moved, and a click doesn't move it" {
+  set_time_limit(2m)
+  var scene = Scene(1)
+  scene.pull_in_vain()
+  touch = each(Touch.all)
+  match touch {
+    :click_end | :drag => scene.press(scene.cable.place(0), 5.0)
+    :click_cloth | :waggle => scene.press(vec3(0, 400, 0), 5.0)
+    :arrow => scene.steer(:earbud, vec3(1, 0, 0))
+    :shake => scene.shake()
+  }
+
+  if touch is :drag | :waggle { scene.drag(vec3(0, 0, 0)) }
+  scene.run(2)
+  scene.release()
+  scene.run(2)
+  expect scene.is_too_tight == (touch is :click_end | :click_cloth)
+  expect scene.reloaded().is_too_tight == scene.is_too_tight
+}
