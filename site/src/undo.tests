@@ -273,3 +273,31 @@ test "a fresh cord asks nothing during a glide that has no crossing at either en
   expect not tab.is_visible("Throw this tangle away?") and not tab.is_disabled("Shake the pocket")
   expect shows_lesson(tab) and beads(tab) == pocket.fresh_coil().beads
 }
+
+// Presses some pixels to the right of a place, moves by some more, and lets go.
+fn slip(tab: BrowserTab, place: Vector, off_center: F64, pixels: Vector) {
+  spot = on_canvas(tab, place) + vec3(off_center, 0, 0)
+  tab.point_at(canvas(), spot.x, spot.y)
+  tab.pointer_down()
+  tab.point_at(canvas(), spot.x + pixels.x, spot.y + pixels.y)
+  wait(200ms)
+  tab.pointer_up()
+  wait(200ms)
+}
+
+test "a click that's off an end's center and slips by a pixel isn't a stroke" {
+  set_time_limit(3m)
+  tab = open_page()
+  slip(tab, each(earbud(), beads(tab)[0].place()), 5.0, vec3(1, 0, 0))
+  expect tab.is_disabled("Undo")
+}
+
+test "after a drag and a click that slips, one Undo gives the fresh coil back" {
+  set_time_limit(3m)
+  tab = open_page()
+  drag(tab, earbud(), middle)
+  slip(tab, middle, 5.0, vec3(1, 0, 0))
+  tab.click("Undo")
+  wait(2s)
+  expect beads(tab) == pocket.fresh_coil().beads and shows_lesson(tab) and tab.is_disabled("Undo")
+}
