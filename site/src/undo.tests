@@ -301,3 +301,14 @@ test "after a drag and a click that slips, one Undo gives the fresh coil back" {
   wait(2s)
   expect beads(tab) == pocket.fresh_coil().beads and shows_lesson(tab) and tab.is_disabled("Undo")
 }
+
+test "a click may slip by about three pixels of the screen, whatever size the pocket is drawn" {
+  set_time_limit(4m)
+  tab = open_page()
+  (width, height) = each((320, 568), (1600, 1200))
+  tab.resize(width, height)
+  slip(tab, earbud(), -8.0, vec3(2, 2, 0))
+  expect tab.is_disabled("Undo")
+  slip(tab, earbud(), -8.0, vec3(3, 2, 0))
+  expect not tab.is_disabled("Undo")
+}
