@@ -160,8 +160,7 @@ an undo is as it will lie when it arrives.
 - Proved: noting a start loses no earlier stroke, and counting a new stroke only pushes out the
   oldest if there are ten already.
 - Only tested: that a start is noted just as each stroke begins, that a click isn't counted, and
-  that strokes are forgotten only when they should be. A click whose pointer slips by a pixel can
-  still count as a stroke (see REVIEWS.md).
+  that strokes are forgotten only when they should be.
 - Only tested: that a glide finishes, is smooth and takes the time that it should, that the dotted
   line comes back, that the cord then stays put, and that a reload keeps its shape. If the pocket
   was off center, a reload brings both back to the middle.
@@ -191,7 +190,9 @@ back to the middle when you let go, and the cord rides with it.
 *Undo*, Ctrl+Z or Command+Z takes back the last stroke, and asks no question. There's no redo.
 
 - A stroke is one drag of either end, or one spell of leading it by the arrows, with any trail that
-  it finishes afterwards. A click that leads it nowhere isn't one.
+  it finishes afterwards. A click isn't one, and doesn't cost one. A press anywhere on an end is a
+  click, and leads it nowhere, while the pointer stays within about three pixels of where it went
+  down.
 - The cord glides back the way that it came, to exactly where it lay as the stroke began, and the
   crossing list follows. A short stroke takes a second, and a long one takes longer. If the dotted
   line was showing then, it shows again.
@@ -242,8 +243,7 @@ all 18 knots on the board.
 - If storage has two good cords for one of a panel's pegs, as it can when an older page is still
   open, the peg shows the first, with both counts.
 - The hands in *Show the working* follow the crossing list as the knot moves.
-- An end has been led somewhere once the pointer has taken it about three pixels. The pocket has been
-  waggled once it's dragged about ten, so a click on it forgets nothing.
+- The pocket has been waggled once it's dragged about ten pixels, so a click on it forgets nothing.
 - Holding Ctrl+Z down takes back one stroke. Several presses take theirs back one after another.
 - Undo is also disabled while you hold an end, and so are Shake and Pull during a glide. A glide
   waits while you examine something, and *Fresh cord* still works during one.

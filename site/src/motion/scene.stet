@@ -23,6 +23,9 @@ const settling_seconds = 4.0
 // A pocket that's dragged no further than this has only been clicked, perhaps to give it the focus.
 const least_waggle = 10.0
 
+// A pointer may wander this many pixels while it clicks an end. That's three, and room for rounding.
+const click_slop = 3.25
+
 pub type Phase = pocketed | shaking | gliding | drawing | taut
 pub type End = plug | earbud
 
@@ -261,11 +264,12 @@ pub fn Scene.shake(edit self) {
 
 pub fn Scene.stop_shaking(edit self) { @shake_left = 0.0 }
 
-pub fn Scene.press(edit self, place: Vector, reach: F64) {
+// `zoom` is how many of the screen's pixels make a unit.
+pub fn Scene.press(edit self, place: Vector, reach: F64, zoom: F64 = 1.0) {
   (@shake_left, @grace_left) = (0.0, none)
   @grip = match @phase() {
     :pocketed | :shaking => match @nearest([0, @cable.last()], place, reach) {
-      some(end) => :end(Threader { end })
+      some(end) => :end(Threader { end, pressed_at: place, slop: click_slop / zoom })
       none => :cloth(place, place)
     }
     :gliding | :drawing => :nothing
@@ -298,7 +302,7 @@ pub fn Scene.drag(edit self, place: Vector) {
       now = place
       if (now - start).length() > least_waggle { (@strokes, @is_too_tight) = (Strokes(), false) }
     }
-    :end(hand) => {
+    :end(hand) => if not hand.is_clicking(place) {
       hand.lead_to(@pocket.nearest_inside(place))
       @strokes.notice(hand)
     }

@@ -87,8 +87,7 @@ pub fn Strokes.notice(edit self, hand: Threader) {
     or (@count() == min(old @count() + 1, 10)
       and @starts() == (old @starts())[old @count() + 1 - @count()..])
 
-  if not @is_only_a_click { return }
-  if not hand.leads_from(@tracks[@tracks.size - 1].start().cord.beads[hand.end].place()) { return }
+  if not @is_only_a_click or not hand.is_leading() { return }
   @is_only_a_click = false
   if @tracks.size > most_strokes { _ = @tracks.remove(0) }
 }

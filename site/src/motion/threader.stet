@@ -9,9 +9,6 @@ import ./pocket { Pocket }
 const top_speed = 380.0
 const headroom = 17.0
 
-// A pointer may wander this far from an end during a click.
-const click_slop = 3.0
-
 pub table Route | label: Str {
   weave         | "Weave"
   over          | "Over"
@@ -21,6 +18,9 @@ pub table Route | label: Str {
 // A pointer leaves a trail for the end to follow, and the arrow keys give it a direction.
 pub data Threader {
   end: Int,
+  // Until a pointer has strayed more than `slop` from where it went down, it's only clicking.
+  pressed_at: Vector = vec3(0, 0, 0),
+  slop: F64 = 0.0,
   trail: List<Vector> = [],
   direction: Vector = vec3(0, 0, 0),
   is_over: Bool = true,
@@ -33,9 +33,10 @@ pub fn Threader.lead_to(edit self, place: Vector) {
   if @trail.size > 120 { _ = @trail.remove(0) }
 }
 
-// Whether an end that was grabbed at `start` is being led anywhere else.
-pub fn Threader.leads_from(self, start: Vector) -> Bool {
-  @direction.length() > 0.0 or @trail.any(place => space.flat(place - start).length() > click_slop)
+pub fn Threader.is_leading(self) -> Bool { @direction.length() > 0.0 or not @trail.is_empty() }
+
+pub fn Threader.is_clicking(self, pointer: Vector) -> Bool {
+  not @is_leading() and space.flat(pointer - @pressed_at).length() <= @slop
 }
 
 pub fn Threader.has_caught_up(self, cable: Cable) -> Bool {
