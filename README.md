@@ -8,6 +8,8 @@ tried in Chromium.
     stet prove          # proves the claims
     stet test           # runs the tests, some of them in Chromium
 
+slow/weave_densely.stet weaves, reloads and pulls a tangle of 544 crossings, in about three minutes.
+
 ## Using it
 
 1. **Tangle the cord.** Press *Shake the pocket*, or grab the pocket and waggle it. Or drag either

@@ -23,7 +23,8 @@ const settling_seconds = 4.0
 // A pocket that's dragged no further than this has only been clicked, perhaps to give it the focus.
 const least_waggle = 10.0
 
-// A pointer may wander this many pixels while it clicks an end. That's three, and room for rounding.
+// A pointer may wander this many pixels while it clicks an end. That's three, and room for
+// rounding.
 const click_slop = 3.25
 
 pub type Phase = pocketed | shaking | gliding | drawing | taut
