@@ -124,7 +124,7 @@ been seen with over 300 crossings, where those 20 seconds can take minutes.
 **Labels keep clear of each other.** No numbered tag covers another, or an arc's letter.
 
 - Proved: each tag is placed a set distance or more from every other tag, and from every letter's
-  place. Two letters can still touch.
+  place. Letters aren't kept apart, so on a tight knot one can hide another.
 - Only tested: that this distance leaves room for a tag to be enlarged, that the tags are in view,
   and that the letters are painted in their places. Also, at 390 pixels wide, that the pocket's
   controls don't touch, and that no label on the board touches another or its panel's edge.
@@ -175,7 +175,8 @@ an undo is as it will lie when it arrives.
 
 **Once a shake or a waggle has stopped, letting go of an end disturbs the cord no more than in a
 pocket at rest.** Taking hold of an end stops the pocket where it is. If that's off center, it goes
-back to the middle when you let go, and the cord rides with it.
+back to the middle when you let go, and the cord rides with it. As in any pocket, the end then sinks
+to the cloth. That moves it under 10 pixels in about nine tries out of ten, and rarely over 20.
 
 - Proved: shifting a cord keeps its shape exactly, and is a clear move.
 - Only tested: the rule itself. For each way that a pocket can stop, every bead is compared with the
@@ -206,8 +207,9 @@ back to the middle when you let go, and the cord rides with it.
 - A reload keeps the cord as the undo left it. Undo never changes the board, the tally or a knot
   that you're examining.
 - **There's room for about five minutes of nonstop threading at full speed,** in all ten strokes
-  together, which takes some 100 MB. Pauses don't count. Past that, the oldest strokes are forgotten
-  whole, so a single stroke that's longer can't be taken back.
+  together, which takes some 100 MB. Pauses don't count, except in a very dense tangle, where
+  there's also only about half that room. Past that, the oldest strokes are forgotten whole, so a
+  single stroke that's longer can't be taken back.
 
 ## The second check
 
@@ -246,6 +248,10 @@ all 18 knots on the board.
   open, the peg shows the first, with both counts.
 - The hands in *Show the working* follow the crossing list as the knot moves.
 - The pocket has been waggled once it's dragged about ten pixels, so a click on it forgets nothing.
+  A click that slips can still nudge the cord, which isn't a stroke.
+- Weave changes sides once the end is clear of a strand, so it may pass strands that lie side by
+  side on the same side.
+- O, U and W aren't heard while Shift is held.
 - Holding Ctrl+Z down takes back one stroke. Several presses take theirs back one after another.
 - Undo is also disabled while you hold an end, and so are Shake and Pull during a glide. A glide
   waits while you examine something, and *Fresh cord* still works during one.

@@ -1,5 +1,8 @@
 # Reviews
 
+Two of the bugs below are still open: the first review's 4, about Undo's room, and the second's 2,
+about Shift. The others are fixed, and the questions are settled as README.md says.
+
 ## 2027-01-08, at bf30ca1
 
 ### What I tried
