@@ -45,8 +45,8 @@ checks it and holds back what might touch. The only other move shifts the whole 
   between them, so no loop slips off. A taut cord is held.
 - Proved: whatever a person or the physics does to a scene, its cord has come from its first shape
   by a chain of such moves. A pull that gives up puts back the cord that it began with, and nothing
-  else ever jumps. That stops at bench.stet, which swaps the whole scene for a fresh cord,
-  a kept one or one from the board. Whatever is in storage, each of those starts clear of itself.
+  else ever jumps. That stops at bench.stet, which swaps the whole scene for a fresh cord, a kept
+  one or one from the board. Whatever is in storage, each of those starts clear of itself.
 - Proved: a move is made in full if the search for clashes finds none, and any held ends stay
   outermost on their own sides.
 - A cord that never moved would meet the claims about a scene. So it's only tested that the search

@@ -1,5 +1,5 @@
 // Weaves for three minutes, then reloads and pulls the result. That takes some minutes, so the gate
-// uses a kept copy of such a tangle. Run this with `stet run slow/weave_densely.stet`.
+// uses a kept copy of such a tangle. Build this with `stet build`, and run tmp/weave_densely.
 import json
 import math { tau }
 import vectors { vec3 }

@@ -221,6 +221,7 @@ pub fn Scene.can_undo(self) -> Bool {
 // How the cord will lie when it arrives, if it's gliding.
 pub fn Scene.destination(self) -> Cord? {
   claim (result is none) == (@phase() != :gliding)
+  claim if @strokes.destination() is some(goal) { result == goal.cord }
 
   @strokes.destination()?.cord
 }
