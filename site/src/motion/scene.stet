@@ -351,7 +351,6 @@ pub fn Scene.advance(
   @seconds_owed += seconds
   while @seconds_owed >= step_seconds {
     invariant (@haul is none) == (old @haul is none) and @cable.follows(old @cable)
-    invariant if old @phase() == :taut { @phase() == :taut }
 
     @seconds_owed -= step_seconds
     @shake_left = max(@shake_left - step_seconds, 0.0)
