@@ -1,25 +1,17 @@
 // Weaves for three minutes, then reloads and pulls the result. That takes some minutes, so the gate
 // uses a kept copy of such a tangle. Build this with `stet build`, and run tmp/weave_densely.
 import json
-import math { tau }
-import vectors { vec3 }
 import ../site/src/motion/scene { Scene, Snapshot }
+import ../site/src/motion/scripted { run, settle, weave_in_circles }
 import ../site/src/rules/cord { Cord }
 import ../site/src/rules/crossings
 
-const frame = 1.0 / 60.0
-
 fn woven() -> Scene {
   var scene = Scene(1)
-  scene.press(scene.cable.place(scene.cable.last()), 5.0)
-  for i in 0..240 * 60 {
-    angle = F64(i) / 60.0 * tau
-    if i < 180 * 60 { scene.drag(vec3(angle.cos(), angle.sin(), 0) * 60.0) }
-    scene.advance(frame, :weave)
-  }
-
+  weave_in_circles(edit scene, 60.0, 180)
+  run(edit scene, 60 * 60)
   scene.release()
-  while not scene.is_still() { scene.advance(frame, :weave) }
+  settle(edit scene)
   scene
 }
 
@@ -35,7 +27,7 @@ fn main() {
   check_reload(scene, tangle)
 
   scene.draw_apart()
-  for _ in 0..20 * 60 { scene.advance(frame, :weave) }
+  run(edit scene, 20 * 60)
   if scene.phase() == :taut { return Console.print("It came taut.") }
   if not scene.is_too_tight { panic("the pull didn't end") }
   check_reload(scene, tangle)

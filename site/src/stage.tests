@@ -1,8 +1,8 @@
 import json
 import math { tau }
 import test_tabs { BrowserTab, css, wait }
-import vectors { vec3 }
 import ./motion/scene { Scene }
+import ./motion/scripted
 import ./motion/specimens
 import ./paint/arcs
 import ./paint/camera { Camera }
@@ -18,15 +18,9 @@ with test_tabs
 // It has over 40 crossings. Weaving and pulling it on the page would take a test several minutes.
 fn woven_in_circles() -> Cord {
   var scene = Scene(1)
-  scene.press(scene.cable.place(scene.cable.last()), 5.0)
-  for frame in 0..600 {
-    angle = F64(frame) / 60.0 * tau
-    scene.drag(vec3(angle.cos(), angle.sin(), 0) * 40.0)
-    scene.advance(1.0 / 60.0, :weave)
-  }
-
+  scripted.weave_in_circles(edit scene, 40.0, 10)
   scene.draw_apart()
-  while scene.phase() != :taut { scene.advance(1.0 / 60.0, :weave) }
+  while scene.phase() != :taut { scripted.run(edit scene, 1) }
   scene.cable.cord
 }
 

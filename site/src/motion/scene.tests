@@ -2,6 +2,7 @@ import json
 import math { tau }
 import random
 import vectors { vec3 }
+import ./scripted { earbud, lead_earbud, run, settle, weave_in_circles }
 import ./specimens
 import ../helpers { dense_tangle }
 import ../rules/chart
@@ -12,25 +13,10 @@ import ../rules/display { Display }
 import ../rules/jones
 import ../rules/knots { Knot }
 
-fn Scene.run(edit self, frames: Int, route: Route = :weave) {
-  for _ in 0..frames { @advance(1.0 / 60.0, route) }
-}
-
-fn Scene.lead_earbud(edit self, route: Route, stops: [Vector]) {
-  @press(@cable.place(@cable.last()), 5.0)
-  for stop in stops {
-    @drag(stop)
-    @run(80, route: route)
-  }
-
-  @release()
-  @run(30)
-}
-
 fn Scene.pulled(edit self) -> Text {
   @draw_apart()
   for _ in 0..60 {
-    if @phase() != :taut { @run(10) }
+    if @phase() != :taut { run(edit self, 10) }
   }
 
   if @phase() != :taut { panic("the cable never came taut") }
@@ -40,33 +26,33 @@ fn Scene.pulled(edit self) -> Text {
 test "an end passes each strand on the side that was chosen" {
   (route, sides) = each((Route.over, "ooo"), (Route.under, "uuu"), (Route.weave, "ouo"))
   var scene = Scene(1)
-  scene.lead_earbud(route, [vec3(-20, -20, 0), vec3(215, -150, 0)])
+  lead_earbud(edit scene, route, [vec3(-20, -20, 0), vec3(215, -150, 0)])
   passes = crossings.record(scene.cable.cord).map(it => if it.pass.is_over { "o" } else { "u" })
   expect passes[3..].join("") == sides
 }
 
 test "an end that only ever goes over ties no knot" {
   var scene = Scene(1)
-  scene.lead_earbud(:over, [vec3(215, -150, 0), vec3(100, 180, 0), vec3(-200, 0, 0)])
+  lead_earbud(edit scene, :over, [vec3(215, -150, 0), vec3(100, 180, 0), vec3(-200, 0, 0)])
   expect scene.pulled() == "1"
 }
 
 test "weaving straight out of a coil makes only curls, which pull out" {
   var scene = Scene(1)
-  scene.lead_earbud(:weave, [vec3(-20, -20, 0), vec3(215, -150, 0)])
+  lead_earbud(edit scene, :weave, [vec3(-20, -20, 0), vec3(215, -150, 0)])
   expect scene.pulled() == "1"
 }
 
 test "the first lesson ties an overhand" {
   var scene = Scene(1)
-  scene.lead_earbud(:weave, pocket.first_lesson)
+  lead_earbud(edit scene, :weave, pocket.first_lesson)
   expect scene.pulled() == "3"
 }
 
 test "a knot keeps its determinant in every frame, however it's teased" {
   set_time_limit(2m)
   var scene = Scene(1), rng = random.new(each(1, 2, 3)), most_passes = 0
-  scene.lead_earbud(:weave, pocket.first_lesson)
+  lead_earbud(edit scene, :weave, pocket.first_lesson)
   expect scene.pulled() == "3"
   for _ in 0..30 {
     match rng.below(6) {
@@ -78,7 +64,7 @@ test "a knot keeps its determinant in every frame, however it's teased" {
     }
 
     for _ in 0..40 {
-      scene.run(1)
+      run(edit scene, 1)
       expect chart.determinant_of(scene.cable.cord).to_int() == 3
       most_passes = max(most_passes, crossings.record(scene.cable.cord).size)
     }
@@ -93,10 +79,10 @@ test "an end that's dragged at the other one springs back" {
   expect scene.pulled() == "1"
   scene.press(scene.cable.place(0), 5.0)
   scene.drag(scene.cable.place(0) * -2.0)
-  scene.run(900)
+  run(edit scene, 900)
   scene.release()
-  scene.run(235)
-  expect (scene.cable.place(0) - scene.cable.place(scene.cable.last())).length() > 2000.0
+  run(edit scene, 235)
+  expect (scene.cable.place(0) - earbud(scene)).length() > 2000.0
 }
 
 test "a tug moves the knot, and a drag beside it turns it over" {
@@ -104,12 +90,12 @@ test "a tug moves the knot, and a drag beside it turns it over" {
   var scene = Scene.holding(specimens.tie(:overhand)) else panic("its ends aren't clear")
   scene.press(scene.cable.place(75), 5.0)
   scene.drag(vec3(0, -100, 0))
-  scene.run(120)
+  run(edit scene, 120)
   expect scene.cable.place(75).y < -90.0 and crossings.record(scene.cable.cord)[0].pass.is_over
 
   scene.press(vec3(0, 500, 0), 5.0)
   scene.drag(vec3(0, 375, 0))
-  scene.run(240)
+  run(edit scene, 240)
   expect not crossings.record(scene.cable.cord)[0].pass.is_over
 }
 
@@ -126,11 +112,11 @@ test "a shaken tangle keeps one number from when it's held, to the board and bac
   set_time_limit(3m)
   var scene = Scene(each(0..4)), numbers = Set<Text>(), board = Collection {}
   scene.shake()
-  scene.run(300)
+  run(edit scene, 300)
   scene.draw_apart()
   for _ in 0..240 {
     if scene.phase() == :taut { break }
-    scene.run(2)
+    run(edit scene, 2)
     if scene.cable.cord.is_held { numbers.add("{chart.determinant_of(scene.cable.cord)}") }
   }
 
@@ -141,7 +127,7 @@ test "a shaken tangle keeps one number from when it's held, to the board and bac
 
   var examined = Scene.holding(shown[0].cord) else panic("it can't be taken down")
   examined.play.wiggle()
-  examined.run(60)
+  run(edit examined, 60)
   expect chart.determinant_of(examined.cable.cord) == shown[0].determinant
   expect chart.polynomial_of(examined.cable.cord) == chart.polynomial_of(scene.cable.cord)
 }
@@ -149,13 +135,7 @@ test "a shaken tangle keeps one number from when it's held, to the board and bac
 test "a cord that's woven round and round a small circle can still be pulled taut" {
   set_time_limit(3m)
   var scene = Scene(1)
-  scene.press(scene.cable.place(scene.cable.last()), 5.0)
-  for frame in 0..600 {
-    angle = F64(frame) / 60.0 * tau
-    scene.drag(vec3(angle.cos(), angle.sin(), 0) * 40.0)
-    scene.run(1)
-  }
-
+  weave_in_circles(edit scene, 40.0, 10)
   scene.release()
   number = scene.pulled()
   expect number != "1"
@@ -172,7 +152,7 @@ fn Scene.scribble(edit self, edit rng: random.Rng) {
   spread = 20.0 + rng.float() * 30.0
   for _ in 0..40 {
     @drag(vec3(rng.normal(), rng.normal(), 0) * spread)
-    @run(15)
+    run(edit self, 15)
   }
 
   @release()
@@ -184,7 +164,7 @@ test "a dense tangle comes taut, and no part of it is stuck, even after a yank" 
   for _ in 0..2 { scene.scribble(edit rng) }
   number = scene.pulled()
   scene.play.yank()
-  scene.run(200)
+  run(edit scene, 200)
 
   for i in 0..scene.cable.last() {
     expect (scene.cable.place(i + 1) - scene.cable.place(i)).length() < 2.0 * cable.link_length
@@ -192,14 +172,14 @@ test "a dense tangle comes taut, and no part of it is stuck, even after a yank" 
 
   yanked = copy scene.cable.cord
   scene.play.wiggle()
-  scene.run(30)
+  run(edit scene, 30)
   for i, bead in scene.cable.cord.beads { expect bead != yanked.beads[i] }
   expect "{chart.determinant_of(scene.cable.cord)}" == number
 }
 
 test "a threaded cord isn't fresh, though its earbud is back where it began" {
   var scene = Scene(1)
-  scene.lead_earbud(:weave, pocket.first_lesson[..5] + [vec3(-20.0, -40, 0)])
+  lead_earbud(edit scene, :weave, pocket.first_lesson[..5] + [vec3(-20.0, -40, 0)])
   expect not scene.is_fresh
 }
 
@@ -207,7 +187,10 @@ test "a cord that's left with a crossing isn't fresh, wherever it was led" {
   set_time_limit(2m)
   var scene = Scene(1), rng = random.new(each(0..6))
   angle = rng.float() * tau
-  scene.lead_earbud(:weave, [vec3(angle.cos(), angle.sin(), 0) * 150.0, pocket.first_lesson[0]])
+  lead_earbud(edit scene, :weave, [
+    vec3(angle.cos(), angle.sin(), 0) * 150.0,
+    pocket.first_lesson[0],
+  ])
   expect crossings.record(scene.cable.cord).is_empty() or not scene.is_fresh
 }
 
@@ -220,7 +203,7 @@ fn Scene.passes(self) -> List<Pass> { chart.Chart(@cable.cord).list.passes }
 fn Scene.drag_with_reloads(edit self, edit rng: random.Rng, spread: F64) {
   for _ in 0..40 {
     @drag(vec3(rng.normal(), rng.normal(), 0) * spread)
-    @run(10)
+    run(edit self, 10)
     expect @reloaded().passes() == @passes()
   }
 }
@@ -234,24 +217,24 @@ test "however roughly a cord is handled, it comes back with its crossings, and a
   scene.drag_with_reloads(edit rng, 0.0)
   scene.press(vec3(0, 0, 0), 0.0)
   scene.drag_with_reloads(edit rng, 900.0)
-  scene.press(scene.cable.place(scene.cable.last()), 5.0)
+  scene.press(earbud(scene), 5.0)
   scene.drag_with_reloads(edit rng, 25.0)
   scene.release()
-  while not scene.is_still() { scene.run(1) }
+  settle(edit scene)
   expect scene.reloaded().cable.cord == scene.cable.cord and not scene.reloaded().is_fresh
 }
 
 test "the dotted line only comes back on a coil that's still fresh" {
   var scene = Scene(1)
   expect scene.reloaded().is_fresh
-  scene.press(scene.cable.place(scene.cable.last()), 5.0)
+  scene.press(earbud(scene), 5.0)
   scene.drag(pocket.first_lesson[1])
-  scene.run(40)
+  run(edit scene, 40)
   expect scene.is_fresh and not scene.reloaded().is_fresh
 
   var shaken = Scene(1)
   shaken.shake()
-  shaken.run(3)
+  run(edit shaken, 3)
   expect shaken.passes().is_empty() and not shaken.is_fresh and not shaken.reloaded().is_fresh
 }
 
@@ -306,17 +289,11 @@ test "a dense tangle with no checksum is still refused if it couldn't be this po
 test "a tangle of about 70 crossings comes taut in under five seconds" {
   set_time_limit(3m)
   var scene = Scene(1)
-  scene.press(scene.cable.place(scene.cable.last()), 5.0)
-  for frame in 0..600 {
-    angle = F64(frame) / 60.0 * tau
-    scene.drag(vec3(angle.cos(), angle.sin(), 0) * 60.0)
-    scene.run(1)
-  }
-
+  weave_in_circles(edit scene, 60.0, 10)
   scene.release()
   expect 60 <= scene.passes().size / 2 <= 80
   scene.draw_apart()
-  scene.run(299)
+  run(edit scene, 299)
   expect scene.phase() == :taut
 }
 
@@ -337,7 +314,7 @@ type Doing = settling | shaking | waggling | threading
 test "whatever was being done to a cord, a pull that gives up leaves it as it lay, and usable" {
   set_time_limit(3m)
   var scene = Scene(1)
-  scene.lead_earbud(:weave, pocket.first_lesson)
+  lead_earbud(edit scene, :weave, pocket.first_lesson)
   match each(Doing.all) {
     :settling => {}
     :shaking => scene.shake()
@@ -346,7 +323,7 @@ test "whatever was being done to a cord, a pull that gives up leaves it as it la
   }
 
   scene.drag(vec3(-100, 0, 0))
-  scene.run(10)
+  run(edit scene, 10)
   (before, offset, kept) = (scene.cable.cord, scene.pocket.offset, scene.snapshot())
   scene.pull_in_vain()
   expect scene.cable.cord == before and Point.near(scene.pocket.offset) == Point.near(offset)
@@ -371,9 +348,9 @@ test "a tangle is called too tight until it's next moved, and a click doesn't mo
   }
 
   if touch is :drag | :waggle { scene.drag(vec3(0, 0, 0)) }
-  scene.run(2)
+  run(edit scene, 2)
   scene.release()
-  scene.run(2)
+  run(edit scene, 2)
   expect scene.is_too_tight == (touch is :click_end | :click_cloth)
   expect scene.reloaded().is_too_tight == scene.is_too_tight
 }

@@ -2,28 +2,9 @@
 import math { tau }
 import random
 import vectors { vec3 }
-import ../rules/space { Point, Vector }
+import ../rules/space { Point }
 import ./scene { End, Scene }
-
-const frame = 1.0 / 60.0
-
-fn run(edit scene: Scene, frames: Int) {
-  for _ in 0..frames {
-    if not scene.is_still() { scene.advance(frame, :weave) }
-  }
-}
-
-fn earbud(scene: Scene) -> Vector { scene.cable.place(scene.cable.last()) }
-
-fn drag_earbud(edit scene: Scene, stops: [Vector], frames_each: Int) {
-  scene.press(earbud(scene), 5.0)
-  for stop in stops {
-    scene.drag(stop)
-    run(edit scene, frames_each)
-  }
-
-  scene.release()
-}
+import ./scripted { drag_earbud, earbud, frame_seconds, run, weave_in_circles }
 
 // Lets a glide finish, and returns how far the cord went in each frame.
 fn watch_glide(edit scene: Scene) -> List<F64> {
@@ -50,12 +31,8 @@ test "a short stroke takes a second to take back, and the cord moves a little in
 test "a long stroke takes longer, and never jumps" {
   set_time_limit(2m)
   var scene = Scene(1)
-  circles = List.filled_by(600, i => {
-    angle = F64(i) / 60.0 * tau
-    vec3(angle.cos(), angle.sin(), 0) * 40.0
-  })
-
-  drag_earbud(edit scene, circles, 1)
+  weave_in_circles(edit scene, 40.0, 10)
+  scene.release()
   scene.undo()
   moves = watch_glide(edit scene)
   expect moves.size > 120 and moves.all(it => it < 10.1)
@@ -206,7 +183,7 @@ test "when there's no more room, the oldest strokes go whole, and the rest still
   expect memory.count() == left
   for start in starts.reversed()[..left] {
     memory.undo()
-    while memory.is_gliding() { _ = memory.glide_back(edit rope, edit cloth, frame) }
+    while memory.is_gliding() { _ = memory.glide_back(edit rope, edit cloth, frame_seconds) }
     expect rope.cord == start
   }
 }

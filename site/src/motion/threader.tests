@@ -1,12 +1,7 @@
 // Taking hold of an end and letting it go, as that's done through a scene.
 import random
 import ./scene { End, Scene }
-
-fn run(edit scene: Scene, frames: Int) {
-  for _ in 0..frames {
-    if not scene.is_still() { scene.advance(1.0 / 60.0, :weave) }
-  }
-}
+import ./scripted { run }
 
 fn bead_of(scene: Scene, end: End) -> Int {
   if end == :plug { 0 } else { scene.cable.last() }
