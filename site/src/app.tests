@@ -1,9 +1,8 @@
 import test_tabs { css, wait }
-import ./motion/scene { Scene }
-import ./motion/specimens
-import ./paint/camera { Camera }
 import ./rules/crossings
-import ./helpers { canvas, crossing_list, follow_lesson, open_page, pull, stock_board }
+import ./helpers {
+  canvas, close_up, crossing_list, follow_lesson, open_page, pull, settled_specimen, stock_board,
+}
 
 with test_tabs
 
@@ -105,13 +104,9 @@ test "at each crossing, the canvas shows the arc that the matrix says is on top"
   expect tab.texts(css("#working tbody tr")) == ["1 2 −1 −1", "2 −1 −1 2", "3 −1 2 −1"]
 
   // The same knot is left to settle here, to find where its crossings are.
-  var twin = Scene.holding(specimens.tie(:overhand)) else panic("its ends aren't clear")
-  while not twin.is_still() { twin.advance(0.05, :weave) }
-  sightings = crossings.record(twin.cable.cord)
-  frame = camera.on_knot(twin.cable.cord.places(), sightings, 50) else panic("it came untied")
-  box = tab.bounding_box(canvas())
-  lens = Camera { frame, width: box.width, height: box.height }
-  colors = sightings[..3].map(it => {
+  (twin, box) = (settled_specimen(:overhand), tab.bounding_box(canvas()))
+  lens = close_up(twin, box.width, box.height)
+  colors = crossings.record(twin)[..3].map(it => {
     spot = lens.to_screen(it.place)
     pixel = tab.color_at(canvas(), spot.x, spot.y)
     strongest = max(pixel.r, max(pixel.g, pixel.b))

@@ -6,12 +6,11 @@ import ./motion/pocket
 import ./motion/scene { Snapshot }
 import ./rules/space { Vector }
 import ./helpers {
-  canvas, crossing_list, follow_lesson, open_page, point, pull, shows_lesson, stock_board,
+  canvas, crossing_list, follow_lesson, lesson_list, open_page, point, pull, shows_lesson,
+  stock_board,
 }
 
 with test_tabs
-
-const woven = "under 1, over 2, over 1, under 2"
 
 fn has_fresh_coil(tab: BrowserTab) -> Bool { crossing_list(tab) == "" and shows_lesson(tab) }
 
@@ -22,7 +21,7 @@ test "a tangle outlasts reloads until it's pulled taut" {
   wait(5s)
   for _ in 0..2 {
     tab.reload()
-    expect crossing_list(tab) == woven and not shows_lesson(tab)
+    expect crossing_list(tab) == lesson_list and not shows_lesson(tab)
     expect tab.texts(css("#determinant, #tally")) == ["?", "0 of 18 knots matched in 0 pulls"]
   }
 
@@ -39,9 +38,9 @@ test "a reload in the middle of a pull puts the cord back, and hangs nothing" {
   tab.click("Pull the ends apart")
   wait(1s)
   tab.reload()
-  expect crossing_list(tab) == woven and tab.is_visible("Shake the pocket")
+  expect crossing_list(tab) == lesson_list and tab.is_visible("Shake the pocket")
   wait(10s)
-  expect crossing_list(tab) == woven
+  expect crossing_list(tab) == lesson_list
   expect tab.texts(css("#tally")) == ["0 of 18 knots matched in 0 pulls"]
 }
 
@@ -52,7 +51,7 @@ test "a reload keeps the cord that was waiting, but not one that was thrown away
   tab.click("Examine Reef")
   wait(500ms)
   tab.reload()
-  expect crossing_list(tab) == woven and tab.is_visible("Shake the pocket")
+  expect crossing_list(tab) == lesson_list and tab.is_visible("Shake the pocket")
   tab.click("Fresh cord")
   tab.click("Throw it away")
   tab.reload()
@@ -69,7 +68,7 @@ test "each tab keeps its own cord" {
     expect tab.texts(css("#tally")) == ["1 of 18 knots matched in 1 pull"]
   }
 
-  expect crossing_list(one) == woven and has_fresh_coil(other)
+  expect crossing_list(one) == lesson_list and has_fresh_coil(other)
 }
 
 test "a kept cord that's no good gives a fresh coil that works, and leaves the board alone" {
@@ -99,7 +98,7 @@ test "the page works when nothing can be stored, and a cord that was given up st
   tab.reload()
   expect has_fresh_coil(tab)
   follow_lesson(tab)
-  expect crossing_list(tab) == woven and tab.stored(:session, "pocket") is none
+  expect crossing_list(tab) == lesson_list and tab.stored(:session, "pocket") is none
   pull(tab)
   expect tab.texts(css("#determinant")) == ["3"]
 }
@@ -171,7 +170,7 @@ test "whatever a person was doing, a reload gives back their own cord, loose and
     allowed: List<Text> = if detour == :thrown_away {
       [""]
     } else if activity == :being_pulled {
-      [woven]
+      [lesson_list]
     } else {
       lately
     }

@@ -5,7 +5,7 @@ import test_tabs { BrowserTab, css, wait }
 import ./motion/specimens
 import ./rules/collection { Collection, Find }
 import ./rules/knots { Knot }
-import ./helpers { crossing_list, follow_lesson, open_page, pull, stock_board }
+import ./helpers { crossing_list, follow_lesson, lesson_list, open_page, pull, stock_board }
 
 with test_tabs
 
@@ -91,7 +91,7 @@ test "examining knots hangs nothing, and gives the person's own cord back untouc
   expect tab.texts(css("#matches h2, #matches .name"))
     == ["Possible match", "Stevedore 6₁", "Granny 3₁#3₁", "Reef 3₁#3₁*"]
   tab.click("Back to my cord")
-  expect crossing_list(tab) == "under 1, over 2, over 1, under 2"
+  expect crossing_list(tab) == lesson_list
   expect tab.texts(css("#determinant, #tally")) == ["?", "0 of 18 knots matched in 0 pulls"]
 }
 
@@ -128,7 +128,7 @@ test "a double click on the way back doesn't throw the person's cord away" {
   follow_lesson(tab)
   tab.click("Examine Reef")
   tab.double_click("Back to my cord")
-  expect crossing_list(tab) == "under 1, over 2, over 1, under 2"
+  expect crossing_list(tab) == lesson_list
 }
 
 test "even the last specimen is soon painted" {

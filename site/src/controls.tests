@@ -1,5 +1,5 @@
 import test_tabs { css, wait }
-import ./helpers { crossing_list, follow_lesson, open_page }
+import ./helpers { crossing_list, follow_lesson, lesson_list, open_page }
 
 with test_tabs
 
@@ -10,7 +10,7 @@ test "pressing Enter twice on the way back doesn't throw the person's cord away"
   tab.click("Examine Reef")
   tab.focus("Back to my cord")
   for key in ["enter", "enter", "escape"] { tab.press(key) }
-  expect crossing_list(tab) == "under 1, over 2, over 1, under 2"
+  expect crossing_list(tab) == lesson_list
 }
 
 test "on a phone, a second tap where the pull's button was doesn't throw the cord away" {

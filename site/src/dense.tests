@@ -3,14 +3,11 @@ import json
 import test_tabs { BrowserTab, css, wait }
 import vectors { vec3 }
 import ./motion/scene { Snapshot }
-import ./rules/space { Point }
-import ./helpers { crossing_list, dense_tangle, open_page, point, shows_lesson, stock_board }
+import ./helpers {
+  crossing_list, dense_tangle, kept_beads, open_page, point, shows_lesson, stock_board,
+}
 
 with test_tabs
-
-fn kept_beads(tab: BrowserTab) -> List<Point> {
-  json.decode<Snapshot>(tab.stored(:session, "pocket") else panic("no cord is kept")).beads
-}
 
 fn open_dense_tangle() -> BrowserTab {
   tab = open_page()
@@ -30,7 +27,7 @@ test "a very dense tangle outlasts a reload, as it was first kept and once it ha
   wait(100ms)
   tab.pointer_up()
   wait(5s)
-  (beads, listed) = (kept_beads(tab), crossing_list(tab))
+  (beads, listed) = (kept_beads(tab) else panic("no cord is kept"), crossing_list(tab))
   expect beads != json.decode<Snapshot>(dense_tangle).beads
   tab.reload()
   expect kept_beads(tab) == beads and crossing_list(tab) == listed

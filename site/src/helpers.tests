@@ -2,11 +2,14 @@ import json
 import test_tabs { BrowserTab, css, open_tab, wait }
 import vectors { vec3 }
 import ./motion/pocket
+import ./motion/scene { Scene, Snapshot }
 import ./motion/specimens
-import ./paint/camera
-import ./rules/space { Vector }
+import ./paint/camera { Camera }
+import ./rules/space { Point, Vector }
 import ./rules/collection { Collection }
 import ./rules/cord { Cord }
+import ./rules/crossings
+import ./rules/knots { Knot }
 
 // What the page kept of a cord with 544 crossings, which took three minutes to weave in circles.
 pub const dense_tangle: Str = embed "motion/dense_tangle.json"
@@ -43,7 +46,7 @@ pub fn canvas() -> Text { css("#cable") }
 // Where a place in the pocket is on the canvas.
 pub fn on_canvas(tab: BrowserTab, place: Vector) -> Vector {
   box = tab.bounding_box(canvas())
-  camera.Camera { frame: camera.on_pocket, width: box.width, height: box.height }.to_screen(place)
+  Camera { frame: camera.on_pocket, width: box.width, height: box.height }.to_screen(place)
 }
 
 pub fn point(tab: BrowserTab, place: Vector) {
@@ -62,6 +65,9 @@ pub fn follow_lesson(tab: BrowserTab) {
   wait(2s)
 }
 
+// The crossing list that following the dotted line gives, with Weave.
+pub const lesson_list = "under 1, over 2, over 1, under 2"
+
 // This looks for the dotted line's arrowhead, which is painted over the cable.
 pub fn shows_lesson(tab: BrowserTab) -> Bool {
   wait(100ms)
@@ -71,3 +77,22 @@ pub fn shows_lesson(tab: BrowserTab) -> Bool {
 }
 
 pub fn crossing_list(tab: BrowserTab) -> Text { tab.texts(css(".passes li")).join(", ") }
+
+// The beads that the tab has in storage for a reload, if it has any.
+pub fn kept_beads(tab: BrowserTab) -> List<Point>? {
+  json.decode<Snapshot>(try tab.stored(:session, "pocket")).beads
+}
+
+// How a specimen comes to rest once it's examined, at the frame rate that `open_page` sets.
+pub fn settled_specimen(knot: Knot) -> Cord {
+  var scene = Scene.holding(specimens.tie(knot)) else panic("its ends aren't clear")
+  while not scene.is_still() { scene.advance(0.05, :weave) }
+  scene.cable.cord
+}
+
+// How a canvas of this size shows a taut cord, once the camera has closed in.
+pub fn close_up(cord: Cord, width: F64, height: F64) -> Camera {
+  places = cord.places()
+  frame = camera.on_knot(places, crossings.record(cord), 50) else camera.around(places, 150)
+  Camera { frame, width, height }
+}

@@ -1,6 +1,8 @@
 import test_tabs { css, wait }
 import vectors { vec3 }
-import ./helpers { canvas, crossing_list, earbud, follow_lesson, on_canvas, open_page, point, pull }
+import ./helpers {
+  canvas, crossing_list, earbud, follow_lesson, lesson_list, on_canvas, open_page, point, pull,
+}
 
 with test_tabs
 
@@ -8,7 +10,7 @@ test "following the dotted line ties an overhand, which hangs under 3" {
   set_time_limit(3m)
   tab = open_page()
   follow_lesson(tab)
-  expect crossing_list(tab) == "under 1, over 2, over 1, under 2"
+  expect crossing_list(tab) == lesson_list
   pull(tab)
   expect crossing_list(tab) == "under 1, over 2, under 3, over 1, under 2, over 3"
   expect tab.texts(css("#determinant, #crossing-count")) == ["3", "3 crossings"]

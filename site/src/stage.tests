@@ -3,15 +3,13 @@ import math { tau }
 import test_tabs { BrowserTab, css, wait }
 import ./motion/scene { Scene }
 import ./motion/scripted
-import ./motion/specimens
 import ./paint/arcs
-import ./paint/camera { Camera }
 import ./paint/strand
 import ./rules/collection { Collection }
 import ./rules/cord { Cord }
 import ./rules/crossings
 import ./rules/knots { Knot }
-import ./helpers { canvas, open_page }
+import ./helpers { canvas, close_up, open_page, settled_specimen }
 
 with test_tabs
 
@@ -60,12 +58,9 @@ test "on a phone, each specimen's letters are painted whole" {
   wait(6s)
 
   // The same knot is left to settle here, to find where its letters are.
-  var twin = Scene.holding(specimens.tie(knot)) else panic("its ends aren't clear")
-  while not twin.is_still() { twin.advance(0.05, :weave) }
-  (places, sightings) = (twin.cable.cord.places(), crossings.record(twin.cable.cord))
-  frame = camera.on_knot(places, sightings, 50) else camera.around(places, 150)
-  box = tab.bounding_box(canvas())
-  lens = Camera { frame, width: box.width, height: box.height }
+  (twin, box) = (settled_specimen(knot), tab.bounding_box(canvas()))
+  (places, sightings) = (twin.places(), crossings.record(twin))
+  lens = close_up(twin, box.width, box.height)
 
   // Each letter is on a dark disc, where a tag would show as gold.
   for arc in arcs.between_underpasses(sightings, places.size - 1) {

@@ -1,23 +1,19 @@
-import json
 import test_tabs { BrowserTab, becomes_true, css, wait }
 import vectors { vec3 }
 import ./motion/pocket
-import ./motion/scene { Snapshot }
 import ./rules/space { Point, Vector }
 import ./helpers {
-  canvas, crossing_list, earbud, follow_lesson, on_canvas, open_page, point, pull, shows_lesson,
-  stock_board,
+  canvas, crossing_list, earbud, follow_lesson, kept_beads, lesson_list, on_canvas, open_page,
+  point, pull, shows_lesson, stock_board,
 }
 
 with test_tabs
 
 const middle: Vector = vec3(0, 0, 0)
 
-// The tab keeps its cord each time that it moves, and once more as it arrives from a glide.
-fn beads(tab: BrowserTab) -> List<Point> {
-  text = tab.stored(:session, "pocket") else return pocket.fresh_coil().beads
-  json.decode<Snapshot>(text).beads
-}
+// The tab keeps its cord each time that it moves, and once more as it arrives from a glide. Until
+// it has kept one, its cord is a fresh coil.
+fn beads(tab: BrowserTab) -> List<Point> { kept_beads(tab) else pocket.fresh_coil().beads }
 
 fn earbud_now(tab: BrowserTab) -> Vector { space.flat(beads(tab).reversed()[0].place()) }
 
@@ -102,7 +98,7 @@ test "taking back a touch of an arrow leaves the knot that was woven before it" 
   expect beads(tab) != before
   tab.click("Undo")
   wait(2s)
-  expect beads(tab) == before and crossing_list(tab) == "under 1, over 2, over 1, under 2"
+  expect beads(tab) == before and crossing_list(tab) == lesson_list
   expect not shows_lesson(tab) and not tab.is_disabled("Undo")
   pull(tab)
   expect tab.texts(css("#determinant")) == ["3"]
@@ -225,12 +221,10 @@ test "a reload during a glide gives the cord as it would have arrived" {
   expect crossing_list(tab) == "" and shows_lesson(tab) and beads(tab) == pocket.fresh_coil().beads
 }
 
-const woven = "under 1, over 2, over 1, under 2"
-
 // Weaves the dotted line, and then drags the plug until the knot has slid out.
 fn slide_knot_out(tab: BrowserTab) {
   follow_lesson(tab)
-  expect crossing_list(tab) == woven
+  expect crossing_list(tab) == lesson_list
   point(tab, beads(tab)[0].place())
   tab.pointer_down()
   point(tab, pocket.corners[0])
@@ -250,7 +244,7 @@ test "a fresh cord asks before it throws away the knot that Undo is bringing bac
   if each(true, false) {
     tab.click("Cancel")
     wait(2s)
-    expect crossing_list(tab) == woven
+    expect crossing_list(tab) == lesson_list
     pull(tab)
     expect tab.texts(css("#determinant")) == ["3"]
   } else {

@@ -1,4 +1,4 @@
-import ../motion/scene { Scene }
+import ../helpers { close_up, settled_specimen }
 import ../motion/specimens
 import ../rules/cord { Cord }
 import ../rules/crossings
@@ -7,8 +7,7 @@ import ../rules/samples
 
 fn expect_clear_tags(cord: Cord, width: F64, height: F64) {
   (places, sightings) = (cord.places(), crossings.record(cord))
-  frame = camera.on_knot(places, sightings, 50) else return
-  lens = Camera { frame, width, height }
+  lens = close_up(cord, width, height)
   radius = radius_for(lens)
   dyed = arcs.between_underpasses(sightings, places.size - 1)
   letters = letter_places(places, dyed, lens)
@@ -27,9 +26,7 @@ fn expect_clear_tags(cord: Cord, width: F64, height: F64) {
 // The canvas is 366 by 390 in a window of 390 by 700.
 test "on a phone, no tag covers a letter or another tag on any specimen that has come to rest" {
   set_time_limit(2m)
-  var scene = Scene.holding(specimens.tie(each(Knot.all))) else panic("its ends aren't clear")
-  while not scene.is_still() { scene.advance(0.05, :weave) }
-  expect_clear_tags(scene.cable.cord, 366.0, 390.0)
+  expect_clear_tags(settled_specimen(each(Knot.all)), 366.0, 390.0)
 }
 
 test "no tag covers a letter or another tag on a tight knot of 20 crossings or more" {

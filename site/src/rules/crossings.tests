@@ -1,18 +1,15 @@
 import random
 import vectors { vec3 }
+import ./samples { rolled, through }
 import ./space { Point }
 
-fn cord_of(places: [Vector]) -> Cord {
-  Cord.through(places.map(Point.near)) else panic("the cord touches itself")
-}
-
 fn code(places: [Vector]) -> List<Int> {
-  record(cord_of(places))
+  record(through(places))
     .map(it => if it.pass.is_over { it.pass.crossing } else { -it.pass.crossing })
 }
 
 fn determinant_of(places: [Vector]) -> Text {
-  "{diagram.determinant(record(cord_of(places)).map(it => it.pass))}"
+  "{diagram.determinant(record(through(places)).map(it => it.pass))}"
 }
 
 fn curl(height: F64) -> List<Vector> {
@@ -22,8 +19,8 @@ fn curl(height: F64) -> List<Vector> {
 test "the strand that's nearer the viewer is the one that's over" {
   expect code(curl(5)) == [-1, 1]
   expect code(curl(-5)) == [1, -1]
-  expect record(cord_of(curl(5))).map(it => it.along) == [0.25, 2.5]
-  expect record(cord_of(curl(5))).map(it => it.place) == [vec3(0.0, 0, 0), vec3(0.0, 0, 5)]
+  expect record(through(curl(5))).map(it => it.along) == [0.25, 2.5]
+  expect record(through(curl(5))).map(it => it.place) == [vec3(0.0, 0, 0), vec3(0.0, 0, 5)]
 }
 
 test "a crossing that falls exactly on a bead is recorded once" {
@@ -33,7 +30,7 @@ test "a crossing that falls exactly on a bead is recorded once" {
   expect code(places) == [-1, 1]
 }
 
-fn hands_of(places: [Vector]) -> List<Hand> { hands(cord_of(places), record(cord_of(places))) }
+fn hands_of(places: [Vector]) -> List<Hand> { hands(through(places), record(through(places))) }
 
 // The first link runs right, so its right is down the canvas. The last runs up the canvas.
 test "a crossing is + if the lower strand passes from the upper's right to its left" {
@@ -62,16 +59,11 @@ fn lattice_tangle(seed: Int, size: Int) -> List<Vector> {
 
 fn with_tail(places: [Vector]) -> List<Vector> { places + [vec3(900.0, 100, 200)] }
 
-fn rolled(places: [Vector], angle: F64) -> List<Vector> {
-  (sin, cos) = (angle.sin(), angle.cos())
-  places.map(it => vec3(it.x, it.y * cos - it.z * sin, it.y * sin + it.z * cos))
-}
-
 test "a tangle that's full of ties has one determinant from every side, and from either end" {
   var seen = Set<Text>()
   for seed in 0..150 {
     places = lattice_tangle(seed, 32)
-    expected = determinant_of(rolled(places, 0.737))
+    expected = determinant_of(rolled(through(places), 0.737).places())
     expect determinant_of(places) == expected
     expect determinant_of(places.map(it => vec3(it.x, it.z, it.y))) == expected
     expect determinant_of(places.reversed()) == expected
@@ -114,7 +106,7 @@ test "a scribble across the whole grid has the list that plain geometry gives" (
     if places.size > 1 and Cord.through(places.map(Point.near)) is none { _ = places.pop() }
   }
 
-  scribble = cord_of(places)
+  scribble = through(places)
   expected = plain_code(scribble.places())
   expect code(places) == expected.map(it => it.0)
   for i, sighting in record(scribble) { expect (sighting.along - expected[i].1).abs() < 1e-9 }
