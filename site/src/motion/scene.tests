@@ -2,7 +2,7 @@ import json
 import math { tau }
 import random
 import vectors { vec3 }
-import ./scripted { earbud, lead_earbud, run, settle, weave_in_circles }
+import ./scripted { earbud, lead_earbud, pull_taut, run, settle, weave_in_circles }
 import ./specimens
 import ../helpers { dense_tangle }
 import ../rules/chart
@@ -10,50 +10,14 @@ import ../rules/collection { Collection }
 import ../rules/crossings
 import ../rules/diagram { Pass }
 import ../rules/display { Display }
-import ../rules/jones
+import ../rules/jones_model
 import ../rules/knots { Knot }
-
-fn Scene.pulled(edit self) -> Text {
-  @draw_apart()
-  for _ in 0..60 {
-    if @phase() != :taut { run(edit self, 10) }
-  }
-
-  if @phase() != :taut { panic("the cable never came taut") }
-  "{chart.determinant_of(@cable.cord)}"
-}
-
-test "an end passes each strand on the side that was chosen" {
-  (route, sides) = each((Route.over, "ooo"), (Route.under, "uuu"), (Route.weave, "ouo"))
-  var scene = Scene(1)
-  lead_earbud(edit scene, route, [vec3(-20, -20, 0), vec3(215, -150, 0)])
-  passes = crossings.record(scene.cable.cord).map(it => if it.pass.is_over { "o" } else { "u" })
-  expect passes[3..].join("") == sides
-}
-
-test "an end that only ever goes over ties no knot" {
-  var scene = Scene(1)
-  lead_earbud(edit scene, :over, [vec3(215, -150, 0), vec3(100, 180, 0), vec3(-200, 0, 0)])
-  expect scene.pulled() == "1"
-}
-
-test "weaving straight out of a coil makes only curls, which pull out" {
-  var scene = Scene(1)
-  lead_earbud(edit scene, :weave, [vec3(-20, -20, 0), vec3(215, -150, 0)])
-  expect scene.pulled() == "1"
-}
-
-test "the first lesson ties an overhand" {
-  var scene = Scene(1)
-  lead_earbud(edit scene, :weave, pocket.first_lesson)
-  expect scene.pulled() == "3"
-}
 
 test "a knot keeps its determinant in every frame, however it's teased" {
   set_time_limit(2m)
   var scene = Scene(1), rng = random.new(each(1, 2, 3)), most_passes = 0
   lead_earbud(edit scene, :weave, pocket.first_lesson)
-  expect scene.pulled() == "3"
+  expect pull_taut(edit scene) == "3"
   for _ in 0..30 {
     match rng.below(6) {
       0 => scene.play.wiggle()
@@ -76,7 +40,7 @@ test "a knot keeps its determinant in every frame, however it's teased" {
 test "an end that's dragged at the other one springs back" {
   set_time_limit(2m)
   var scene = Scene(1)
-  expect scene.pulled() == "1"
+  expect pull_taut(edit scene) == "1"
   scene.press(scene.cable.place(0), 5.0)
   scene.drag(scene.cable.place(0) * -2.0)
   run(edit scene, 900)
@@ -104,7 +68,7 @@ test "a specimen that's taken down is still the same knot" {
     specimen = specimens.tie(knot)
     scene = Scene.holding(specimen) else panic("its ends aren't clear")
     expect scene.phase() == :taut
-    expect jones.polynomial_of(scene.cable.cord) == jones.polynomial_of(specimen)
+    expect jones_model.polynomial_of(scene.cable.cord) == jones_model.polynomial_of(specimen)
   }
 }
 
@@ -137,7 +101,7 @@ test "a cord that's woven round and round a small circle can still be pulled tau
   var scene = Scene(1)
   weave_in_circles(edit scene, 40.0, 10)
   scene.release()
-  number = scene.pulled()
+  number = pull_taut(edit scene)
   expect number != "1"
 
   found = chart.polynomial_of(scene.cable.cord) else panic("it has over 60 crossings")
@@ -162,7 +126,7 @@ test "a dense tangle comes taut, and no part of it is stuck, even after a yank" 
   set_time_limit(10m)
   var scene = Scene(1), rng = random.new(each(0..10))
   for _ in 0..2 { scene.scribble(edit rng) }
-  number = scene.pulled()
+  number = pull_taut(edit scene)
   scene.play.yank()
   run(edit scene, 200)
 
@@ -329,7 +293,7 @@ test "whatever was being done to a cord, a pull that gives up leaves it as it la
   expect scene.cable.cord == before and Point.near(scene.pocket.offset) == Point.near(offset)
   expect scene.is_still() and not scene.can_undo() and scene.pocket_opacity() == 1.0
   expect scene.snapshot().beads == kept.beads and scene.reloaded().is_too_tight
-  _ = scene.pulled()
+  _ = pull_taut(edit scene)
   expect not scene.is_too_tight
 }
 

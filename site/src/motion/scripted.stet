@@ -2,6 +2,7 @@
 // file because the script in slow/ can't import a .tests file.
 import math { tau }
 import vectors { vec3 }
+import ../rules/chart
 import ../rules/space { Vector }
 import ./scene { Scene }
 import ./threader { Route }
@@ -45,4 +46,15 @@ pub fn weave_in_circles(edit scene: Scene, radius: F64, seconds: Int) {
     scene.drag(vec3(angle.cos(), angle.sin(), 0) * radius)
     run(edit scene, 1)
   }
+}
+
+// Pulls the ends apart, which may take up to ten seconds, and returns the determinant.
+pub fn pull_taut(edit scene: Scene) -> Text {
+  scene.draw_apart()
+  for _ in 0..60 {
+    if scene.phase() != :taut { run(edit scene, 10) }
+  }
+
+  if scene.phase() != :taut { panic("the cable never came taut") }
+  "{chart.determinant_of(scene.cable.cord)}"
 }

@@ -1,7 +1,7 @@
 import ../rules/chart
 import ../rules/crossings
 import ../rules/diagram
-import ../rules/jones { Polynomial }
+import ../rules/jones_model { Polynomial }
 import ../rules/knots
 import ../rules/samples
 
@@ -42,7 +42,7 @@ const published: List<(Text, Int, List<Int>)> = [
 ]
 
 fn names_of(cord: Cord) -> List<Text> {
-  found = jones.polynomial_of(cord)
+  found = jones_model.polynomial_of(cord)
   published
     .filter(((_, lowest, coefficients)) => [found, found.mirrored()].has(Polynomial {
       lowest,

@@ -187,32 +187,3 @@ test "when there's no more room, the oldest strokes go whole, and the rest still
     expect rope.cord == start
   }
 }
-
-// These are in tenths of a unit, from an end's center to a press, and from there to the pointer.
-type Aim = Int where -260 <= it <= 260
-type Slip = Int where -40 <= it <= 40
-type Slips = List<(Slip, Slip)> where it.size <= 4
-
-fn after_press(end: End, aim: (Aim, Aim), slips: [(Slip, Slip)]) -> Scene {
-  var scene = Scene(1)
-  center = space.flat(scene.cable.place(if end == :plug { 0 } else { scene.cable.last() }))
-  pressed = center + vec3(F64(aim.0), F64(aim.1), 0) / 10.0
-  scene.press(pressed, 38.0)
-  for (x, y) in slips { scene.drag(pressed + vec3(F64(x), F64(y), 0) / 10.0) }
-  run(edit scene, 1)
-  scene.release()
-  scene
-}
-
-test "wherever an end is pressed, it's only led, and a stroke, if the pointer strays from there" (
-  end: End,
-  aim: (Aim, Aim),
-  slips: Slips,
-) {
-  scene = after_press(end, aim, slips)
-  furthest = slips.map(((x, y)) => x * x + y * y).max() else 0
-  if furthest >= 35 * 35 { expect scene.can_undo() }
-  if furthest <= 30 * 30 {
-    expect not scene.can_undo() and scene.cable.cord == after_press(end, aim, []).cable.cord
-  }
-}

@@ -2,7 +2,7 @@ import ../motion/specimens
 import ./chart { determinant_of, polynomial_of }
 import ./cord { Cord }
 import ./crossings
-import ./jones as model
+import ./jones_model
 import ./samples
 
 fn crossing_count(cord: Cord) -> Int { crossings.record(cord).size / 2 }
@@ -12,7 +12,7 @@ test "a small scribble has the polynomial that trying every choice gives" (seed:
   var corners = 11
   while crossing_count(samples.scribble(seed, corners)) > 10 { corners -= 1 }
   cord = samples.scribble(seed, corners)
-  expected = model.polynomial_of(cord)
+  expected = jones_model.polynomial_of(cord)
   expect polynomial_of(cord)
     == Polynomial { lowest: expected.lowest, coefficients: expected.coefficients }
 }

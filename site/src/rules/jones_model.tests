@@ -1,5 +1,5 @@
-// A slow, plain Jones polynomial, for tests. It shares nothing with bracket.stet, and works out its
-// own hands.
+// The slow, plain model of the Jones polynomial, which tests compare the real one with. It shares
+// nothing with bracket.stet, and works out its own hands.
 import vectors { vec3 }
 import ./cord { Cord }
 import ./crossings { Sighting }
