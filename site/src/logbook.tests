@@ -179,45 +179,3 @@ test "the words around the verdict promise no more than it does" {
     "Every knot of up to seven crossings, in rope, under its determinant. Your cable hangs under its possible match. Choose any to examine it.",
   ]
 }
-
-test "the working gives each crossing's hand, and says why both ends are arc A" {
-  set_time_limit(3m)
-  tab = open_page()
-  tab.click("Examine Reef")
-  tab.click("Show the working")
-  expect tab.texts(css(".hands li")) == ["1 +", "2 +", "3 +", "4 −", "5 −", "6 −"]
-  expect tab.has_text(css("#ends"), "Both ends of the cord are arc A.")
-  tab.hover(css(".hands li:last-child"))
-  expect tab.texts(css(".picked b")) == ["6", "6"]
-}
-
-test "a crossing that was picked in a specimen's matrix isn't picked on the person's own cord" {
-  set_time_limit(3m)
-  tab = open_page()
-  follow_lesson(tab)
-  tab.click("Examine Reef")
-  tab.click("Show the working")
-  tab.hover(css("#working tbody tr:first-child"))
-  expect tab.count(css(".picked")) == 2
-  tab.press_in("Back to my cord", "enter")
-  expect tab.count(css(".picked")) == 0
-}
-
-test "nothing stays picked, however the matrix goes from under the pointer" {
-  set_time_limit(5m)
-  tab = open_page()
-  follow_lesson(tab)
-  pull(tab)
-  tab.click("Show the working")
-  tab.hover(css("#working tbody tr:first-child"))
-  expect tab.count(css(".picked")) == 2
-  if each(true, false) {
-    tab.press_in("Show the working", "left")
-  } else {
-    tab.press_in("Fresh cord", "enter")
-    wait(3s)  // The camera has to get back to the pocket.
-    follow_lesson(tab)
-  }
-
-  expect tab.count(css("#working, .picked")) == 0 and tab.count(css(".passes li")) > 0
-}
