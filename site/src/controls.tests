@@ -53,3 +53,13 @@ test "on a phone, all the pocket's controls are in view, and none touches anothe
   canvas = tab.bounding_box(css("#cable"))
   expect (canvas.width, canvas.height) == (366.0, 390.0)
 }
+
+test "the route that was chosen outlasts a fresh cord, but not a reload" {
+  set_time_limit(3m)
+  tab = open_page()
+  tab.click("Under")
+  tab.click("Fresh cord")
+  expect tab.texts(css(".routes [aria-pressed=true]")) == ["Under"]
+  tab.reload()
+  expect tab.texts(css(".routes [aria-pressed=true]")) == ["Weave"]
+}

@@ -4,7 +4,7 @@ import test_tabs { BrowserTab, css, wait }
 import vectors { vec3 }
 import ./motion/scene { Snapshot }
 import ./helpers {
-  crossing_list, dense_tangle, kept_beads, open_page, point, shows_lesson, stock_board,
+  crossing_list, dense_tangle, kept_beads, open_page, point, shows_lesson, stock_board, too_tight,
 }
 
 with test_tabs
@@ -33,8 +33,6 @@ test "a very dense tangle outlasts a reload, as it was first kept and once it ha
   expect kept_beads(tab) == beads and crossing_list(tab) == listed
   expect tab.stored(:local, "board") == board
 }
-
-const too_tight = "This tangle is too tight to pull apart."
 
 test "a pull that jams gives up after 20 seconds, and gives the tangle back unhung" {
   set_time_limit(15m)

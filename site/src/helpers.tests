@@ -78,10 +78,14 @@ pub fn shows_lesson(tab: BrowserTab) -> Bool {
 
 pub fn crossing_list(tab: BrowserTab) -> Text { tab.texts(css(".passes li")).join(", ") }
 
-// The beads that the tab has in storage for a reload, if it has any.
-pub fn kept_beads(tab: BrowserTab) -> List<Point>? {
-  json.decode<Snapshot>(try tab.stored(:session, "pocket")).beads
+// What the tab has in storage for a reload, if anything.
+pub fn kept_snapshot(tab: BrowserTab) -> Snapshot? {
+  json.decode<Snapshot>(try tab.stored(:session, "pocket"))
 }
+
+pub fn kept_beads(tab: BrowserTab) -> List<Point>? { kept_snapshot(tab)?.beads }
+
+pub const too_tight = "This tangle is too tight to pull apart."
 
 // How a specimen comes to rest once it's examined, at the frame rate that `open_page` sets.
 pub fn settled_specimen(knot: Knot) -> Cord {

@@ -179,3 +179,17 @@ test "the words around the verdict promise no more than it does" {
     "Every knot of up to seven crossings, in rope, under its determinant. Your cable hangs under its possible match. Choose any to examine it.",
   ]
 }
+
+test "on a phone, the verdict's link brings the whole of the cord's panel into view" {
+  set_time_limit(3m)
+  tab = open_page()
+  tab.resize(390, 700)
+  follow_lesson(tab)
+  pull(tab)
+  expect tab.bounding_box(css("#number-3")).y > 700.0
+  tab.click("See it on the board")
+  wait(1s)
+  panel = tab.bounding_box(css("#number-3"))
+  expect 0.0 <= panel.y and panel.y + panel.height <= 700.0
+  expect tab.texts(css(".current h3")) == ["3"]
+}

@@ -6,7 +6,8 @@ import ./activities { Activity, begin, let_go }
 import ./motion/pocket
 import ./motion/scene { Snapshot }
 import ./helpers {
-  crossing_list, follow_lesson, lesson_list, open_page, pull, shows_lesson, stock_board,
+  crossing_list, follow_lesson, kept_snapshot, lesson_list, open_page, pull, shows_lesson,
+  stock_board,
 }
 
 with test_tabs
@@ -86,6 +87,23 @@ test "a kept cord that's no good gives a fresh coil that works, and leaves the b
   expect becomes_true(3s, () => crossing_list(tab) != "")
   pull(tab)
   expect tab.has_text(css("#tally"), "matched in 4 pulls")
+}
+
+test "a cord from an older page comes back, but not one that doesn't match its checksum" {
+  set_time_limit(3m)
+  tab = open_page()
+  stock_board(tab)
+  follow_lesson(tab)
+  wait(5s)
+  var kept = kept_snapshot(tab) else panic("no cord is kept")
+  tab.store(:session, "pocket", `{"beads":` + json.encode(kept.beads) + `,"is_fresh":false}`)
+  tab.reload()
+  expect crossing_list(tab) == lesson_list
+
+  kept.beads[80].x += 1
+  tab.store(:session, "pocket", json.encode(kept))
+  tab.reload()
+  expect has_fresh_coil(tab) and tab.texts(css("#tally")) == ["1 of 18 knots matched in 3 pulls"]
 }
 
 test "the page works when nothing can be stored, and a cord that was given up still stays away" {

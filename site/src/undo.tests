@@ -1,10 +1,11 @@
+import json
 import test_tabs { BrowserTab, becomes_true, css, wait }
 import vectors { vec3 }
 import ./motion/pocket
 import ./rules/space { Point, Vector }
 import ./helpers {
-  canvas, crossing_list, earbud, follow_lesson, kept_beads, lesson_list, on_canvas, open_page,
-  point, pull, shows_lesson, stock_board,
+  canvas, crossing_list, earbud, follow_lesson, kept_beads, kept_snapshot, lesson_list, on_canvas,
+  open_page, point, pull, shows_lesson, stock_board, too_tight,
 }
 
 with test_tabs
@@ -221,6 +222,26 @@ test "a reload during a glide gives the cord as it would have arrived" {
   expect crossing_list(tab) == "" and shows_lesson(tab) and beads(tab) == pocket.fresh_coil().beads
 }
 
+test "Undo brings back a tangle that was too tight, but not the message" {
+  set_time_limit(3m)
+  tab = open_page()
+  follow_lesson(tab)
+  wait(5s)
+  var kept = kept_snapshot(tab) else panic("no cord is kept")
+  kept.is_too_tight = true
+  tab.store(:session, "pocket", json.encode(kept))
+  tab.reload()
+  expect tab.is_visible(too_tight)
+
+  drag(tab, earbud_now(tab), earbud_now(tab) + vec3(0.0, 30, 0))
+  expect not tab.is_visible(too_tight) and beads(tab) != kept.beads
+  tab.click("Undo")
+  wait(2s)
+  expect not tab.is_visible(too_tight) and beads(tab) == kept.beads
+  tab.reload()
+  expect not tab.is_visible(too_tight) and crossing_list(tab) == lesson_list
+}
+
 // Weaves the dotted line, and then drags the plug until the knot has slid out.
 fn slide_knot_out(tab: BrowserTab) {
   follow_lesson(tab)
@@ -288,9 +309,12 @@ test "a click that's off an end's center and slips by a pixel isn't a stroke" {
 
 test "after a drag and a click that slips, one Undo gives the fresh coil back" {
   set_time_limit(3m)
+  cloth = vec3(150.0, 150, 0)
+  (place, pixels) = each((middle, 1.0), (cloth, 5.0))
   tab = open_page()
   drag(tab, earbud(), middle)
-  slip(tab, middle, 5.0, vec3(1, 0, 0))
+  slip(tab, place, 5.0, vec3(pixels, 0, 0))
+  expect not tab.is_disabled("Undo")
   tab.click("Undo")
   wait(2s)
   expect beads(tab) == pocket.fresh_coil().beads and shows_lesson(tab) and tab.is_disabled("Undo")

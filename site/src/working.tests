@@ -99,3 +99,21 @@ test "nothing stays picked, however the matrix goes from under the pointer" {
 
   expect tab.count(css("#working, .picked")) == 0 and tab.count(css(".passes li")) > 0
 }
+
+test "a coil that falls out has nothing to work out, and the working stays chosen for the next" {
+  set_time_limit(4m)
+  tab = open_page()
+  pull(tab)
+  expect tab.texts(css(".hint"))
+    == ["It all fell out. Pockets don’t tie a knot every time, so try a fresh cord."]
+  tab.click("Show the working")
+  expect tab.texts(css("#working > p:first-child"))
+    == ["With fewer than two crossings there’s nothing to work out, and the determinant is 1."]
+
+  tab.click("Fresh cord")
+  wait(3s)  // The camera has to get back to the pocket.
+  follow_lesson(tab)
+  pull(tab)
+  expect tab.texts(css("#working b")) == ["3"]
+  expect tab.texts(css(".hint")) == ["Tug the cord, or drag up and down beside it to turn it."]
+}

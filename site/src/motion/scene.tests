@@ -222,6 +222,13 @@ fn densely_woven() -> Scene {
   Scene.resumed(json.decode<Snapshot>(dense_tangle), 1) else panic("it was refused")
 }
 
+// If this text changed, the cords that earlier pages kept might not match their checksums.
+test "a cord is kept as the same text as ever" {
+  (beads, _) = dense_tangle.cut_text(`,"is_fresh"`)
+  expect json.encode(densely_woven().snapshot())
+    == "{beads}" + `,"is_fresh":false,"is_too_tight":false,"checksum":2207570627}`
+}
+
 test "a kept cord is refused if a bead has been moved by even one step of the grid" {
   kept = each(Scene(1), densely_woven()).snapshot()
   expect Scene.resumed(kept, 1)?.cable.cord.beads == kept.beads
