@@ -41,12 +41,19 @@ pub fn Cable.new(cord: Cord) -> Cable {
   }
 }
 
+// Every change to the cord goes through here, so that its history misses none.
+fn Cable.move(edit self, change: fn(edit Cord)) {
+  change(edit @cord)
+  @history = proof_only(@history + [@cord])
+}
+
+pub fn Cable.stop(edit self) { @velocities.fill(vec3(0, 0, 0)) }
+
 // Takes hold of both ends, if they're clear.
 pub fn Cable.hold(edit self) {
   claim @follows(old self)
 
-  @cord.hold()
-  @history = proof_only(@history + [@cord])
+  @move((edit cord) => cord.hold())
 }
 
 // Makes a move that's already known to be clear, and leaves the cable at rest.
@@ -54,16 +61,14 @@ pub fn Cable.rest_at(edit self, shape: Cord) {
   proved require is_move(@cord, shape)
   claim @follows(old self) and @cord == shape
 
-  @cord = shape
-  @history = proof_only(@history + [@cord])
-  @velocities.fill(vec3(0, 0, 0))
+  @move((edit cord) => cord = shape)
+  @stop()
 }
 
 pub fn Cable.shift(edit self, step: Point) {
   claim @is_one_move_from(old self)
 
-  @cord.shift(step)
-  @history = proof_only(@history + [@cord])
+  @move((edit cord) => cord.shift(step))
 }
 
 pub fn Cable.last(self) -> Int { @cord.beads.size - 1 }
@@ -92,8 +97,7 @@ pub fn Cable.step(edit self, stiffness: F64, confine: fn(edit List<Vector>)) {
   contacts.protect_cores(near, edit places)
   if @cord.is_held { contacts.push_on_hands(before, edit places) }
   wanted = places.map(Point.near)
-  @cord.move_to(wanted)
-  @history = proof_only(@history + [@cord])
+  @move((edit cord) => cord.move_to(wanted))
   for i, bead in @cord.beads {
     moved = if bead == wanted[i] { places[i] - before[i] } else { vec3(0.0, 0, 0) }
     @velocities[i] = moved / step_seconds

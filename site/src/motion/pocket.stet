@@ -75,19 +75,21 @@ pub type Pocket {
 
 pub fn Pocket.new(seed: Int) -> Pocket { Pocket { rng: random.new(seed) } }
 
-// Puts the pocket somewhere, and leaves the cable alone.
+// Brings the pocket to rest at `offset`, and leaves the cable alone. Anywhere but the middle, that
+// strands it.
 pub fn Pocket.rest_at(edit self, offset: Point) {
   (@offset, @agitation) = (offset.place(), 0.0)
   @is_stranded = @offset.length() > 0.0
 }
 
-// Stops the pocket and the cable dead, wherever they are.
+// Stops the pocket and the cable dead, wherever they are, which strands a pocket that's off center.
 pub fn Pocket.stop(edit self, edit cable: Cable) {
   @rest_at(Point.near(@offset))
-  cable.velocities.fill(vec3(0, 0, 0))
+  cable.stop()
 }
 
-// Moves the pocket toward `goal`, and the cable with it.
+// Moves the pocket toward `goal`, and the cable with it. A stranded pocket ignores `goal`, and
+// heads for the middle until it's there.
 pub fn Pocket.step(edit self, edit cable: Cable, goal: Vector) {
   claim cable.is_one_move_from(old cable)
 

@@ -78,7 +78,7 @@ pub fn Threader.step(edit self, edit cable: Cable, pocket: Pocket) {
     pocket.confine(edit places)
   })
 
-  cable.velocities.fill(vec3(0, 0, 0))
+  cable.stop()
 }
 
 fn Threader.hand_velocity(self, cable: Cable, pocket: Pocket) -> Vector {
