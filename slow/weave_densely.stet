@@ -1,8 +1,7 @@
 // Weaves for three minutes, then reloads and pulls the result. That takes some minutes, so the gate
 // uses a kept copy of such a tangle. Build this with `stet build`, and run tmp/weave_densely.
-import json
-import ../site/src/motion/scene { Scene, Snapshot }
-import ../site/src/motion/scripted { run, settle, weave_in_circles }
+import ../site/src/motion/scene { Scene }
+import ../site/src/motion/scripted { reloaded, run, settle, weave_in_circles }
 import ../site/src/rules/cord { Cord }
 import ../site/src/rules/crossings
 
@@ -16,8 +15,7 @@ fn woven() -> Scene {
 }
 
 fn check_reload(scene: Scene, cord: Cord) {
-  reloaded = Scene.resumed(json.decode<Snapshot>(json.encode(scene.snapshot())), 1)
-  if reloaded?.cable.cord != cord { panic("a reload lost the tangle") }
+  if reloaded(scene).cable.cord != cord { panic("a reload changed the tangle") }
 }
 
 fn main() {

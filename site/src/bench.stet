@@ -1,5 +1,6 @@
 // The cable that's being worked on.
 import ./motion/scene { End, Scene }
+import ./motion/snapshot { Snapshot }
 import ./motion/threader { Route }
 import ./paint/arcs
 import ./paint/camera { Camera, Frame }
@@ -58,7 +59,7 @@ tested claim if @jones is some(found) {
 
 fn new_seed() -> Int { Random.below(1_000_000_000) }
 fn fresh_scene() -> Scene { Scene(new_seed()) }
-fn kept_scene() -> Scene? { Scene.resumed(try saved.kept_cord(), new_seed()) }
+fn kept_scene() -> Scene? { (try saved.kept_cord()).resumed(new_seed()) }
 
 pub fn has_unhung_tangle() -> Bool {
   // Whatever is being done to a cord that has a crossing, it counts until it's taut. So does one
@@ -122,7 +123,7 @@ pub fn undo() {
 
   if not @can_undo { return }
   @current.undo()
-  saved.keep_cord(@current.snapshot())
+  saved.keep_cord(Snapshot(@current))
 }
 
 pub fn advance(seconds: F64) {
@@ -139,7 +140,7 @@ fn move_cable(seconds: F64) {
 
   // A cord is only kept while it's in the pocket, so a pull leaves it as it lay when that began. A
   // knot from the board is taut all along, and leaves it alone.
-  if @phase is :pocketed | :shaking { saved.keep_cord(@current.snapshot()) }
+  if @phase is :pocketed | :shaking { saved.keep_cord(Snapshot(@current)) }
   if was_drawing and @phase == :taut {
     @jones = chart.polynomial_of(@cord)
     saved.hang(@cord)

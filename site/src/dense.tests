@@ -2,7 +2,7 @@
 import json
 import test_tabs { BrowserTab, css, wait }
 import vectors { vec3 }
-import ./motion/scene { Snapshot }
+import ./motion/snapshot { Snapshot }
 import ./helpers {
   crossing_list, dense_tangle, kept_beads, open_page, point, shows_lesson, stock_board, too_tight,
 }

@@ -2,7 +2,8 @@ import json
 import test_tabs { BrowserTab, css, open_tab, wait }
 import vectors { vec3 }
 import ./motion/pocket
-import ./motion/scene { Scene, Snapshot }
+import ./motion/scene { Scene }
+import ./motion/snapshot { Snapshot }
 import ./motion/specimens
 import ./paint/camera { Camera }
 import ./rules/space { Point, Vector }

@@ -4,7 +4,7 @@ import random
 import test_tabs { BrowserTab, becomes_true, css, wait }
 import ./activities { Activity, begin, let_go }
 import ./motion/pocket
-import ./motion/scene { Snapshot }
+import ./motion/snapshot { Snapshot }
 import ./helpers {
   crossing_list, follow_lesson, kept_snapshot, lesson_list, open_page, pull, shows_lesson,
   stock_board,

@@ -1,7 +1,7 @@
 // The board's results, which this browser keeps, and the cord in the pocket, which this tab keeps.
 import json
 import storage
-import ./motion/scene { Snapshot }
+import ./motion/snapshot { Snapshot }
 import ./rules/collection { Collection }
 import ./rules/cord { Cord }
 import ./rules/display { Checked, Display }

@@ -3,9 +3,8 @@ import math { tau }
 import random
 import vectors { vec3 }
 import ../rules/cord { Cord }
-import ../rules/crossings
 import ../rules/space { Point, Vector }
-import ./cable { Cable, link_length, step_seconds }
+import ./cable { Cable, step_seconds }
 
 // The corners go clockwise from the top left.
 pub const corners: List<Vector> = [
@@ -38,21 +37,6 @@ pub fn fresh_coil() -> Cord {
     radius = 196.0 - 140.0 * share + 7.0 * (2.3 * angle).sin() + 45.0 * (-30.0 * share).exp()
     vec3(radius * angle.cos() * 1.08, radius * angle.sin() - 2.0, 0)
   }))
-}
-
-// Whether a fresh coil could have come to lie like this. A real tangle must never be refused, so
-// each limit is at least twice as far from normal as hard use has been seen to go.
-pub fn could_hold(cord: Cord) -> Bool {
-  if cord.beads.size != fresh_coil().beads.size { return false }
-  (at_rest, places) = (Pocket(0), cord.places())
-  stretches =
-    List.filled_by(places.size - 1, i => (places[i + 1] - places[i]).length() / link_length)
-
-  // The more densely a cord is packed, the more that stretches it.
-  most_stretch = 1.3 + F64(crossings.record(cord).size / 2) / 500.0
-  0.9 <= stretches.sum() / F64(stretches.size) <= most_stretch
-    and stretches.all(stretch => stretch <= 9.0)
-    and places.all(place => (at_rest.nearest_inside(place) - place).length() <= 3.0 * link_length)
 }
 
 // Weaving a fresh coil's earbud along this, out over one turn and back under it, ties an overhand.

@@ -1,9 +1,7 @@
 // Everything that moves, and the things that a person can do to it.
-import crc
-import json { Json }
 import ../rules/cord { Cord }
 import ../rules/crossings
-import ../rules/space { Point, Vector }
+import ../rules/space { Vector }
 import ./cable { Cable, step_seconds }
 import ./haul { Haul }
 import ./play { Play }
@@ -102,6 +100,16 @@ pub fn Scene.new(seed: Int) -> Scene {
   Scene { cable: Cable(pocket.fresh_coil()), pocket: Pocket(seed) }
 }
 
+// Starts with a loose cord at rest in the pocket. It's only fresh if it also looks undisturbed.
+pub fn Scene.lying(cord: Cord, seed: Int, is_fresh: Bool, is_too_tight: Bool) -> Scene {
+  proved require not cord.is_held
+  claim result.cable.cord == cord and result.phase() == :pocketed and result.is_still()
+
+  var scene = Scene { cable: Cable(cord), pocket: Pocket(seed), is_too_tight }
+  scene.is_fresh = is_fresh and not scene.is_disturbed()
+  scene
+}
+
 // Starts with a cord from the board, already taut. Returns none if its ends can't be held.
 pub fn Scene.holding(exhibit: Cord) -> Scene? {
   var held = Cable(try cable.with_long_tails(exhibit))
@@ -116,74 +124,10 @@ pub fn Scene.holding(exhibit: Cord) -> Scene? {
   }
 }
 
-// All that a reload keeps of a scene. Older pages didn't write a checksum.
-pub data Snapshot {
-  beads: List<Point>,
-  is_fresh: Bool,
-  is_too_tight: Bool = false,
-  checksum: u32? = none,
-}
-
-pub Snapshot is Json { is_saved = true }
-
-fn checksum_of(beads: [Point]) -> u32 {
-  var bytes = List<u8>()
-  for bead in beads {
-    for coordinate in [bead.x, bead.y, bead.z] { bytes.put_le32(u32.wrap(coordinate)) }
-  }
-
-  crc.crc32(0, bytes)
-}
-
 fn Scene.pose(self) -> Pose { Pose(@cable, @pocket, @is_fresh) }
 
-// The pocket comes back to the middle, so the cord does too. It goes by whole steps of the grid,
-// which changes neither its shape nor its crossings. A cord that's gliding is kept as it will lie.
-pub fn Scene.snapshot(self) -> Snapshot {
-  kept = @strokes.destination() else @pose()
-  offset = kept.pocket_offset.place()
-  beads = kept.cord.beads.map(bead => Point.near(bead.place() - offset))
-  Snapshot {
-    checksum: checksum_of(beads),
-    beads,
-    is_fresh: kept.is_fresh,
-    is_too_tight: @is_too_tight,
-  }
-}
-
-// Returns none if the beads touch, or are damaged. Hard use can leave a cord in any shape, so it's
-// only judged by its looks if it has no checksum.
-pub fn Scene.resumed(snapshot: Snapshot, seed: Int) -> Scene? {
-  // The cord lies just as it was kept, loose in the pocket, and nothing is moving it.
-  claim if result is some(scene) {
-    scene.cable.cord.beads == snapshot.beads and scene.phase() == :pocketed and scene.is_still()
-  }
-
-  cord = try Cord.through(snapshot.beads)
-  is_intact = match snapshot.checksum {
-    some(checksum) => checksum == checksum_of(snapshot.beads)
-    none => pocket.could_hold(cord)
-  }
-
-  if not is_intact { return none }
-  var scene = Scene {
-    cable: Cable(cord),
-    pocket: Pocket(seed),
-    is_too_tight: snapshot.is_too_tight,
-  }
-
-  scene.is_fresh = snapshot.is_fresh and not scene.is_disturbed()
-  scene
-}
-
-// Whatever shape the page has kept, it comes back, unless the search for clashes finds one.
-pub proof fn comes_back(scene: Scene, seed: Int) {
-  claim if scene.snapshot() returns kept {
-    if Scene.resumed(kept, seed) returns found {
-      (found is none) == (Cord.through(kept.beads) is none)
-    }
-  }
-}
+// How things will lie at the end of a glide, or how they lie now if there's none.
+pub fn Scene.pose_on_arrival(self) -> Pose { @strokes.destination() else @pose() }
 
 pub fn Scene.phase(self) -> Phase {
   claim if result == :taut { @cable.cord.is_held }

@@ -2,16 +2,16 @@ import json
 import math { tau }
 import random
 import vectors { vec3 }
-import ./scripted { earbud, lead_earbud, pull_taut, run, settle, weave_in_circles }
+import ./scripted { earbud, lead_earbud, pull_taut, reloaded, run, weave_in_circles }
+import ./snapshot { Snapshot }
 import ./specimens
-import ../helpers { dense_tangle }
 import ../rules/chart
 import ../rules/collection { Collection }
 import ../rules/crossings
-import ../rules/diagram { Pass }
 import ../rules/display { Display }
 import ../rules/jones_model
 import ../rules/knots { Knot }
+import ../rules/space { Point }
 
 test "a knot keeps its determinant in every frame, however it's teased" {
   set_time_limit(2m)
@@ -158,111 +158,12 @@ test "a cord that's left with a crossing isn't fresh, wherever it was led" {
   expect crossings.record(scene.cable.cord).is_empty() or not scene.is_fresh
 }
 
-fn Scene.reloaded(self) -> Scene {
-  Scene.resumed(json.decode<Snapshot>(json.encode(@snapshot())), 1) else panic("it was refused")
-}
-
-fn Scene.passes(self) -> List<Pass> { chart.Chart(@cable.cord).list.passes }
-
-fn Scene.drag_with_reloads(edit self, edit rng: random.Rng, spread: F64) {
-  for _ in 0..40 {
-    @drag(vec3(rng.normal(), rng.normal(), 0) * spread)
-    run(edit self, 10)
-    expect @reloaded().passes() == @passes()
-  }
-}
-
-// It's shaken, then waggled by the cloth, and then threaded through one small patch.
-test "however roughly a cord is handled, it comes back with its crossings, and at rest its shape" {
-  set_time_limit(5m)
-  seed = each(0..3)
-  var scene = Scene(seed), rng = random.new(seed)
-  scene.shake()
-  scene.drag_with_reloads(edit rng, 0.0)
-  scene.press(vec3(0, 0, 0), 0.0)
-  scene.drag_with_reloads(edit rng, 900.0)
-  scene.press(earbud(scene), 5.0)
-  scene.drag_with_reloads(edit rng, 25.0)
-  scene.release()
-  settle(edit scene)
-  expect scene.reloaded().cable.cord == scene.cable.cord and not scene.reloaded().is_fresh
-}
-
-test "the dotted line only comes back on a coil that's still fresh" {
-  var scene = Scene(1)
-  expect scene.reloaded().is_fresh
-  scene.press(earbud(scene), 5.0)
-  scene.drag(pocket.first_lesson[1])
-  run(edit scene, 40)
-  expect scene.is_fresh and not scene.reloaded().is_fresh
-
-  var shaken = Scene(1)
-  shaken.shake()
-  run(edit shaken, 3)
-  expect shaken.passes().is_empty() and not shaken.is_fresh and not shaken.reloaded().is_fresh
-}
-
-test "a cord that's clear of itself is still refused if it couldn't be this pocket's" {
-  coil = pocket.fresh_coil().places()
-  places = each(
-    coil[1..].map(it => it),
-    coil + [coil[coil.size - 1] + vec3(0.0, 0, 16)],
-    coil.map(it => it + vec3(150.0, 0, 0)),
-    coil.map(it => it + vec3(0.0, 0, 150)),
-    coil.map(it => it * 0.8),
-    List.filled_by(coil.size, i => coil[i] + vec3(0, 0, F64(i % 2) * 20.0)),
-    [vec3(0.0, 0, 40)] + coil[1..],
-  )
-  beads = places.map(Point.near)
-  expect Cord.through(beads) is not none
-  expect Scene.resumed(Snapshot { beads, is_fresh: false }, 1) is none
-}
-
-fn densely_woven() -> Scene {
-  Scene.resumed(json.decode<Snapshot>(dense_tangle), 1) else panic("it was refused")
-}
-
-// If this text changed, the cords that earlier pages kept might not match their checksums.
-test "a cord is kept as the same text as ever" {
-  (beads, _) = dense_tangle.cut_text(`,"is_fresh"`)
-  expect json.encode(densely_woven().snapshot())
-    == "{beads}" + `,"is_fresh":false,"is_too_tight":false,"checksum":2207570627}`
-}
-
-test "a kept cord is refused if a bead has been moved by even one step of the grid" {
-  kept = each(Scene(1), densely_woven()).snapshot()
-  expect Scene.resumed(kept, 1)?.cable.cord.beads == kept.beads
-  for step in [
-    Point { x: 1, y: 0, z: 0 },
-    Point { x: 0, y: -1, z: 0 },
-    Point { x: 0, y: 0, z: 1 },
-  ] {
-    for i in [0, 80, kept.beads.size - 1] {
-      var damaged = copy kept
-      damaged.beads[i] = kept.beads[i].plus(step)
-      expect Cord.through(damaged.beads) is not none and Scene.resumed(damaged, 1) is none
-    }
-  }
-}
-
-test "a dense tangle with no checksum is still refused if it couldn't be this pocket's" {
-  tangle = densely_woven().cable.cord.places()
-  places = each(
-    tangle[1..].map(it => it),
-    tangle.map(it => it + vec3(300.0, 0, 0)),
-    tangle.map(it => it * 2.0),
-  )
-  beads = places.map(Point.near)
-  expect Cord.through(beads) is not none
-  expect Scene.resumed(Snapshot { beads, is_fresh: false }, 1) is none
-}
-
 test "a tangle of about 70 crossings comes taut in under five seconds" {
   set_time_limit(3m)
   var scene = Scene(1)
   weave_in_circles(edit scene, 60.0, 10)
   scene.release()
-  expect 60 <= scene.passes().size / 2 <= 80
+  expect 60 <= crossings.record(scene.cable.cord).size / 2 <= 80
   scene.draw_apart()
   run(edit scene, 299)
   expect scene.phase() == :taut
@@ -295,11 +196,11 @@ test "whatever was being done to a cord, a pull that gives up leaves it as it la
 
   scene.drag(vec3(-100, 0, 0))
   run(edit scene, 10)
-  (before, offset, kept) = (scene.cable.cord, scene.pocket.offset, scene.snapshot())
+  (before, offset, kept) = (scene.cable.cord, scene.pocket.offset, Snapshot(scene))
   scene.pull_in_vain()
   expect scene.cable.cord == before and Point.near(scene.pocket.offset) == Point.near(offset)
   expect scene.is_still() and not scene.can_undo() and scene.pocket_opacity() == 1.0
-  expect scene.snapshot().beads == kept.beads and scene.reloaded().is_too_tight
+  expect Snapshot(scene).beads == kept.beads and reloaded(scene).is_too_tight
   _ = pull_taut(edit scene)
   expect not scene.is_too_tight
 }
@@ -323,5 +224,5 @@ test "a tangle is called too tight until it's next moved, and a click doesn't mo
   scene.release()
   run(edit scene, 2)
   expect scene.is_too_tight == (touch is :click_end | :click_cloth)
-  expect scene.reloaded().is_too_tight == scene.is_too_tight
+  expect reloaded(scene).is_too_tight == scene.is_too_tight
 }

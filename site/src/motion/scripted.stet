@@ -1,10 +1,12 @@
 // Drives a scene as a person would, for the tests. The page doesn't use this. It's only a .stet
 // file because the script in slow/ can't import a .tests file.
+import json
 import math { tau }
 import vectors { vec3 }
 import ../rules/chart
 import ../rules/space { Vector }
 import ./scene { Scene }
+import ./snapshot { Snapshot }
 import ./threader { Route }
 
 pub const frame_seconds = 1.0 / 60.0
@@ -57,4 +59,9 @@ pub fn pull_taut(edit scene: Scene) -> Text {
 
   if scene.phase() != :taut { panic("the cable never came taut") }
   "{chart.determinant_of(scene.cable.cord)}"
+}
+
+// The scene that a reload would give.
+pub fn reloaded(scene: Scene) -> Scene {
+  json.decode<Snapshot>(json.encode(Snapshot(scene))).resumed(1) else panic("it was refused")
 }

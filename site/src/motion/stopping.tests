@@ -4,6 +4,7 @@ import vectors { vec3 }
 import ../rules/space { Vector }
 import ./scene { End, Scene }
 import ./scripted { run }
+import ./snapshot { Snapshot }
 
 fn bead_of(scene: Scene, end: End) -> Int {
   if end == :plug { 0 } else { scene.cable.last() }
@@ -104,7 +105,7 @@ test "however a pocket was stopped, letting go disturbs the cord no more than in
   if handling != :tap { run(edit scene, 90) }
 
   // The same cord is put in a pocket that has never moved, and held by the same end.
-  var twin = Scene.resumed(scene.snapshot(), seed) else panic("it was refused")
+  var twin = Snapshot(scene).resumed(seed) else panic("it was refused")
   twin.press(twin.cable.place(bead), 5.0)
   expect disturbance(scene) < disturbance(twin) + 0.5
 }

@@ -5,6 +5,7 @@ import vectors { vec3 }
 import ../rules/space { Point }
 import ./scene { End, Scene }
 import ./scripted { drag_earbud, earbud, frame_seconds, run, weave_in_circles }
+import ./snapshot { Snapshot }
 
 // Lets a glide finish, and returns how far the cord went in each frame.
 fn watch_glide(edit scene: Scene) -> List<F64> {
@@ -66,7 +67,7 @@ test "a stroke that stops a shake goes back with its pocket, and is still kept f
   var scene = Scene(1)
   scene.shake()
   run(edit scene, 30)
-  (cord, offset, kept) = (scene.cable.cord, scene.pocket.offset, scene.snapshot())
+  (cord, offset, kept) = (scene.cable.cord, scene.pocket.offset, Snapshot(scene))
   expect offset.length() > 10.0
   drag_earbud(edit scene, [vec3(0.0, 0, 0)], 20)
   run(edit scene, 60)
@@ -74,8 +75,8 @@ test "a stroke that stops a shake goes back with its pocket, and is still kept f
   _ = watch_glide(edit scene)
   expect scene.cable.cord == cord
     and Point.near(scene.pocket.offset) == Point.near(offset)
-    and scene.snapshot() == kept
-  expect Scene.resumed(kept, 1) is not none
+    and Snapshot(scene) == kept
+  expect kept.resumed(1) is not none
 }
 
 type Deed = drag | arrow | click_end | click_cloth | undo | undo_twice | waggle | shake
@@ -155,8 +156,8 @@ test "nothing that's done to a gliding cord turns it aside" {
   }
 
   scene.drag(vec3(100, 100, 0))
-  expect scene.snapshot() == Scene(1).snapshot()
-  expect scene.snapshot().beads == pocket.fresh_coil().beads and scene.snapshot().is_fresh
+  expect Snapshot(scene) == Snapshot(Scene(1))
+  expect Snapshot(scene).beads == pocket.fresh_coil().beads and Snapshot(scene).is_fresh
   run(edit scene, 120)
   expect scene.cable.cord == pocket.fresh_coil() and scene.phase() == :pocketed
 }
