@@ -3,17 +3,14 @@ import ../rules/cord { Cord }
 import ../rules/crossings
 import ../rules/space { Vector }
 import ./cable { Cable, step_seconds }
-import ./haul { Haul }
 import ./play { Play }
 import ./pocket { Pocket }
+import ./pull { Pull, full_patience }
 import ./strokes { Strokes }
 import ./threader { Route, Threader }
 import ./track { Pose }
 
 const shake_seconds = 6.0
-
-// A pull that isn't taut after this long gives up.
-const longest_pull_seconds = 20.0
 
 // After this long with nothing to move it, the cable is left alone, to spare the battery.
 const settling_seconds = 4.0
@@ -39,8 +36,7 @@ type Grip =
 pub type Scene {
   pub readonly cable: Cable,
   pub readonly pocket: Pocket,
-  haul: Haul? = none,
-  before_pull: Cable? = none,
+  pull: Pull? = none,
   // The last pull gave up, and nobody has moved the cord since.
   pub readonly is_too_tight: Bool = false,
   pub play: Play = Play(),
@@ -54,34 +50,29 @@ pub type Scene {
   seconds_owed: F64 = 0.0,
 }
   // By the time that the hands ease off, they hold both ends.
-  claim if @haul is some(haul) and haul.is_easing() { @cable.cord.is_held }
-  // No pull is still going after twenty seconds, and each keeps the loose cable that it began with.
-  claim if @haul is some(haul) and not haul.is_taut() {
-    haul.seconds < 20.0 and @before_pull is not none
-  }
-  claim if @before_pull is some(loose) { not loose.cord.is_held and @cable.follows(loose) }
+  claim if @pull is some(pull) and pull.haul.is_easing() { @cable.cord.is_held }
+  // No pull is still going after twenty seconds.
+  claim if @pull is some(pull) and not pull.is_taut() { pull.haul.seconds < 20.0 }
+  // A pull only ends once, so a taut cord stays taut.
   claim every method {
-    @haul is none
-      or identical(
-        @before_pull,
-        if old @haul is none { some(old @cable) } else { old @before_pull },
-      )
+    if old @pull is some(pull) and pull.is_taut() { @pull?.is_taut() == true }
   }
   // Whatever a person or the physics does, the cord only changes by clear moves, except that a pull
   // which gives up puts back the cord that it began with.
   claim every method {
-    if @haul is none and old @haul is not none {
-      old @before_pull is some(loose) and @cable.cord == loose.cord and @cable.follows(loose)
+    if @pull is none and old @pull is some(pull) {
+      @cable.cord == pull.loose.cord and @cable.follows(pull.loose)
     } else {
       @cable.follows(old @cable)
     }
   }
-  // A pull only ends once, so a taut cord stays taut.
+  // A pull's loose cable really is the one that it began with.
+  claim if @pull is some(pull) { @cable.follows(pull.loose) }
   claim every method {
-    if old @haul is some(haul) and haul.is_taut() { @haul?.is_taut() == true }
+    if @pull is some(pull) { identical(pull.loose, old (@pull?.loose else @cable)) }
   }
   // There are only strokes in the pocket, and no move since the oldest has gone unrecorded.
-  claim if @haul is none { not @cable.cord.is_held } else { @strokes.starts().is_empty() }
+  claim if @pull is none { not @cable.cord.is_held } else { @strokes.starts().is_empty() }
   claim @strokes.lead_to(@cable.cord)
   // Nothing can hold a gliding cord, or turn it aside. Unless Undo sends it further, a glide only
   // ends with the cord lying exactly as it did, and the dotted line as it was.
@@ -113,15 +104,8 @@ pub fn Scene.lying(cord: Cord, seed: Int, is_fresh: Bool, is_too_tight: Bool) ->
 // Starts with a cord from the board, already taut. Returns none if its ends can't be held.
 pub fn Scene.holding(exhibit: Cord) -> Scene? {
   var held = Cable(try cable.with_long_tails(exhibit))
-  held.hold()
-  if not held.cord.is_held { return none }
-  Scene {
-    haul: Haul.finished(held),
-    cable: held,
-    pocket: Pocket(0),
-    seconds_idle: 0.0,
-    is_fresh: false,
-  }
+  finished = try Pull.finished(edit held)
+  Scene { cable: held, pocket: Pocket(0), pull: finished, seconds_idle: 0.0, is_fresh: false }
 }
 
 fn Scene.pose(self) -> Pose { Pose(@cable, @pocket, @is_fresh) }
@@ -132,8 +116,8 @@ pub fn Scene.pose_on_arrival(self) -> Pose { @strokes.destination() else @pose()
 pub fn Scene.phase(self) -> Phase {
   claim if result == :taut { @cable.cord.is_held }
 
-  if @haul is some(haul) {
-    return if haul.is_taut() { :taut } else { :drawing }
+  if @pull is some(pull) {
+    return if pull.is_taut() { :taut } else { :drawing }
   }
 
   if @strokes.is_gliding() { return :gliding }
@@ -141,7 +125,7 @@ pub fn Scene.phase(self) -> Phase {
 }
 
 // The pocket fades away as the cable is drawn out of it.
-pub fn Scene.pocket_opacity(self) -> F64 { max(1.0 - (@haul?.seconds else 0.0) / 0.8, 0.0) }
+pub fn Scene.pocket_opacity(self) -> F64 { max(1.0 - (@pull?.haul.seconds else 0.0) / 0.8, 0.0) }
 
 pub fn Scene.is_still(self) -> Bool { @seconds_idle >= settling_seconds and not @is_busy() }
 
@@ -187,10 +171,13 @@ pub fn Scene.undo(edit self) {
   @strokes.undo()
 }
 
-pub fn Scene.draw_apart(edit self) {
-  if @haul is not none or @phase() == :gliding { return }
+// Only tests pass a `patience`, so that they can see a pull give up without weaving a dense tangle.
+pub fn Scene.draw_apart(edit self, patience: F64 = full_patience) {
+  require patience <= full_patience
+
+  if @pull is not none or @phase() == :gliding { return }
   (@shake_left, @grip, @strokes) = (0.0, :nothing, Strokes())
-  (@haul, @before_pull, @is_too_tight) = (Haul(@cable), @cable, false)
+  (@pull, @is_too_tight) = (Pull(@cable, patience), false)
 }
 
 // The scene after a pull has given up. Its cord isn't left to settle, since it has to lie as it
@@ -230,7 +217,7 @@ pub fn Scene.press(edit self, place: Vector, reach: F64, zoom: F64 = 1.0) {
 
 // A hand on an end stops the pocket dead, so that nothing is left of a shake when it lets go.
 fn Scene.grab_end(edit self) {
-  proved require @haul is none and not @strokes.is_gliding()
+  proved require @pull is none and not @strokes.is_gliding()
 
   @pocket.stop(edit @cable)
   @strokes.grab(@pose())
@@ -273,14 +260,7 @@ pub fn Scene.release(edit self) {
   if @grip is :end(_) { @grace_left = 2.0 } else { @grip = :nothing }
 }
 
-pub fn Scene.advance(
-  edit self,
-  seconds: F64,
-  route: Route,
-  longest_pull: F64 = longest_pull_seconds,
-) {
-  require longest_pull <= longest_pull_seconds
-
+pub fn Scene.advance(edit self, seconds: F64, route: Route) {
   // A pull that gives up says so, and leaves the cord at rest in the pocket, with no strokes.
   claim if old @phase() == :drawing and @phase() is not :drawing | :taut {
     @phase() == :pocketed and @is_too_tight and @is_still() and not @can_undo()
@@ -294,14 +274,14 @@ pub fn Scene.advance(
 
   @seconds_owed += seconds
   while @seconds_owed >= step_seconds {
-    invariant (@haul is none) == (old @haul is none) and @cable.follows(old @cable)
+    invariant (@pull is none) == (old @pull is none) and @cable.follows(old @cable)
 
     @seconds_owed -= step_seconds
     @shake_left = max(@shake_left - step_seconds, 0.0)
     if @grip is :strand(bead, goal) { play.tug(edit @cable, bead, goal) }
-    if edit @haul is some(haul) { @play.step(edit @cable, edit haul) } else { @step_in_pocket() }
-    if @haul is some(haul) and not (haul.is_taut() or haul.seconds < longest_pull) {
-      self = given_back(@before_pull else panic("a pull keeps its cable"), @pocket)
+    if edit @pull is some(pull) { pull.step(edit @cable, edit @play) } else { @step_in_pocket() }
+    if @pull is some(pull) and pull.has_given_up() {
+      self = given_back(pull.loose, @pocket)
       return
     }
   }
@@ -333,11 +313,11 @@ fn Scene.guide_hand(edit self, seconds: F64, route: Route) {
 fn Scene.is_disturbed(self) -> Bool {
   has_left = @nearest([@cable.last()], pocket.first_lesson[0], 60.0) is none
   is_threaded = not @is_gripped() and (has_left or not crossings.record(@cable.cord).is_empty())
-  @pocket.agitation > 0.1 or @haul is not none or is_threaded
+  @pocket.agitation > 0.1 or @pull is not none or is_threaded
 }
 
 fn Scene.step_in_pocket(edit self) {
-  proved require @haul is none and not @strokes.is_gliding()
+  proved require @pull is none and not @strokes.is_gliding()
 
   match edit @grip {
     :end(hand) => hand.step(edit @cable, @pocket)

@@ -169,15 +169,12 @@ test "a tangle of about 70 crossings comes taut in under five seconds" {
   expect scene.phase() == :taut
 }
 
-// No cord comes taut in a second, so with that limit any cord will do for one that's too tight.
+// No cord comes taut in a second, so with that patience any cord is too tight.
 fn Scene.pull_in_vain(edit self) {
-  @draw_apart()
-  for _ in 0..59 { @advance(1.0 / 60.0, :weave, longest_pull: 1.0) }
+  @draw_apart(patience: 1.0)
+  run(edit self, 59)
   expect @phase() == :drawing and not @is_too_tight
-  for _ in 0..2 {
-    if not @is_still() { @advance(1.0 / 60.0, :weave, longest_pull: 1.0) }
-  }
-
+  run(edit self, 2)
   expect @phase() == :pocketed and @is_too_tight
 }
 
