@@ -112,7 +112,7 @@ pub fn wiggle() { @current.play.wiggle() }
 pub fn yank() { @current.play.yank() }
 pub fn turn(angle: F64) { @current.play.turn(angle) }
 pub fn choose_route(chosen: Route) { @route = chosen }
-pub fn press(place: Vector, reach: F64, zoom: F64) { @current.press(place, reach, zoom: zoom) }
+pub fn press(place: Vector, zoom: F64) { @current.press(place, zoom: zoom) }
 pub fn drag(place: Vector) { @current.drag(place) }
 pub fn steer(end: End, direction: Vector) { @current.steer(end, direction) }
 pub fn release() { @current.release() }

@@ -22,7 +22,7 @@ pub fn press(event: PointerEvent) {
   @pointer = event.id
   @held_keys.clear()
   lens = bench.camera_for(event.width, event.height)
-  bench.press(lens.to_world(event.x, event.y), 14.0 + 24.0 / lens.zoom(), lens.zoom())
+  bench.press(lens.to_world(event.x, event.y), lens.zoom())
 }
 
 pub fn drag(event: PointerEvent) {

@@ -3,6 +3,7 @@ import ../rules/cord { Cord }
 import ../rules/crossings
 import ../rules/space { Vector }
 import ./cable { Cable, step_seconds }
+import ./grip { Grip }
 import ./play { Play }
 import ./pocket { Pocket }
 import ./pull { Pull, full_patience }
@@ -15,23 +16,8 @@ const shake_seconds = 6.0
 // After this long with nothing to move it, the cable is left alone, to spare the battery.
 const settling_seconds = 4.0
 
-// A pocket that's dragged no further than this has only been clicked, perhaps to give it the focus.
-const least_waggle = 10.0
-
-// A pointer may wander this many pixels while it clicks an end. That's three, and room for
-// rounding.
-const click_slop = 3.25
-
 pub type Phase = pocketed | shaking | gliding | drawing | taut
 pub type End = plug | earbud
-
-// What a person has hold of.
-type Grip =
-  | nothing
-  | cloth(start: Vector, now: Vector)
-  | end(Threader)
-  | strand(bead: Int, goal: Vector)
-  | air(last: Vector)
 
 pub type Scene {
   pub readonly cable: Cable,
@@ -42,8 +28,6 @@ pub type Scene {
   pub play: Play = Play(),
   grip: Grip = :nothing,
   strokes: Strokes = Strokes(),
-  // Once an end is let go, it has this long to finish its trail.
-  grace_left: F64? = none,
   pub readonly is_fresh: Bool = true,
   shake_left: F64 = 0.0,
   seconds_idle: F64 = settling_seconds,
@@ -134,17 +118,13 @@ fn Scene.is_busy(self) -> Bool {
 }
 
 pub fn Scene.is_gripped(self) -> Bool { @grip is not :nothing }
-
-// An end that has been let go is still gripped while it finishes its trail, but it isn't in hand.
-pub fn Scene.is_in_hand(self) -> Bool { @is_gripped() and @grace_left is none }
+pub fn Scene.is_in_hand(self) -> Bool { @grip.is_in_hand() }
 
 pub fn Scene.threader(self) -> Threader? {
-  if @grip is :end(hand) { hand } else { none }
+  if @grip is :end(hand, _) { hand } else { none }
 }
 
-pub fn Scene.can_undo(self) -> Bool {
-  @strokes.count() > 0 and not (@grip is :end(_) and @is_in_hand())
-}
+pub fn Scene.can_undo(self) -> Bool { @strokes.count() > 0 and @grip is not :end(_, none) }
 
 // How the cord will lie when it arrives, if it's gliding.
 pub fn Scene.destination(self) -> Cord? {
@@ -198,21 +178,15 @@ pub fn Scene.shake(edit self) {
 pub fn Scene.stop_shaking(edit self) { @shake_left = 0.0 }
 
 // `zoom` is how many of the screen's pixels make a unit.
-pub fn Scene.press(edit self, place: Vector, reach: F64, zoom: F64 = 1.0) {
-  (@shake_left, @grace_left) = (0.0, none)
+pub fn Scene.press(edit self, place: Vector, zoom: F64 = 1.0) {
+  @shake_left = 0.0
   @grip = match @phase() {
-    :pocketed | :shaking => match @nearest([0, @cable.last()], place, reach) {
-      some(end) => :end(Threader { end, pressed_at: place, slop: click_slop / zoom })
-      none => :cloth(place, place)
-    }
+    :pocketed | :shaking => Grip.in_pocket(@cable, place, zoom)
     :gliding | :drawing => :nothing
-    :taut => match @nearest(List.filled_by(@cable.last() + 1, i => i), place, reach) {
-      some(bead) => :strand(bead, place)
-      none => :air(place)
-    }
+    :taut => Grip.on_knot(@cable, place, zoom)
   }
 
-  if @grip is :end(_) { @grab_end() }
+  if @grip is :end(_, _) { @grab_end() }
 }
 
 // A hand on an end stops the pocket dead, so that nothing is left of a shake when it lets go.
@@ -223,19 +197,11 @@ fn Scene.grab_end(edit self) {
   @strokes.grab(@pose())
 }
 
-fn Scene.nearest(self, beads: [Int], place: Vector, reach: F64) -> Int? {
-  bead = try beads.min_by(it => space.flat(@cable.place(it) - place).length())
-  if space.flat(@cable.place(bead) - place).length() <= reach { bead } else { none }
-}
-
 pub fn Scene.drag(edit self, place: Vector) {
   match edit @grip {
     :nothing => {}
-    :cloth(start, now) => {
-      now = place
-      if (now - start).length() > least_waggle { (@strokes, @is_too_tight) = (Strokes(), false) }
-    }
-    :end(hand) => if not hand.is_clicking(place) {
+    :cloth(_, now) => now = place
+    :end(hand, _) => if not hand.is_clicking(place) {
       hand.lead_to(@pocket.nearest_inside(place))
       @strokes.notice(hand)
     }
@@ -245,20 +211,20 @@ pub fn Scene.drag(edit self, place: Vector) {
       last = place
     }
   }
+
+  if @grip.is_waggling() { (@strokes, @is_too_tight) = (Strokes(), false) }
 }
 
 // Leads an end in a direction, until it's released.
 pub fn Scene.steer(edit self, end: End, direction: Vector) {
   if @phase() != :pocketed { return }
   if not @is_in_hand() { @grab_end() }
-  @grace_left = none
   is_over = @threader()?.is_over else true
-  @grip = :end(Threader { end: if end == :plug { 0 } else { @cable.last() }, direction, is_over })
+  bead = if end == :plug { 0 } else { @cable.last() }
+  @grip = :end(Threader { end: bead, direction, is_over }, none)
 }
 
-pub fn Scene.release(edit self) {
-  if @grip is :end(_) { @grace_left = 2.0 } else { @grip = :nothing }
-}
+pub fn Scene.release(edit self) { @grip.release() }
 
 pub fn Scene.advance(edit self, seconds: F64, route: Route) {
   // A pull that gives up says so, and leaves the cord at rest in the pocket, with no strokes.
@@ -299,19 +265,15 @@ fn Scene.glide(edit self, seconds: F64) {
 }
 
 fn Scene.guide_hand(edit self, seconds: F64, route: Route) {
-  if edit @grip is :end(hand) { hand.choose_side(@cable, route) }
-  if @threader() is some(hand) and @grace_left is some(left) {
-    if left <= 0.0 or hand.has_caught_up(@cable) { @grip = :nothing }
-    @grace_left = left - seconds
-  }
+  @grip.guide_end(@cable, seconds, route)
 
   // An arrow hasn't led its end anywhere until it has been down for a frame.
-  if @grip is :end(hand) { @strokes.notice(hand) }
+  if @grip is :end(hand, _) { @strokes.notice(hand) }
 }
 
 // A coil counts as fresh until the end of its first threading, so that the lesson stays in view.
 fn Scene.is_disturbed(self) -> Bool {
-  has_left = @nearest([@cable.last()], pocket.first_lesson[0], 60.0) is none
+  has_left = space.flat(@cable.place(@cable.last()) - pocket.first_lesson[0]).length() > 60.0
   is_threaded = not @is_gripped() and (has_left or not crossings.record(@cable.cord).is_empty())
   @pocket.agitation > 0.1 or @pull is not none or is_threaded
 }
@@ -320,7 +282,7 @@ fn Scene.step_in_pocket(edit self) {
   proved require @pull is none and not @strokes.is_gliding()
 
   match edit @grip {
-    :end(hand) => hand.step(edit @cable, @pocket)
+    :end(hand, _) => hand.step(edit @cable, @pocket)
     :cloth(start, now) => @pocket.step(edit @cable, space.limited((now - start) * 0.7, 110.0))
     else => @pocket.step(edit @cable, pocket.shaken_to(@shake_left))
   }

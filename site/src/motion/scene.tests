@@ -22,8 +22,8 @@ test "a knot keeps its determinant in every frame, however it's teased" {
     match rng.below(6) {
       0 => scene.play.wiggle()
       1 => scene.play.yank()
-      2 => scene.press(scene.cable.place(rng.below(scene.cable.last())), 5.0)
-      3 => scene.press(scene.cable.place(0), 5.0)
+      2 => scene.press(scene.cable.place(rng.below(scene.cable.last())))
+      3 => scene.press(scene.cable.place(0))
       else => scene.drag(vec3(rng.normal(), rng.normal(), 0) * 2000.0)
     }
 
@@ -41,7 +41,7 @@ test "an end that's dragged at the other one springs back" {
   set_time_limit(2m)
   var scene = Scene(1)
   expect pull_taut(edit scene) == "1"
-  scene.press(scene.cable.place(0), 5.0)
+  scene.press(scene.cable.place(0))
   scene.drag(scene.cable.place(0) * -2.0)
   run(edit scene, 900)
   scene.release()
@@ -52,12 +52,12 @@ test "an end that's dragged at the other one springs back" {
 test "a tug moves the knot, and a drag beside it turns it over" {
   set_time_limit(2m)
   var scene = Scene.holding(specimens.tie(:overhand)) else panic("its ends aren't clear")
-  scene.press(scene.cable.place(75), 5.0)
+  scene.press(scene.cable.place(75))
   scene.drag(vec3(0, -100, 0))
   run(edit scene, 120)
   expect scene.cable.place(75).y < -90.0 and crossings.record(scene.cable.cord)[0].pass.is_over
 
-  scene.press(vec3(0, 500, 0), 5.0)
+  scene.press(vec3(0, 500, 0))
   scene.drag(vec3(0, 375, 0))
   run(edit scene, 240)
   expect not crossings.record(scene.cable.cord)[0].pass.is_over
@@ -112,7 +112,7 @@ test "a cord that's woven round and round a small circle can still be pulled tau
 
 // Threads an end at random through one small patch, which makes a far denser tangle than a shake.
 fn Scene.scribble(edit self, edit rng: random.Rng) {
-  @press(@cable.place(rng.below(2) * @cable.last()), 5.0)
+  @press(@cable.place(rng.below(2) * @cable.last()))
   spread = 20.0 + rng.float() * 30.0
   for _ in 0..40 {
     @drag(vec3(rng.normal(), rng.normal(), 0) * spread)
@@ -187,8 +187,8 @@ test "whatever was being done to a cord, a pull that gives up leaves it as it la
   match each(Doing.all) {
     :settling => {}
     :shaking => scene.shake()
-    :waggling => scene.press(vec3(0, 400, 0), 5.0)
-    :threading => scene.press(scene.cable.place(0), 5.0)
+    :waggling => scene.press(vec3(0, 400, 0))
+    :threading => scene.press(scene.cable.place(0))
   }
 
   scene.drag(vec3(-100, 0, 0))
@@ -210,8 +210,8 @@ test "a tangle is called too tight until it's next moved, and a click doesn't mo
   scene.pull_in_vain()
   touch = each(Touch.all)
   match touch {
-    :click_end | :drag => scene.press(scene.cable.place(0), 5.0)
-    :click_cloth | :waggle => scene.press(vec3(0, 400, 0), 5.0)
+    :click_end | :drag => scene.press(scene.cable.place(0))
+    :click_cloth | :waggle => scene.press(vec3(0, 400, 0))
     :arrow => scene.steer(:earbud, vec3(1, 0, 0))
     :shake => scene.shake()
   }

@@ -25,7 +25,7 @@ pub fn settle(edit scene: Scene) {
 pub fn earbud(scene: Scene) -> Vector { scene.cable.place(scene.cable.last()) }
 
 pub fn drag_earbud(edit scene: Scene, stops: [Vector], frames_each: Int, route: Route = :weave) {
-  scene.press(earbud(scene), 5.0)
+  scene.press(earbud(scene))
   for stop in stops {
     scene.drag(stop)
     run(edit scene, frames_each, route: route)
@@ -42,7 +42,7 @@ pub fn lead_earbud(edit scene: Scene, route: Route, stops: [Vector]) {
 
 // Weaves the earbud round the pocket's middle, once a second, and keeps hold of it.
 pub fn weave_in_circles(edit scene: Scene, radius: F64, seconds: Int) {
-  scene.press(earbud(scene), 5.0)
+  scene.press(earbud(scene))
   for frame in 0..60 * seconds {
     angle = F64(frame) / 60.0 * tau
     scene.drag(vec3(angle.cos(), angle.sin(), 0) * radius)

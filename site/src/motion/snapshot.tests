@@ -21,9 +21,10 @@ test "however roughly a cord is handled, it comes back with its crossings, and a
   var scene = Scene(seed), rng = random.new(seed)
   scene.shake()
   drag_with_reloads(edit scene, edit rng, 0.0)
-  scene.press(vec3(0, 0, 0), 0.0)
+  scene.press(vec3(0, 0, 0))
+  expect scene.threader() is none
   drag_with_reloads(edit scene, edit rng, 900.0)
-  scene.press(earbud(scene), 5.0)
+  scene.press(earbud(scene))
   drag_with_reloads(edit scene, edit rng, 25.0)
   scene.release()
   settle(edit scene)
@@ -33,7 +34,7 @@ test "however roughly a cord is handled, it comes back with its crossings, and a
 test "the dotted line only comes back on a coil that's still fresh" {
   var scene = Scene(1)
   expect reloaded(scene).is_fresh
-  scene.press(earbud(scene), 5.0)
+  scene.press(earbud(scene))
   scene.drag(pocket.first_lesson[1])
   run(edit scene, 40)
   expect scene.is_fresh and not reloaded(scene).is_fresh

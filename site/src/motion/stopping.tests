@@ -28,7 +28,7 @@ test "an end that's caught from a shake stays where it's let go" {
     scene.steer(end, space.flat(-scene.cable.place(bead)).normalize_or_zero())
     run(edit scene, 60)
   } else {
-    scene.press(scene.cable.place(bead), 5.0)
+    scene.press(scene.cable.place(bead))
     scene.drag(vec3(0, 0, 0))
     run(edit scene, 360)
   }
@@ -44,7 +44,7 @@ type Upset = shake_caught | shake_stopped | shake_ended | shake_clicked | waggle
 
 fn upset_pocket(edit scene: Scene, upset: Upset, edit rng: random.Rng) {
   cloth = vec3(0.0, 400, 0)
-  if upset == :waggle { scene.press(cloth, 5.0) } else { scene.shake() }
+  if upset == :waggle { scene.press(cloth) } else { scene.shake() }
   for _ in 0..if upset == :shake_ended { 36 } else { 3 + rng.below(6) } {
     scene.drag(cloth + vec3(rng.normal(), rng.normal(), 0) * 200.0)
     run(edit scene, 10)
@@ -52,9 +52,9 @@ fn upset_pocket(edit scene: Scene, upset: Upset, edit rng: random.Rng) {
 
   match upset {
     :shake_stopped => scene.stop_shaking()
-    :shake_clicked => scene.press(cloth, 5.0)
+    :shake_clicked => scene.press(cloth)
     :undone_to_shake => {
-      scene.press(scene.cable.place(0), 5.0)
+      scene.press(scene.cable.place(0))
       scene.drag(vec3(0, 0, 0))
       run(edit scene, 10)
       scene.release()
@@ -98,7 +98,7 @@ test "however a pocket was stopped, letting go disturbs the cord no more than in
     scene.stop_shaking()
     scene.steer(end, vec3(1, 0, 0))
   } else {
-    scene.press(scene.cable.place(bead), 5.0)
+    scene.press(scene.cable.place(bead))
   }
 
   if handling == :drag { scene.drag(vec3(0, 0, 0)) }
@@ -106,6 +106,6 @@ test "however a pocket was stopped, letting go disturbs the cord no more than in
 
   // The same cord is put in a pocket that has never moved, and held by the same end.
   var twin = Snapshot(scene).resumed(seed) else panic("it was refused")
-  twin.press(twin.cable.place(bead), 5.0)
+  twin.press(twin.cable.place(bead))
   expect disturbance(scene) < disturbance(twin) + 0.5
 }

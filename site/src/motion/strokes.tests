@@ -99,7 +99,7 @@ test "whatever came before, Undo brings back how the cord lay as each of the las
       }
       :click_end => drag_earbud(edit scene, [earbud(scene) + direction], 4)
       :click_cloth | :waggle => {
-        scene.press(vec3(0, 400, 0), 5.0)
+        scene.press(vec3(0, 400, 0))
         scene.drag(vec3(0.0, 400, 0) + direction * if deed == :waggle { 40.0 } else { 3.0 })
         run(edit scene, 4)
       }
@@ -151,8 +151,8 @@ test "nothing that's done to a gliding cord turns it aside" {
     0 => scene.shake()
     1 => scene.draw_apart()
     2 => scene.steer(:plug, vec3(1, 0, 0))
-    3 => scene.press(scene.cable.place(0), 5.0)
-    else => scene.press(vec3(0, 400, 0), 5.0)
+    3 => scene.press(scene.cable.place(0))
+    else => scene.press(vec3(0, 400, 0))
   }
 
   scene.drag(vec3(100, 100, 0))

@@ -37,7 +37,7 @@ fn after_press(end: End, aim: (Aim, Aim), slips: [(Slip, Slip)]) -> Scene {
   var scene = Scene(1)
   center = space.flat(scene.cable.place(if end == :plug { 0 } else { scene.cable.last() }))
   pressed = center + vec3(F64(aim.0), F64(aim.1), 0) / 10.0
-  scene.press(pressed, 38.0)
+  scene.press(pressed)
   for (x, y) in slips { scene.drag(pressed + vec3(F64(x), F64(y), 0) / 10.0) }
   run(edit scene, 1)
   scene.release()
