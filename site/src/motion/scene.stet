@@ -19,11 +19,14 @@ const settling_seconds = 4.0
 pub type Phase = pocketed | shaking | gliding | drawing | taut
 pub type End = plug | earbud
 
+// The ways that a person moves a loose cord. A click isn't one, and nor is Undo.
+type Move = stroke | shake | waggle | pull
+
 pub type Scene {
   pub readonly cable: Cable,
   pub readonly pocket: Pocket,
   pull: Pull? = none,
-  // The last pull gave up, and nobody has moved the cord since.
+  // The last pull gave up, and nobody has moved the cord since. `note_move` has the rule.
   pub readonly is_too_tight: Bool = false,
   pub play: Play = Play(),
   grip: Grip = :nothing,
@@ -54,6 +57,10 @@ pub type Scene {
   claim if @pull is some(pull) { @cable.follows(pull.loose) }
   claim every method {
     if @pull is some(pull) { identical(pull.loose, old (@pull?.loose else @cable)) }
+  }
+  // Only a pull that gives up makes a cord too tight, so Undo never does.
+  claim every method {
+    if @is_too_tight and not old @is_too_tight { old @pull is not none and @pull is none }
   }
   // There are only strokes in the pocket, and no move since the oldest has gone unrecorded.
   claim if @pull is none { not @cable.cord.is_held } else { @strokes.starts().is_empty() }
@@ -151,13 +158,22 @@ pub fn Scene.undo(edit self) {
   @strokes.undo()
 }
 
+// A cord is too tight from when `given_back` returns it until its next move, and nothing else ends
+// that. Every move but a stroke also forgets the strokes.
+fn Scene.note_move(edit self, move: Move) {
+  proved require not @strokes.is_gliding()
+
+  @is_too_tight = false
+  if move != :stroke { @strokes = Strokes() }
+}
+
 // Only tests pass a `patience`, so that they can see a pull give up without weaving a dense tangle.
 pub fn Scene.draw_apart(edit self, patience: F64 = full_patience) {
   require patience <= full_patience
 
   if @pull is not none or @phase() == :gliding { return }
-  (@shake_left, @grip, @strokes) = (0.0, :nothing, Strokes())
-  (@pull, @is_too_tight) = (Pull(@cable, patience), false)
+  @note_move(:pull)
+  (@shake_left, @grip, @pull) = (0.0, :nothing, Pull(@cable, patience))
 }
 
 // The scene after a pull has given up. Its cord isn't left to settle, since it has to lie as it
@@ -171,8 +187,8 @@ fn given_back(take loose: Cable, take cloth: Pocket) -> Scene {
 
 pub fn Scene.shake(edit self) {
   if @phase() == :gliding { return }
-  (@shake_left, @grip, @strokes) = (shake_seconds, :nothing, Strokes())
-  @is_too_tight = false
+  @note_move(:shake)
+  (@shake_left, @grip) = (shake_seconds, :nothing)
 }
 
 pub fn Scene.stop_shaking(edit self) { @shake_left = 0.0 }
@@ -212,7 +228,7 @@ pub fn Scene.drag(edit self, place: Vector) {
     }
   }
 
-  if @grip.is_waggling() { (@strokes, @is_too_tight) = (Strokes(), false) }
+  if @grip.is_waggling() { @note_move(:waggle) }
 }
 
 // Leads an end in a direction, until it's released.
@@ -236,7 +252,6 @@ pub fn Scene.advance(edit self, seconds: F64, route: Route) {
   @seconds_idle = if @is_busy() { 0.0 } else { @seconds_idle + seconds }
   @guide_hand(seconds, route)
   if @is_fresh and @is_disturbed() { @is_fresh = false }
-  if @strokes.count() > 0 { @is_too_tight = false }
 
   @seconds_owed += seconds
   while @seconds_owed >= step_seconds {
@@ -265,10 +280,15 @@ fn Scene.glide(edit self, seconds: F64) {
 }
 
 fn Scene.guide_hand(edit self, seconds: F64, route: Route) {
+  proved require not @strokes.is_gliding()
+
   @grip.guide_end(@cable, seconds, route)
 
   // An arrow hasn't led its end anywhere until it has been down for a frame.
   if @grip is :end(hand, _) { @strokes.notice(hand) }
+
+  // A new stroke first moves the cord in this frame, even if its end has already been let go.
+  if @strokes.count() > 0 { @note_move(:stroke) }
 }
 
 // A coil counts as fresh until the end of its first threading, so that the lesson stays in view.
