@@ -136,7 +136,7 @@ view CrossingList() {
         {(bench.passes.size / 2).with_noun("crossing", "crossings")}
       </small>
     </h2>
-    if bench.lists_seen.summary() is some(summary) { <p id="survey">{summary}</p> }
+    if bench.survey_summary is some(summary) { <p id="survey">{summary}</p> }
     if bench.passes.is_empty() {
       <p>"The cord doesn’t cross itself anywhere."</p>
     } else {
