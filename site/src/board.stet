@@ -9,7 +9,7 @@ import ./saved
 pub view Board() {
   live panels = saved.board.panels()
   live matched = saved.board.knots_matched()
-  live pulls = saved.board.finds.sum(find => find.times)
+  live pulls = saved.board.cords.sum(hung => hung.times)
 
   <section class="board felt" id="board" aria-label="The knot board" tabindex="-1">
     <header>
@@ -20,7 +20,7 @@ pub view Board() {
     </header>
     <div class="panels">
       for panel in @panels { <NumberPanel panel={panel}/> }
-      <UnnamedPanel/>
+      <BeyondTablePanel/>
     </div>
     <footer>
       <p id="tally">
@@ -44,7 +44,7 @@ view NumberPanel(panel: Panel) {
     id="number-{panel.number}"
     class.current={bench.determinant?.to_int() == panel.number}
   >
-    <h3 class="plate" class.tarnished={panel.pegs.all(peg => peg.find is none)}>
+    <h3 class="plate" class.tarnished={panel.pegs.all(peg => peg.hung is none)}>
       "{panel.number}"
     </h3>
     <div class="pegs">
@@ -62,33 +62,34 @@ view PegPlace(peg: Peg, number: Int) {
 
   <div class="peg" class.paired={peg.verdict is :possible(_)}>
     if peg.verdict is :possible(knot) { <Specimen knot={knot}/> }
-    if peg.find is some(find) {
-      <Trophy cord={find.cord} times={peg.times} label={label} description={description}/>
+    if peg.hung is some(hung) {
+      <Trophy cord={hung.cord} times={peg.times} label={label} description={description}/>
     } else {
       <p class="vacant">"Not tied yet"</p>
     }
   </div>
 }
 
-view UnnamedPanel() {
-  live finds = saved.board.unnamed()
+// To a person this is "Unnamed", as is the peg on a number's panel whose names are all ruled out.
+view BeyondTablePanel() {
+  live cords = saved.board.beyond_table()
 
   <div
     class="panel"
     id="unnamed"
-    class.current={@finds.any(it => bench.determinant == it.determinant)}
+    class.current={@cords.any(it => bench.determinant == it.determinant)}
   >
-    <h3 class="plate" class.tarnished={@finds.is_empty()}>"Unnamed"</h3>
+    <h3 class="plate" class.tarnished={@cords.is_empty()}>"Unnamed"</h3>
     <div class="pegs">
-      for i, find in @finds key i {
+      for i, hung in @cords key i {
         <Trophy
-          cord={find.cord}
-          times={find.times}
-          label="Determinant {find.determinant}"
-          description="cable with determinant {find.determinant}"
+          cord={hung.cord}
+          times={hung.times}
+          label="Determinant {hung.determinant}"
+          description="cable with determinant {hung.determinant}"
         />
       }
-      if @finds.is_empty() { <p class="vacant">"For tangles with no match"</p> }
+      if @cords.is_empty() { <p class="vacant">"For tangles with no match"</p> }
     </div>
   </div>
 }

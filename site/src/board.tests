@@ -59,7 +59,7 @@ test "a tangle that's beyond the table is offered no name" {
   expect tab.texts(css("#determinant, #matches h2, #matches .name")) == ["27", "An unnamed tangle"]
 }
 
-fn first_unnamed_pixels(tab: BrowserTab) -> List<Int> {
+fn first_pixels_beyond_table(tab: BrowserTab) -> List<Int> {
   picture = css("#unnamed .exhibit:first-of-type canvas")
   List.filled_by(30, i => tab.color_at(picture, F64(i) * 5.0, 45).a)
 }
@@ -73,9 +73,9 @@ test "a new unnamed tangle gets its own picture, and not the one whose place it 
     tab.store(:local, "board", json.encode(hung))
   }
 
-  shown = first_unnamed_pixels(tab)
+  shown = first_pixels_beyond_table(tab)
   tab.reload()
-  expect first_unnamed_pixels(tab) == shown and shown.has(255)
+  expect first_pixels_beyond_table(tab) == shown and shown.has(255)
 }
 
 test "even the last specimen is soon painted" {
@@ -98,9 +98,9 @@ test "a cord that takes another's peg and count gets its own picture" {
   tab = open_page()
   store_only(tab, [[5], [5]])
   store_only(tab, [[2, 2], [2, 2]])
-  shown = first_unnamed_pixels(tab)
+  shown = first_pixels_beyond_table(tab)
   tab.reload()
-  expect first_unnamed_pixels(tab) == shown and shown.has(255)
+  expect first_pixels_beyond_table(tab) == shown and shown.has(255)
 }
 
 test "a picture doesn't depend on what hung there before" {
@@ -109,9 +109,9 @@ test "a picture doesn't depend on what hung there before" {
   tab = open_page()
   store_only(tab, tangles[each(0..3)])
   store_only(tab, tangles[each(0..3)])
-  shown = first_unnamed_pixels(tab)
+  shown = first_pixels_beyond_table(tab)
   tab.reload()
-  expect first_unnamed_pixels(tab) == shown
+  expect first_pixels_beyond_table(tab) == shown
 }
 
 test "two tabs that pull at once both hang their cords" {

@@ -86,7 +86,7 @@ test "a shaken tangle keeps one number from when it's held, to the board and bac
 
   expect scene.phase() == :taut
   board.hang(scene.cable.cord)
-  shown = Display(json.decode<Collection>(json.encode(board))).finds
+  shown = Display(json.decode<Collection>(json.encode(board))).cords
   expect shown.map(it => "{it.determinant}") == numbers.keys()
 
   var examined = Scene.holding(shown[0].cord) else panic("it can't be taken down")

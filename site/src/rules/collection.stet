@@ -1,4 +1,5 @@
-// The results that hang on the board. Each peg has one entry, which holds its latest cord.
+// The board as it's saved. Hanging a cord replaces its peg's entry, or adds one if there's none. An
+// older page can still leave a peg with two, which `Display.peg` allows for.
 import big { Integer }
 import json { Json }
 import ./chart { determinant_of, polynomial_of }
@@ -7,6 +8,7 @@ import ./display { confirmed, verdict_of }
 import ./knots { Verdict }
 import ./space { Point }
 
+// One entry, just as storage has it. Nothing in it can be trusted until `confirmed` has checked it.
 pub data Find { determinant: Integer, times: Int, beads: List<Point> }
 pub Find is Json
 

@@ -13,20 +13,20 @@ test "knots that share a number have their own pegs, and each holds its latest" 
   expect panels.map(it => it.number) == [1, 3, 5, 7, 9, 11, 13, 15, 17, 19, 21]
   expect panels.map(it => it.pegs.map(peg => peg.times))
     == [[0], [1], [1, 2], [0, 0], [0, 0, 0], [0, 0], [0, 0], [0, 0], [0], [0], [0]]
-  expect panels[2].pegs.map(it => it.find?.cord.beads)
+  expect panels[2].pegs.map(it => it.hung?.cord.beads)
     == [some(specimens.tie(:figure_eight).beads), some(latest.beads)]
-  expect Display(board).unnamed().is_empty()
+  expect Display(board).beyond_table().is_empty()
 }
 
 test "tangles beyond the table go on no panel, and are listed in order" {
   var board = Collection {}
   board.hang(specimens.plaited([[3], [3], [3]]))
   board.hang(specimens.plaited([[5], [5]]))
-  expect Display(board).panels().all(it => it.pegs.all(peg => peg.find is none))
-  expect Display(board).unnamed().map(it => "{it.determinant}") == ["25", "27"]
+  expect Display(board).panels().all(it => it.pegs.all(peg => peg.hung is none))
+  expect Display(board).beyond_table().map(it => "{it.determinant}") == ["25", "27"]
 }
 
-fn tally(board: Collection) -> Int { Display(board).finds.sum(it => it.times) }
+fn tally(board: Collection) -> Int { Display(board).cords.sum(it => it.times) }
 
 test "whatever was saved, each cord on show counts, and a pull adds one" (
   saved: [(Bool, i8); 2],
@@ -41,7 +41,7 @@ test "whatever was saved, each cord on show counts, and a pull adds one" (
   }
 
   before = tally(board)
-  expect before >= Display(board).finds.size
+  expect before >= Display(board).cords.size
   board.hang(cords[Int(is_knotted)])
   expect tally(board) == before + 1
 }
@@ -81,7 +81,7 @@ test "whatever was saved and in any order, a cord takes just its own peg, and ad
     (cord, peg) = cords[rng.below(cords.size)]
     board.hang(cord)
     pegs[peg] = (some(cord.beads), pegs[peg].1 + 1)
-    shown = Display(board).panels()[4].pegs.map(it => (copy it.find?.cord.beads, it.times))
+    shown = Display(board).panels()[4].pegs.map(it => (copy it.hung?.cord.beads, it.times))
     expect shown == pegs[..3] + pegs[3..].filter(it => it.1 > 0)
     expect tally(board) == pegs.sum(it => it.1)
   }

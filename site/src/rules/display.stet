@@ -1,6 +1,9 @@
 // What the board shows of a collection. Anything may have written to the browser's storage, so each
 // cord's number is worked out again, and a cord that doesn't bear out its label is left off. Its
 // peg isn't saved at all, but comes from its shape.
+//
+// So a `Find` is only what storage says, and a `HungCord` is one that has passed the check. The
+// board shows nothing but those.
 import big { Integer }
 import ./chart { determinant_of, polynomial_of }
 import ./collection { Collection, Find }
@@ -72,14 +75,14 @@ pub fn confirmed(find: Find) -> HungCord? {
 pub type Checked { find: Find, hung: HungCord? }
   claim @hung == confirmed(@find)
 
-pub data Display { finds: List<HungCord>, checked: List<Checked> }
+pub data Display { cords: List<HungCord>, checked: List<Checked> }
 
 // The checks take a while, so they aren't made again on an entry that's as it was in `known`.
 pub fn Display.new(saved: Collection, known: [Checked] = []) -> Display {
-  claim result.finds == saved.finds.filter_map(confirmed)
+  claim result.cords == saved.finds.filter_map(confirmed)
 
   checked = List.filled_by(saved.finds.size, i => check(saved.finds[i], known.get(i)))
-  Display { finds: checked.filter_map(it => it.hung), checked }
+  Display { cords: checked.filter_map(it => it.hung), checked }
 }
 
 fn check(find: Find, earlier: read Checked?) -> Checked {
@@ -89,7 +92,7 @@ fn check(find: Find, earlier: read Checked?) -> Checked {
   Checked { find, hung: confirmed(find) }
 }
 
-pub data Peg { key verdict: Verdict, find: HungCord?, times: Int }
+pub data Peg { key verdict: Verdict, hung: HungCord?, times: Int }
 
 // One number's part of the board.
 pub data Panel { key number: Int, pegs: List<Peg> }
@@ -113,9 +116,9 @@ pub fn Display.panels(self) -> List<Panel> {
   // A cord only hangs under the number of its own beads, on the peg that the logbook gives them.
   claim every panel in result {
     every peg in panel.pegs {
-      if peg.find is some(find) {
-        determinant_of(find.cord).value() == panel.number
-          and knots.verdict_on(determinant_of(find.cord), polynomial_of(find.cord)) == peg.verdict
+      if peg.hung is some(hung) {
+        determinant_of(hung.cord).value() == panel.number
+          and knots.verdict_on(determinant_of(hung.cord), polynomial_of(hung.cord)) == peg.verdict
       }
     }
   }
@@ -123,16 +126,16 @@ pub fn Display.panels(self) -> List<Panel> {
   // A peg is only empty if no cord has earned it, and then it only shows if it's a knot's own.
   claim every panel in result {
     every peg in panel.pegs {
-      (peg.find is none) == (every find in @finds { not find.is_on(panel.number, peg.verdict) })
-        and (peg.find is not none or peg.verdict is :possible(_))
+      (peg.hung is none) == (every hung in @cords { not hung.is_on(panel.number, peg.verdict) })
+        and (peg.hung is not none or peg.verdict is :possible(_))
     }
   }
 
   // No cord with a panel's number lacks a peg there.
   claim every panel in result {
-    every find in @finds {
-      find.determinant.value() != panel.number
-        or any peg in panel.pegs { peg.verdict == find.verdict }
+    every hung in @cords {
+      hung.determinant.value() != panel.number
+        or any peg in panel.pegs { peg.verdict == hung.verdict }
     }
   }
 
@@ -142,27 +145,27 @@ pub fn Display.panels(self) -> List<Panel> {
 fn Display.panel(self, number: Int) -> Panel {
   claim result.number == number
   claim every peg in result.pegs {
-    @fills(peg, number) and (peg.find is not none or peg.verdict is :possible(_))
+    @fills(peg, number) and (peg.hung is not none or peg.verdict is :possible(_))
   }
 
   claim every knot: Knot {
     (any peg in result.pegs { peg.verdict == :possible(knot) }) == (knot.determinant == number)
   }
 
-  claim every find in @finds {
-    if find.determinant.value() == number and find.verdict != :beyond_table {
-      any peg in result.pegs { peg.verdict == find.verdict }
+  claim every hung in @cords {
+    if hung.determinant.value() == number and hung.verdict != :beyond_table {
+      any peg in result.pegs { peg.verdict == hung.verdict }
     }
   }
 
   own = knots.possible_matches(Integer.from_int(number)).map(knot => @peg(number, :possible(knot)))
   others = [@peg(number, :all_ruled_out), @peg(number, :not_checked)]
-  Panel { number, pegs: own + others.filter(peg => peg.find is not none) }
+  Panel { number, pegs: own + others.filter(peg => peg.hung is not none) }
 }
 
 spec fn Display.fills(self, peg: Peg, number: Int) -> Bool {
-  (peg.find is none) == (every find in @finds { not find.is_on(number, peg.verdict) })
-    and if peg.find is some(find) { find.is_on(number, peg.verdict) }
+  (peg.hung is none) == (every hung in @cords { not hung.is_on(number, peg.verdict) })
+    and if peg.hung is some(hung) { hung.is_on(number, peg.verdict) }
 }
 
 // An older page that's still open can save a second cord for a peg. It writes over the first of its
@@ -170,21 +173,23 @@ spec fn Display.fills(self, peg: Peg, number: Int) -> Bool {
 fn Display.peg(self, number: Int, verdict: Verdict) -> Peg {
   claim result.verdict == verdict and @fills(result, number)
 
-  earned = @finds.filter(it => it.determinant.to_int() == number and it.verdict == verdict)
-  Peg { verdict, find: copy earned.first(), times: earned.sum(it => it.times) }
+  earned = @cords.filter(it => it.determinant.to_int() == number and it.verdict == verdict)
+  Peg { verdict, hung: copy earned.first(), times: earned.sum(it => it.times) }
 }
 
 pub fn Display.knots_matched(self) -> Int {
-  Knot.all.count(knot => @finds.any(it => it.verdict == :possible(knot)))
+  Knot.all.count(knot => @cords.any(it => it.verdict == :possible(knot)))
 }
 
-pub fn Display.unnamed(self) -> List<HungCord> {
+// The cords whose numbers have no panel, in order. One that has a panel but no name left isn't
+// among them, and has the peg for `:all_ruled_out` there.
+pub fn Display.beyond_table(self) -> List<HungCord> {
   claim is_permutation(
     result,
-    @finds.filter(it => knots.possible_matches(it.determinant).is_empty()),
+    @cords.filter(it => knots.possible_matches(it.determinant).is_empty()),
   )
 
-  var found = @finds.filter(it => knots.possible_matches(it.determinant).is_empty())
-  found.sort_with((a, b) => a.determinant.compare(b.determinant) < 0)
-  found
+  var beyond = @cords.filter(it => it.verdict == :beyond_table)
+  beyond.sort_with((a, b) => a.determinant.compare(b.determinant) < 0)
+  beyond
 }

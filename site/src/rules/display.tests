@@ -17,8 +17,8 @@ test "a saved cord that doesn't bear out its number is left off, and the others 
     find_of(3, [Point { ..overhand[2], y: overhand[2].y - 20_000 }] + overhand),
   )
   board = Display(Collection { finds: [wrong, find_of(3, overhand)] })
-  expect board.finds.map(it => it.cord.beads) == [overhand]
-  expect board.panels()[1].pegs[0].find?.cord.beads == overhand and board.unnamed().is_empty()
+  expect board.cords.map(it => it.cord.beads) == [overhand]
+  expect board.panels()[1].pegs[0].hung?.cord.beads == overhand and board.beyond_table().is_empty()
 }
 
 test "a cord that's already known lends nothing to another entry" {
@@ -33,6 +33,6 @@ test "a cord that's already known lends nothing to another entry" {
     ],
   }
 
-  expect Display(saved, known: known).finds.map(it => (it.verdict, it.times))
+  expect Display(saved, known: known).cords.map(it => (it.verdict, it.times))
     == [(Verdict.possible(:granny), 1), (Verdict.possible(:reef), 4), (Verdict.possible(:reef), 1)]
 }
