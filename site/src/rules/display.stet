@@ -189,6 +189,10 @@ pub fn Display.beyond_table(self) -> List<HungCord> {
     @cords.filter(it => knots.possible_matches(it.determinant).is_empty()),
   )
 
+  prove every hung in @cords {
+    (hung.verdict == :beyond_table) == knots.possible_matches(hung.determinant).is_empty()
+  }
+
   var beyond = @cords.filter(it => it.verdict == :beyond_table)
   beyond.sort_with((a, b) => a.determinant.compare(b.determinant) < 0)
   beyond
